@@ -1,0 +1,68 @@
+// The Gamsgrat Trail, which is made up: its places, in the order that a walker reaches them.
+import json { Json }
+
+pub table Kind | label: Str {
+  trailhead    | "Village"
+  village      | "Village inn"
+  hut          | "Hut"
+  dairy        | "Alpine dairy"
+  lift         | "Cable car"
+}
+
+// `day` counts from the start of the whole trail. `level` is a place's prices as a percentage of
+// the valley's, since supplies cost more the higher they're flown.
+pub table Place | title: Str | kind: Kind | day: Int | km: Int | meters: Int | level: Int
+    | takes_cards: Bool | is_club: Bool {
+  sankt_orth | "St. Orth"      | :trailhead | 0 | 0   | 820  | 100 | true  | false
+  sonnbahn   | "Sonnbahn"      | :lift      | 1 | 3   | 1560 | 120 | true  | true
+  zirbenalm  | "Zirbenalm"     | :dairy     | 1 | 7   | 1790 | 100 | false | false
+  gamsblick  | "Gamsblick Hut" | :hut       | 1 | 12  | 2180 | 105 | false | true
+  seealm     | "Seealm"        | :dairy     | 2 | 20  | 1960 | 110 | false | false
+  eissee     | "Eissee Hut"    | :hut       | 2 | 25  | 2410 | 115 | true  | true
+  moosalm    | "Moosalm"       | :dairy     | 3 | 33  | 1650 | 95  | false | false
+  obertann   | "Obertann"      | :village   | 3 | 38  | 1040 | 100 | true  | false
+  tannbahn   | "Tannbahn"      | :lift      | 4 | 41  | 1720 | 80  | false | false
+  hochalm    | "Hochalm"       | :dairy     | 4 | 45  | 1930 | 105 | false | false
+  adlerhorst | "Adlerhorst"    | :hut       | 4 | 50  | 2320 | 110 | false | false
+  steinkar   | "Steinkar Hut"  | :hut       | 5 | 62  | 2560 | 125 | false | true
+  birkenalm  | "Birkenalm"     | :dairy     | 6 | 70  | 1710 | 100 | false | false
+  mariabrunn | "Mariabrunn"    | :village   | 6 | 75  | 1120 | 90  | false | false
+  enzianalm  | "Enzianalm"     | :dairy     | 7 | 81  | 1740 | 100 | true  | false
+  dreiseen   | "Dreiseen Hut"  | :hut       | 7 | 87  | 2240 | 110 | false | true
+  kreuzbahn  | "Kreuzbahn"     | :lift      | 8 | 96  | 1850 | 110 | true  | false
+  bad_auen   | "Bad Auen"      | :trailhead | 8 | 100 | 760  | 100 | true  | false
+}
+
+pub Place is Json
+
+// Every village has a cash machine, and nowhere else does.
+pub fn Place.is_village(self) -> Bool { @kind is :trailhead | :village }
+
+pub fn Place.has_beds(self) -> Bool { @kind is :hut | :village }
+
+pub const villages: List<Place> = Place.all.filter(place => place.is_village())
+
+// The part of the trail that's walked, from one village to a later one.
+pub data Section { start: Place, finish: Place }
+  where start.is_village() and finish.is_village() and Int(start) < Int(finish)
+
+pub Section is Json
+
+pub const whole_trail = Section { start: :sankt_orth, finish: :bad_auen }
+
+// The places where something can be bought. The walk sets out in the morning, so the first
+// village isn't one of them.
+pub fn Section.places(self) -> List<Place> {
+  Place.all.filter(place => Int(@start) < Int(place) <= Int(@finish))
+}
+
+pub fn Section.day_count(self) -> Int { @day_of(@finish) }
+
+pub fn Section.day_of(self, place: Place) -> Int { place.day - @start.day }
+
+pub fn Section.places_on(self, day: Int) -> List<Place> {
+  @places().filter(place => @day_of(place) == day)
+}
+
+// Where a day's walk ends. Day 0 ends where the first day begins.
+pub fn Section.end_of(self, day: Int) -> Place { @places_on(day).last() else @start }
