@@ -1,0 +1,51 @@
+// What one walker has chosen along the trail.
+import json { Json }
+import ./prices { Item, Slot, sells }
+import ./trail { Place }
+
+// Keeping one item for each slot makes two main dishes, or two beds, impossible.
+pub type Picks { chosen: Map<(Place, Slot), Item> = Map() }
+
+pub Picks is Json
+
+// Nothing but what can't be turned down, which is a bunk and the visitor's tax.
+pub fn Picks.new() -> Picks { Picks {} }
+
+// The same items wherever they're sold. Of two that share a slot, the later is preferred.
+pub fn Picks.everywhere(items: [Item]) -> Picks {
+  var picks = Picks()
+  for place in Place.all {
+    for item in items { picks.set(place, item, true) }
+  }
+
+  picks
+}
+
+fn Picks.has_chosen(self, place: Place, item: Item) -> Bool {
+  sells(place, item) and @chosen.get((place, item.slot)) == item
+}
+
+// Nobody picks a package. They pick dishes, and meals.stet finds the best way to pay for them.
+pub fn Picks.wants(self, place: Place, item: Item) -> Bool {
+  match item {
+    :half_board | :full_board => false
+    :visitor_tax => sells(place, item)
+    :bunk => sells(place, item) and not @has_chosen(place, :room)
+    else => @has_chosen(place, item)
+  }
+}
+
+pub fn Picks.at(self, place: Place) -> List<Item> { Item.all.filter(item => @wants(place, item)) }
+
+pub fn Picks.set(edit self, place: Place, item: Item, is_wanted: Bool) {
+  if not sells(place, item) { return }
+  if is_wanted {
+    @chosen[(place, item.slot)] = item
+  } else if @has_chosen(place, item) {
+    _ = @chosen.swap_remove((place, item.slot))
+  }
+}
+
+pub proof fn everyone_has_one_bed(picks: Picks, place: Place) {
+  claim if place.has_beds() { picks.wants(place, :bunk) != picks.wants(place, :room) }
+}

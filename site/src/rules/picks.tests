@@ -1,0 +1,26 @@
+test "a night always has a bed and the tax" {
+  expect Picks().at(:eissee) == [:bunk, :visitor_tax]
+  expect Picks().at(:seealm).is_empty()
+}
+
+test "an item replaces the other in its slot, at that place alone" {
+  var picks = Picks.everywhere([:stew])
+  picks.set(:eissee, :goulash, true)
+  picks.set(:eissee, :room, true)
+  expect picks.at(:eissee) == [:room, :goulash, :visitor_tax]
+  expect picks.at(:gamsblick) == [:bunk, :stew, :visitor_tax]
+}
+
+test "turning down one dish leaves the one that was chosen" {
+  var picks = Picks.everywhere([:stew])
+  picks.set(:eissee, :goulash, false)
+  expect picks.wants(:eissee, :stew)
+  picks.set(:eissee, :stew, false)
+  expect not picks.wants(:eissee, :stew)
+}
+
+test "what a place doesn't sell can't be picked there" {
+  picks = Picks.everywhere([:room, :shower, :spaetzle, :stew])
+  expect picks.at(:steinkar) == [:bunk, :stew, :visitor_tax]
+  expect picks.at(:adlerhorst) == [:room, :spaetzle, :shower, :visitor_tax]
+}
