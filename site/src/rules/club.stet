@@ -1,0 +1,28 @@
+// Whether joining the club would pay for itself on this walk.
+import ./money { Cents }
+import ./trail { Place }
+import ./walker { Walker }
+
+pub type Advice {
+  pub readonly savings: Int,
+  pub readonly fee: Cents,
+  pub readonly is_recommended: Bool,
+}
+  claim @is_recommended == (@savings > @fee)
+
+// Adding up a member's discounts would overstate this. A guest may take half board where a member
+// has the cheaper stew, so each side is priced with its own best deal.
+pub fn saving_at(walker: Walker, place: Place) -> Int {
+  walker.cost_at(place, false) - walker.cost_at(place, true)
+}
+
+pub fn advise(walker: Walker, places: [Place]) -> Advice {
+  spec as_guest = places.sum(place => walker.cost_at(place, false))
+  spec as_member = places.sum(place => walker.cost_at(place, true))
+  claim result.savings == as_guest - as_member
+  claim result.fee == walker.band().fee
+
+  savings = places.sum(place => saving_at(walker, place))
+  fee = walker.band().fee
+  Advice { savings, fee, is_recommended: savings > fee }
+}
