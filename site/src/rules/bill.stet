@@ -1,0 +1,56 @@
+// What the family pays at one place.
+import ./money { Cents }
+import ./trail { Place }
+import ./trip { Extra, Trip }
+import ./walker { Charge, is_fair }
+
+pub data Share { name: Text, charges: List<Charge> }
+
+pub data Bill {
+  place: Place,
+  is_cash_only: Bool,
+  shares: List<Share> = [],
+  extras: List<Extra> = [],
+}
+
+pub fn bill_at(trip: Trip, place: Place) -> Bill {
+  claim result.shares.size == trip.walkers.size
+
+  // Each person is charged by their own age and membership, whoever they're walking with.
+  claim every i, walker in trip.walkers {
+    result.shares[i].name == walker.name
+      and every charge in result.shares[i].charges { is_fair(charge, walker, place) }
+  }
+
+  Bill {
+    place,
+    is_cash_only: trip.is_cash_only(place),
+    shares: trip.walkers.map(walker => Share { name: walker.name, charges: walker.charges(place) }),
+    extras: trip.extras.filter(extra => extra.place == place),
+  }
+}
+
+pub fn Share.total(self) -> Cents { @charges.sum(charge => charge.amount) }
+
+pub fn Bill.total(self) -> Cents {
+  @shares.sum(share => share.total()) + @extras.sum(extra => extra.amount)
+}
+
+pub fn Bill.cash_due(self) -> Cents {
+  if @is_cash_only { @total() } else { 0 }
+}
+
+// One line of a printed bill, for everyone who has the same item at the same price.
+pub data Line { charge: Charge, names: List<Text> }
+
+pub fn Line.total(self) -> Cents { @charge.amount * @names.size }
+
+pub fn Bill.lines(self) -> List<Line> {
+  var names_for = Map<Charge, List<Text>>()
+  for share in @shares {
+    for charge in share.charges { names_for.get_or_insert(charge, []).push(share.name) }
+  }
+
+  lines = names_for.map((charge, names) => Line { charge, names })
+  lines.sorted_by(line => (Int(line.charge.item), -line.charge.amount))
+}

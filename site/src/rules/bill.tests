@@ -1,0 +1,38 @@
+import ./sample { sample_trip }
+
+fn described(line: Line) -> Text {
+  "{line.charge.item.title} {line.names.join("+")} {line.total()}"
+}
+
+test "a bill groups equal charges, and gives only the member a discount" {
+  var trip = sample_trip()
+  trip.walkers[0].membership = :member
+  bill = bill_at(trip, :gamsblick)
+  expect bill.lines().map(described) == [
+    "Bunk Jonas 2940", "Bunk Mia 2210", "Bunk Anna 1470", "Bunk Felix 1470",
+    "Half board Jonas 4400", "Full board Mia 5200",
+    "Dumpling soup Anna 630", "Dumpling soup Felix 440",
+    "Climber's stew Anna 940", "Käsespätzle Felix 1110",
+    "Breakfast Anna 1470", "Breakfast Felix 1030", "Packed lunch Anna 950",
+    "Hot shower Anna+Mia 840", "Visitor's tax Anna+Jonas+Mia 750", "Visitor's tax Felix 0",
+  ]
+  expect bill.cash_due() == 258_50
+}
+
+test "a place that takes cards needs cash only if its reader is broken" {
+  var trip = sample_trip()
+  expect bill_at(trip, :sonnbahn).cash_due() == 0
+  trip.broken_readers.add(:sonnbahn)
+  expect bill_at(trip, :sonnbahn).cash_due() == 24_00 + 24_00 + 18_00 + 12_00
+}
+
+test "an extra is on its own place's bill alone" {
+  trip = Trip { extras: [Extra { id: 1, place: :seealm, title: "Cheese", amount: 17_25 }] }
+  expect bill_at(trip, :seealm).cash_due() == 17_25
+  expect bill_at(trip, :moosalm).total() == 0
+}
+
+test "the lines and the extras add up to the total" (trip: Trip, place: Place) {
+  bill = bill_at(trip, place)
+  expect bill.lines().sum(line => line.total()) + bill.extras.sum(it => it.amount) == bill.total()
+}
