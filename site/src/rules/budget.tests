@@ -1,0 +1,42 @@
+import ./picks { Picks }
+import ./trail { Place, Section }
+import ./trip { Wallet }
+import ./walker { Walker }
+
+// With the tax, her cash-only bunks are 31.90 before Obertann, 33.30 and 37.50 before Mariabrunn,
+// and then 27.70 there and 33.30 at Dreiseen Hut.
+fn lone_trip() -> Trip {
+  Trip {
+    walkers: [Walker { id: 1, name: "Ada", age: 30, picks: Picks() }],
+    wallet: Wallet { in_pocket: 5_00, reserve: 50_00 },
+  }
+}
+
+fn withdrawals(trip: Trip) -> List<(Place, Int)> {
+  made = budget_for(trip).visits.filter(visit => visit.withdrawal > 0)
+  made.map(visit => (visit.bill.place, Int(visit.withdrawal)))
+}
+
+test "each village's withdrawal lasts until the next village" {
+  expect withdrawals(lone_trip())
+    == [(:sankt_orth, 80_00), (:obertann, 70_00), (:mariabrunn, 60_00)]
+  budget = budget_for(lone_trip())
+  expect (budget.cash_spent(), budget.withdrawn(), budget.most_carried())
+    == (163_70, 210_00, 123_10)
+}
+
+test "a broken machine's share is withdrawn at the village before" {
+  var trip = lone_trip()
+  trip.broken_machines.add(:mariabrunn)
+  expect withdrawals(trip) == [(:sankt_orth, 80_00), (:obertann, 130_00)]
+}
+
+test "a walk that starts at an inn doesn't pay for a night there" {
+  trip = Trip { ..lone_trip(), section: Section { start: :mariabrunn, finish: :bad_auen } }
+  expect withdrawals(trip) == [(:mariabrunn, 80_00)]
+  expect total_cost(trip) == 33_30
+}
+
+test "with nobody walking, only the reserve is withdrawn" {
+  expect withdrawals(Trip {}) == [(:sankt_orth, 150_00)]
+}
