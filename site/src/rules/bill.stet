@@ -22,6 +22,10 @@ pub fn bill_at(trip: Trip, place: Place) -> Bill {
       and every charge in result.shares[i].charges { is_fair(charge, walker, place) }
   }
 
+  claim result.total()
+    == trip.walkers.sum(walker => walker.cost_at(place, walker.is_member()))
+      + trip.extras.filter(extra => extra.place == place).sum(extra => extra.amount)
+
   Bill {
     place,
     is_cash_only: trip.is_cash_only(place),

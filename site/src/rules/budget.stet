@@ -80,5 +80,7 @@ pub fn Budget.most_carried(self) -> Int {
 
 // Every bill, in cash or by card, and the fees of those who are joining.
 pub fn total_cost(trip: Trip) -> Int {
-  trip.section.places().sum(place => bill_at(trip, place).total()) + trip.fees()
+  places = trip.section.places()
+  extras = trip.extras.filter(extra => places.has(extra.place))
+  trip.walkers.sum(walker => walker.cost_with_fee(places)) + extras.sum(extra => extra.amount)
 }

@@ -40,3 +40,7 @@ test "a walk that starts at an inn doesn't pay for a night there" {
 test "with nobody walking, only the reserve is withdrawn" {
   expect withdrawals(Trip {}) == [(:sankt_orth, 150_00)]
 }
+
+test "the total is the sum of the bills and the fees" (trip: Trip) {
+  expect total_cost(trip) == budget_for(trip).visits.sum(visit => visit.bill.total()) + trip.fees()
+}

@@ -17,9 +17,7 @@ pub fn saving_at(walker: Walker, place: Place) -> Int {
 }
 
 pub fn advise(walker: Walker, places: [Place]) -> Advice {
-  spec as_guest = places.sum(place => walker.cost_at(place, false))
-  spec as_member = places.sum(place => walker.cost_at(place, true))
-  claim result.savings == as_guest - as_member
+  claim result.savings == walker.cost(places, false) - walker.cost(places, true)
   claim result.fee == walker.band().fee
 
   savings = places.sum(place => saving_at(walker, place))

@@ -40,6 +40,14 @@ pub fn Walker.cost_at(self, place: Place, is_member: Bool) -> Int {
   order.cost(order.best_deal())
 }
 
+pub fn Walker.cost(self, places: [Place], is_member: Bool) -> Int {
+  places.sum(place => @cost_at(place, is_member))
+}
+
+pub fn Walker.cost_with_fee(self, places: [Place]) -> Int {
+  @cost(places, @is_member()) + @fee_due()
+}
+
 // A charge is the guest's price for the walker's age, less a discount. There's a discount exactly
 // when this walker is a member, and the item is eligible and wasn't free anyway.
 pub spec fn is_fair(charge: Charge, walker: Walker, place: Place) -> Bool {
