@@ -1,3 +1,5 @@
+import ./views/family { Family }
+import ./views/toolbar { Toolbar }
 import ./views/panorama { Panorama }
 import ./views/totals { Totals }
 
@@ -9,10 +11,12 @@ view Page() {
         "Most huts on the Gamsgrat Trail take only cash. Plan your days, and see how much to carry."
       </p>
     </hgroup>
+    <Toolbar/>
   </header>
   <main class="measure">
     <Panorama/>
     <Totals/>
+    <Family/>
   </main>
   <footer class="measure muted">
     "The trail, its club and its prices are made up. Your plan is saved in this browser, and goes nowhere else."

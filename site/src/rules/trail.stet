@@ -66,3 +66,8 @@ pub fn Section.places_on(self, day: Int) -> List<Place> {
 
 // Where a day's walk ends. Day 0 ends where the first day begins.
 pub fn Section.end_of(self, day: Int) -> Place { @places_on(day).last() else @start }
+
+// If the finish would no longer be ahead, the walk goes on to the end of the trail.
+pub fn Section.starting_at(self, start: Place) -> Section {
+  Section { start, finish: if Int(start) < Int(@finish) { @finish } else { whole_trail.finish } }
+}

@@ -1,6 +1,9 @@
 // Everything that the family has decided. The page saves this, and works out all the rest.
 import json { Json }
 import time
+import unicode
+import ./picks { Picks }
+import ./prices { Age, Item }
 import ./trail { Place, Section, whole_trail }
 import ./walker { Walker }
 
@@ -35,3 +38,20 @@ pub fn Trip.can_withdraw(self, place: Place) -> Bool {
 
 // The fees are paid to the club before the walk, so they never come out of the cash.
 pub fn Trip.fees(self) -> Int { @walkers.sum(walker => walker.fee_due()) }
+
+pub fn Trip.date_of(self, day: Int) -> time.Date? { (try @first_day).plus_days(day - 1) }
+
+// Bills tell people apart by name, so no two may share one.
+pub fn Trip.is_name_taken(self, name: Str, except_id: Int?) -> Bool {
+  wanted = unicode.name_key(name)
+  @walkers.any(walker => walker.id != except_id and unicode.name_key(walker.name) == wanted)
+}
+
+pub fn Trip.add_walker(edit self, name: Str, age: Age, items: [Item]) {
+  id = (@walkers.map(walker => walker.id).max() else 0) + 1
+  @walkers.push(Walker { id, name, age, picks: Picks.everywhere(items) })
+}
+
+pub fn Trip.change_walker(edit self, id: Int, change: fn(edit Walker)) {
+  if edit @walkers.first_where(walker => walker.id == id) is some(walker) { change(edit walker) }
+}

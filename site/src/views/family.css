@@ -1,0 +1,1 @@
+.who { flex: 1; min-width: 0; overflow-wrap: anywhere }

@@ -1,0 +1,87 @@
+import test_tabs { BrowserTab, css, open_tab }
+import ../helpers { adas_trip, open_trip, totals }
+
+with test_tabs
+
+fn fill_in(tab: BrowserTab, name: Str, age: Str) {
+  tab.type("Name", name)
+  tab.type("Age during the walk", age)
+}
+
+fn names(tab: BrowserTab) -> List<Text> { tab.texts(css(".walkers strong")) }
+
+test "a new walker gets the usual picks at their own rate, and is saved" {
+  tab = open_trip(adas_trip())
+  tab.type("From", "Mariabrunn")
+  tab.click("Add a walker")
+  fill_in(tab, " Ben ", "10")
+  tab.click("Save")
+  tab.reload()
+  expect names(tab) == ["Ada", "Ben"]
+
+  // His bunk is 15.40, soup 4.60, Käsespätzle 11.60, breakfast 10.80 and the cable car 11.00.
+  expect tab.texts(css(".walkers .number")) == ["€33.30", "€53.40"]
+  expect totals(tab)[0] == "€86.70"
+}
+
+test "a name that's blank or taken, or a bad age, adds nobody" {
+  tab = open_trip(adas_trip())
+  tab.click("Add a walker")
+  fill_in(tab, "  ", "10")
+  expect tab.is_disabled("Save")
+  fill_in(tab, "ADA", "10")
+  expect tab.is_disabled("Save") and tab.is_visible("Somebody already has that name.")
+  fill_in(tab, "Ben", each("", "-1", "121", "ten"))
+  tab.click("Save")
+  tab.click("Cancel")
+  expect names(tab) == ["Ada"]
+  tab.click("Add a walker")
+  expect tab.value("Name") == ""
+}
+
+test "changing an age changes the rate" {
+  tab = open_trip(adas_trip())
+  tab.click("Edit Ada")
+  tab.type("Age during the walk", "5")
+  tab.click("Save")
+  expect tab.is_visible("Age 5, small child rate") and totals(tab)[0] == "€0.00"
+}
+
+test "a start beyond the finish moves the finish" {
+  tab = open_trip(adas_trip())
+  tab.type("To", "Obertann")
+  expect tab.is_visible("38 km in 3 days, with cash needed for 1 of 3 nights.")
+  tab.type("From", "Obertann")
+  expect tab.value("To") == "bad_auen"
+  expect tab.is_visible("62 km in 5 days, with cash needed for 4 of 4 nights.")
+}
+
+test "removing a walker can be undone and redone" {
+  tab = open_trip(adas_trip())
+  tab.click("Remove Ada")
+  expect tab.is_visible("Nobody yet. Add the first walker, and the bills will follow.")
+  tab.click("Undo")
+  expect names(tab) == ["Ada"] and tab.is_disabled("Undo")
+  tab.click("Redo")
+  expect names(tab).is_empty()
+}
+
+test "starting over asks first" {
+  tab = open_tab("/")
+  tab.click("Start over")
+  tab.press("escape")
+  expect names(tab).size == 4
+  tab.click("Start over")
+  tab.click("Empty the plan")
+  expect names(tab).is_empty()
+}
+
+test "two tabs keep each other's changes, and neither can undo the other's" {
+  (first, second) = (open_tab("/"), open_tab("/"))
+  first.click("Remove Anna")
+  second.click("Edit Mia")
+  first.click("Remove Jonas")
+  second.type("Name", "Maria")
+  second.click("Save")
+  expect names(first) == ["Maria", "Felix"] and first.is_disabled("Undo")
+}
