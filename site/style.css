@@ -18,7 +18,7 @@ html, body { background: var(--paper) }
 /* Centers a band of the page, and keeps it to a readable width. */
 .measure { max-width: 76rem; margin-inline: auto; padding-inline: clamp(0.75rem, 3vw, 1.5rem) }
 
-h2 { font-size: 1.35rem }
+h2 { font: 700 1.45rem/1.15 var(--font-heading) }
 
 /* A wide column and a narrow one, which goes below it on a small screen. */
 .with-aside { display: grid; grid-template-columns: minmax(0, 1fr); gap: 1.25rem; align-items: start }

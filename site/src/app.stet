@@ -1,4 +1,5 @@
-import ./views/family { Family }
+import widgets/toasts
+import ./views/screens { Screens }
 import ./views/toolbar { Toolbar }
 import ./views/panorama { Panorama }
 import ./views/totals { Totals }
@@ -16,9 +17,10 @@ view Page() {
   <main class="measure">
     <Panorama/>
     <Totals/>
-    <Family/>
+    <Screens/>
   </main>
   <footer class="measure muted">
     "The trail, its club and its prices are made up. Your plan is saved in this browser, and goes nowhere else."
   </footer>
+  <toasts.ToastList/>
 }

@@ -49,3 +49,15 @@ pub fn Picks.set(edit self, place: Place, item: Item, is_wanted: Bool) {
 pub proof fn everyone_has_one_bed(picks: Picks, place: Place) {
   claim if place.has_beds() { picks.wants(place, :bunk) != picks.wants(place, :room) }
 }
+
+// Repeats one night's picks at every other. It goes only by the items that both places sell, so a
+// hut with no showers doesn't cancel the rest, and a dish that's off a menu leaves nobody hungry.
+pub fn Picks.repeat_nightly(edit self, model: Place) {
+  wanted = @at(model)
+  for place in Place.all.filter(it => it.has_beds()) {
+    unavailable = wanted.filter(item => not sells(place, item)).map(item => item.slot)
+    for item in Item.all.filter(it => sells(model, it) and not unavailable.has(it.slot)) {
+      @set(place, item, wanted.has(item))
+    }
+  }
+}

@@ -24,3 +24,12 @@ test "what a place doesn't sell can't be picked there" {
   expect picks.at(:steinkar) == [:bunk, :stew, :visitor_tax]
   expect picks.at(:adlerhorst) == [:room, :spaetzle, :shower, :visitor_tax]
 }
+
+test "repeating a night leaves alone what one of the two places doesn't sell" {
+  var picks = Picks.everywhere([:soup, :goulash, :shower])
+  picks.set(:steinkar, :stew, true)
+  picks.set(:steinkar, :soup, false)
+  picks.repeat_nightly(:steinkar)
+  expect picks.at(:eissee) == [:bunk, :stew, :shower, :visitor_tax]
+  expect picks.at(:adlerhorst) == [:bunk, :goulash, :shower, :visitor_tax]
+}

@@ -1,0 +1,21 @@
+.day-tabs { gap: 0.4rem; margin-bottom: 1.25rem; border: 0; box-shadow: none }
+
+.day-tabs :global([role="tab"]) {
+  display: grid;
+  flex: 1 0 7rem;
+  gap: 0;
+  height: auto;
+  padding: 0.5rem;
+  border: 1px solid var(--border);
+  border-radius: var(--radius);
+  background: var(--card);
+  line-height: 1.3;
+}
+
+.day-tabs :global([role="tab"][aria-selected="true"]) {
+  background: var(--foreground);
+  color: var(--background);
+  box-shadow: none;
+}
+
+.day-tabs small { color: inherit; font-weight: 400 }

@@ -1,0 +1,34 @@
+// One day at a time, with what can be picked along the way.
+import widgets/tabs
+import ../state
+import ./labels { day_label }
+import ./menu { Menu }
+
+var chosen_day = 1
+
+// The walk may have been shortened since a day was chosen.
+live day = min(@chosen_day, state.trip.section.day_count())
+
+pub view Days() {
+  live section = state.trip.section
+
+  <tabs.Tabs
+    id="days"
+    class="day-tabs"
+    aria-label="Day"
+    items={List.filled_by(@section.day_count(), i => i + 1)}
+    selected={@day}
+    on.select={@chosen_day = value}
+  >
+    view label(number) {
+      <strong>{day_label(state.trip, number)}</strong>
+      " "
+      <small>{@section.end_of(number).title}</small>
+    }
+  </tabs.Tabs>
+  <tabs.Panel id="days" class="with-aside">
+    <div class="stack">
+      for place in @section.places_on(@day) { <Menu place={place}/> }
+    </div>
+  </tabs.Panel>
+}

@@ -1,0 +1,68 @@
+import test_tabs { BrowserTab, css, open_tab }
+import ../helpers { adas_trip, open_trip, totals }
+
+with test_tabs
+
+fn is_picked(tab: BrowserTab, label: Str) -> Bool { tab.attribute(label, "aria-pressed") == "true" }
+
+test "a pick shows its price, and adds it to the cash only where cards aren't taken" {
+  tab = open_trip(adas_trip())
+  tab.click("Days")
+  tab.click("Cable car for Ada at Sonnbahn")
+  expect totals(tab)[..2] == ["€252.90", "€163.70"]
+  tab.click("Brettljause for Ada at Zirbenalm")
+  expect totals(tab)[..2] == ["€264.90", "€175.70"]
+  expect tab.texts(css(".pick[aria-pressed=true] small")) == ["€24.00", "€12.00", "€29.40"]
+  tab.click("Brettljause for Ada at Zirbenalm")
+  expect totals(tab)[..2] == ["€252.90", "€163.70"]
+}
+
+test "a room replaces the bunk, and nobody is left without a bed" {
+  tab = open_trip(adas_trip())
+  tab.click("Days")
+  (bunk, room) = ("Bunk for Ada at Gamsblick Hut", "Bed in a room for Ada at Gamsblick Hut")
+  tab.click(room)
+  expect not is_picked(tab, bunk) and totals(tab)[0] == "€243.60"
+  tab.click(room)
+  tab.click(bunk)
+  expect is_picked(tab, bunk) and totals(tab)[0] == "€228.90"
+}
+
+test "one button picks for everyone, and then for nobody" {
+  tab = open_tab("/")
+  tab.click("Days")
+  tab.click("All: Goulash at Gamsblick Hut")
+  expect is_picked(tab, "Goulash for Felix at Gamsblick Hut")
+  expect not is_picked(tab, "Climber's stew for Anna at Gamsblick Hut")
+  tab.click("None: Goulash at Gamsblick Hut")
+  expect not is_picked(tab, "Goulash for Jonas at Gamsblick Hut")
+}
+
+test "one night's picks can be used every night" {
+  tab = open_trip(adas_trip())
+  tab.click("Days")
+  tab.click("Hot shower for Ada at Gamsblick Hut")
+  tab.click("Use these picks every night")
+
+  // The showers are 4.20, 4.60, 4.00, 4.40, 3.60 and 4.40, and Steinkar Hut has none.
+  expect totals(tab)[0] == "€254.10"
+}
+
+test "shortening the walk moves to its last day" {
+  tab = open_trip(adas_trip())
+  tab.click("Days")
+  tab.click("Day 8 Bad Auen")
+  tab.click("Family")
+  tab.type("To", "Obertann")
+  tab.type("First day (optional)", "2027-07-30")
+  tab.click("Days")
+  expect tab.texts(css(".menu h2")) == ["Moosalm", "Obertann"]
+  expect tab.texts(css(".day-tabs strong")) == ["Day 1 · Jul 30", "Day 2 · Jul 31", "Day 3 · Aug 1"]
+}
+
+test "with nobody walking, the page says what to do" {
+  tab = open_trip(adas_trip())
+  tab.click("Remove Ada")
+  tab.click("Days")
+  expect tab.is_visible("Nobody is walking yet. Add somebody under Family.")
+}

@@ -1,0 +1,21 @@
+// Small labels that several screens share.
+import icons { Icon }
+import locale
+import ../rules/trip { Trip }
+
+pub view Payment(is_cash_only: Bool) {
+  if is_cash_only {
+    <span class="badge warning"><Icon name={icons.banknote}/>"Cash only"</span>
+  } else {
+    <span class="badge"><Icon name={icons.credit_card}/>"Card"</span>
+  }
+}
+
+pub fn day_label(trip: Trip, day: Int) -> Text {
+  date = trip.date_of(day) else return "Day {day}"
+  "Day {day} · {locale.date(date, :month_and_day)}"
+}
+
+pub fn day_route(trip: Trip, day: Int) -> Text {
+  "{trip.section.end_of(day - 1).title} → {trip.section.end_of(day).title}"
+}

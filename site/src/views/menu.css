@@ -1,0 +1,52 @@
+header { align-items: start }
+
+h3 {
+  margin-block: 1rem 0.3rem;
+  padding-top: 0.7rem;
+  border-top: 1px solid var(--border);
+  color: var(--muted-foreground);
+  font: 600 0.72rem var(--font-sans);
+  letter-spacing: 0.06em;
+  text-transform: uppercase;
+}
+
+.item {
+  display: grid;
+  grid-template-columns: 8rem minmax(0, 1fr) 3.2rem;
+  gap: 0.2rem 0.5rem;
+  align-items: center;
+  padding-block: 0.2rem;
+}
+
+.item-title { line-height: 1.2 }
+.item-title small { display: block; color: var(--primary-text); font-size: 0.72rem }
+.picks { display: grid; grid-template-columns: repeat(auto-fill, minmax(7.5rem, 1fr)); gap: 0.35rem }
+
+.pick {
+  display: flex;
+  gap: 0.4rem;
+  align-items: center;
+  justify-content: space-between;
+  min-height: 2.1rem;
+  padding: 0 0.7rem;
+  border: 1px dashed var(--input);
+  border-radius: 2rem;
+  color: var(--muted-foreground);
+}
+
+.pick:hover { border-style: solid; background: var(--muted) }
+.pick span { overflow: hidden; text-overflow: ellipsis; white-space: nowrap }
+.pick small { flex: none; color: inherit; font-variant-numeric: tabular-nums }
+
+.pick[aria-pressed="true"] {
+  border: 1px solid var(--primary);
+  background: var(--primary);
+  color: var(--primary-foreground);
+}
+
+.repeat { margin-top: 1rem }
+
+@media (max-width: 44rem) {
+  .item { grid-template-columns: 1fr auto }
+  .picks { grid-area: 2 / 1 / 3 / 3 }
+}

@@ -1,0 +1,119 @@
+// What one place sells, with a button for each walker to pick it.
+import icons { Icon }
+import widgets/toasts
+import ../rules/meals { covers }
+import ../rules/money { euros }
+import ../rules/prices { Item, Slot, discount_percent, price, sells }
+import ../rules/trail { Place }
+import ../rules/walker { Walker }
+import ../state
+import ./labels { Payment }
+
+table Heading | text: Str {
+  ride        | "Ride, or walk for free"
+  lunch       | "Lunch (one dish each)"
+  bed         | "Bed"
+  dinner      | "Dinner (one main dish each)"
+  morning     | "Next morning"
+  comforts    | "Comforts"
+}
+
+// Packages and the tax have no heading, since nobody picks them.
+table heading_for(slot: Slot) -> Heading? {
+  :ride                      => :ride
+  :lunch                     => :lunch
+  :bed                       => :bed
+  :soup or :main or :dessert => :dinner
+  :breakfast or :picnic      => :morning
+  :drink or :shower          => :comforts
+  :board or :tax             => none
+}
+
+fn repeat_nightly(place: Place) {
+  state.change(trip => {
+    for edit walker in trip.walkers { walker.picks.repeat_nightly(place) }
+  })
+
+  toasts.show("Every night now matches {place.title}, as far as the menus allow.")
+}
+
+pub view Menu(place: Place) {
+  <section class="card menu" aria-label={place.title}>
+    <header class="row">
+      <hgroup>
+        <h2>{place.title}</h2>
+        <p>"{place.kind.label} at {place.meters.with_commas()} m"</p>
+      </hgroup>
+      <div class="row end">
+        if place.is_club { <span class="badge success">"Club rates"</span> }
+        <Payment is_cash_only={state.trip.is_cash_only(place)}/>
+      </div>
+    </header>
+    for heading in Heading.all {
+      items = Item.all.filter(item => sells(place, item) and heading_for(item.slot) == heading)
+      if items.is_empty() { continue }
+      <h3>{heading.text}</h3>
+      for item in items { <ItemRow place={place} item={item}/> }
+    }
+    if place.has_beds() {
+      <button class="repeat" on.click={repeat_nightly(place)}>
+        <Icon name={icons.repeat}/>"Use these picks every night"
+      </button>
+    }
+  </section>
+}
+
+view ItemRow(place: Place, item: Item) {
+  live everyone_wants = state.trip.walkers.all(walker => walker.picks.wants(place, item))
+
+  // Bunks can't be turned down. They can only be swapped for a room.
+  live clears = @everyone_wants and item != :bunk
+  live word = if @clears { "None" } else { "All" }
+
+  fn set_for_everyone(is_wanted: Bool) {
+    state.change(trip => {
+      for edit walker in trip.walkers { walker.picks.set(place, item, is_wanted) }
+    })
+  }
+
+  <div class="item">
+    <div class="item-title">
+      {item.title}
+      if discount_percent(place, item) > 0 { <small>"{item.club_off}% off for members"</small> }
+    </div>
+    <div class="picks">
+      for walker in state.trip.walkers { <Pick place={place} item={item} walker={walker}/> }
+    </div>
+    <button
+      class="ghost small"
+      aria-label="{@word}: {item.title} at {place.title}"
+      disabled={@everyone_wants and not @clears}
+      on.click={set_for_everyone(not @clears)}
+    >
+      {@word}
+    </button>
+  </div>
+}
+
+view Pick(place: Place, item: Item, walker: Walker) {
+  live is_wanted = walker.picks.wants(place, item)
+  live is_in_package =
+    @is_wanted and covers(walker.order(place, walker.is_member()).best_deal(), item.slot)
+
+  fn set(is_on: Bool) {
+    state.change(trip => trip.change_walker(walker.id, it => it.picks.set(place, item, is_on)))
+  }
+
+  <button
+    class="plain pick"
+    aria-label="{item.title} for {walker.name} at {place.title}"
+    aria-describedby="price-{place.name}-{item.name}-{walker.id}"
+    aria-pressed={@is_wanted}
+    on.click={set(not @is_wanted)}
+  >
+    <span>{walker.name}</span>
+    <small id="price-{place.name}-{item.name}-{walker.id}">
+      if @is_in_package { "package" } else { {euros(price(place, item, walker.rate()))} }
+    </small>
+  </button>
+}
