@@ -19,3 +19,8 @@
 }
 
 .day-tabs small { color: inherit; font-weight: 400 }
+
+/* The bill stays in sight while the picks beside it change. */
+@media screen and (min-width: 60rem) {
+  aside { position: sticky; top: 3.75rem; max-height: calc(100dvh - 4.25rem); overflow-y: auto }
+}

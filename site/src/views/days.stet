@@ -3,6 +3,7 @@ import widgets/tabs
 import ../state
 import ./labels { day_label }
 import ./menu { Menu }
+import ./receipt { Receipt }
 
 var chosen_day = 1
 
@@ -30,5 +31,6 @@ pub view Days() {
     <div class="stack">
       for place in @section.places_on(@day) { <Menu place={place}/> }
     </div>
+    <aside><Receipt number={@day}/></aside>
   </tabs.Panel>
 }
