@@ -3,6 +3,7 @@ import widgets/tabs
 import ../state
 import ./labels { day_label }
 import ./menu { Menu }
+import ./packages { Packages }
 import ./receipt { Receipt }
 
 var chosen_day = 1
@@ -29,7 +30,10 @@ pub view Days() {
   </tabs.Tabs>
   <tabs.Panel id="days" class="with-aside">
     <div class="stack">
-      for place in @section.places_on(@day) { <Menu place={place}/> }
+      for place in @section.places_on(@day) {
+        <Menu place={place}/>
+        if place.has_beds() { <Packages place={place}/> }
+      }
     </div>
     <aside><Receipt number={@day}/></aside>
   </tabs.Panel>
