@@ -2,13 +2,11 @@
 import json { Json }
 import time
 import unicode
+import ./money { Amount }
 import ./picks { Picks }
 import ./prices { Age, Item }
 import ./trail { Place, Section, whole_trail }
 import ./walker { Walker }
-
-// An amount that somebody typed, in cents. The limit keeps every total far from overflowing.
-pub type Amount = Int where 0 <= it <= 100_000_00
 
 // `limit` is the most that the family's cards can take from one machine.
 pub data Wallet { in_pocket: Amount = 0, reserve: Amount = 150_00, limit: Amount = 1000_00 }
@@ -54,4 +52,9 @@ pub fn Trip.add_walker(edit self, name: Str, age: Age, items: [Item]) {
 
 pub fn Trip.change_walker(edit self, id: Int, change: fn(edit Walker)) {
   if edit @walkers.first_where(walker => walker.id == id) is some(walker) { change(edit walker) }
+}
+
+pub fn Trip.add_extra(edit self, place: Place, title: Str, amount: Amount) {
+  id = (@extras.map(extra => extra.id).max() else 0) + 1
+  @extras.push(Extra { id, place, title, amount })
 }

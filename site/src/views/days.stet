@@ -1,6 +1,7 @@
 // One day at a time, with what can be picked along the way.
 import widgets/tabs
 import ../state
+import ./extras { Extras }
 import ./labels { day_label }
 import ./menu { Menu }
 import ./packages { Packages }
@@ -34,6 +35,7 @@ pub view Days() {
         <Menu place={place}/>
         if place.has_beds() { <Packages place={place}/> }
       }
+      <Extras key={@section.end_of(@day)} places={@section.places_on(@day)}/>
     </div>
     <aside><Receipt number={@day}/></aside>
   </tabs.Panel>

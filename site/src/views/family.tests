@@ -31,8 +31,11 @@ test "a name that's blank or taken, or a bad age, adds nobody" {
   expect tab.is_disabled("Save")
   fill_in(tab, "ADA", "10")
   expect tab.is_disabled("Save") and tab.is_visible("Somebody already has that name.")
-  fill_in(tab, "Ben", each("", "-1", "121", "ten"))
-  tab.click("Save")
+  for age in ["", "-1", "121", "ten"] {
+    fill_in(tab, "Ben", age)
+    tab.click("Save")
+  }
+
   tab.click("Cancel")
   expect names(tab) == ["Ada"]
   tab.click("Add a walker")

@@ -1,0 +1,42 @@
+import test_tabs { css }
+import ../helpers { adas_trip, open_trip, totals }
+
+with test_tabs
+
+test "an extra at a cash-only place raises the withdrawal, until it's removed" {
+  tab = open_trip(adas_trip())
+  tab.click("Days")
+  tab.type("What", "Cheese")
+  tab.type("Where", "Zirbenalm")
+  tab.type("Euros", "18.25")
+  tab.press("enter")
+  tab.press("enter")
+  expect totals(tab)[..3] == ["€247.15", "€181.95", "€230"]
+  expect tab.texts(css(".receipt .entry"))[..3]
+    == ["Withdraw in St. Orth €100.00", "Zirbenalm Cash only €18.25", "Cheese €18.25"]
+  tab.click("Remove Cheese")
+  expect totals(tab)[0] == "€228.90"
+}
+
+test "an amount that isn't money adds nothing" {
+  tab = open_trip(adas_trip())
+  tab.click("Days")
+  tab.type("What", "Cheese")
+  for amount in ["", "-5", "lots", "100001"] {
+    tab.type("Euros", amount)
+    tab.click("Add")
+    expect tab.count(css(".extras li")) == 0
+  }
+}
+
+test "a half-filled form doesn't carry its place into another day" {
+  tab = open_trip(adas_trip())
+  tab.click("Days")
+  tab.type("Where", "Zirbenalm")
+  tab.click("Day 2 Eissee Hut")
+  tab.type("What", "Map")
+  tab.type("Euros", "9")
+  tab.click("Add")
+  expect tab.texts(css(".extras li small")) == ["Eissee Hut"]
+  expect totals(tab)[..2] == ["€237.90", "€163.70"]
+}
