@@ -1,7 +1,8 @@
 // Whether joining the club would pay for itself on this walk.
 import ./money { Cents }
 import ./trail { Place }
-import ./walker { Walker }
+import ./trip { Trip }
+import ./walker { Membership, Walker }
 
 pub type Advice {
   pub readonly savings: Int,
@@ -23,4 +24,19 @@ pub fn advise(walker: Walker, places: [Place]) -> Advice {
   savings = places.sum(place => saving_at(walker, place))
   fee = walker.band().fee
   Advice { savings, fee, is_recommended: savings > fee }
+}
+
+// What a walker who takes the advice would be. Nobody who's already a member is asked to leave.
+pub fn advised_membership(walker: Walker, places: [Place]) -> Membership {
+  spec savings = walker.cost(places, false) - walker.cost(places, true)
+  claim (result == :member) == (walker.membership == :member)
+  claim result == :member or (result == :joining) == (savings > walker.band().fee)
+
+  if walker.membership == :member { return :member }
+  if advise(walker, places).is_recommended { :joining } else { :guest }
+}
+
+pub fn follow_advice(edit trip: Trip) {
+  places = trip.section.places()
+  for edit walker in trip.walkers { walker.membership = advised_membership(walker, places) }
 }

@@ -3,10 +3,12 @@ import widgets/tabs
 import ../state
 import ./days { Days }
 import ./family { Family }
+import ./membership { Club }
 
 table Screen | title: Str | needs_walkers: Bool {
   family     | "Family"   | false
   days       | "Days"     | true
+  club       | "Club"     | true
 }
 
 var screen = Screen.family
@@ -30,6 +32,7 @@ pub view Screens() {
         match @screen {
           :family => <Family/>
           :days => <Days/>
+          :club => <Club/>
         }
       }
     </tabs.Panel>

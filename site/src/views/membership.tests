@@ -1,0 +1,51 @@
+import test_tabs { css }
+import ../helpers { adas_trip, open_trip, totals }
+import ../rules/trail { Section }
+import ../rules/trip { Trip }
+
+with test_tabs
+
+// Ben's four stews at club huts save 13.80 more than Ada's bunks alone do.
+fn with_ben() -> Trip {
+  var trip = adas_trip()
+  trip.add_walker("Ben", 30, [:stew])
+  trip
+}
+
+test "each walker's savings are set against their fee" {
+  tab = open_trip(with_ben())
+  tab.click("Club")
+  expect tab.texts(css(".joiners")) == ["Joining the club pays for Ben"]
+  expect tab.texts(css(".verdict")) == ["Don't join: €11.30 short", "Join: €2.50 ahead"]
+  expect tab.texts(css(".bar p"))
+    == ["Savings €63.70", "Adult fee €75.00", "Savings €77.50", "Adult fee €75.00"]
+  expect tab.texts(css(".savings li"))[..4]
+    == ["Gamsblick Hut €14.70", "Eissee Hut €16.10", "Steinkar Hut €17.50", "Dreiseen Hut €15.40"]
+  expect (tab.attribute(css(".pays .fee div"), "style") else "").contains("96%")
+}
+
+test "following the advice saves what the button says" {
+  tab = open_trip(with_ben())
+  expect totals(tab)[0] == "€535.20"
+  tab.click("Club")
+  tab.click("Ada: Will join")
+  expect totals(tab)[0] == "€546.50"
+  tab.click("Follow the advice, and save €13.80")
+  expect totals(tab)[0] == "€532.70" and tab.is_disabled("Your plan follows the advice")
+  expect tab.texts(css(".segmented [aria-pressed=true]")) == ["Guest", "Will join"]
+}
+
+test "somebody who's already a member pays no fee, and isn't told to join" {
+  tab = open_trip(with_ben())
+  tab.click("Club")
+  tab.click("Ben: Already in")
+  expect totals(tab)[0] == "€457.70"
+  expect tab.texts(css(".verdict"))[1] == "A member, saving €77.50"
+  expect tab.texts(css(".joiners")) == ["Nobody would gain by joining the club"]
+}
+
+test "only the huts that are walked to count" {
+  tab = open_trip(Trip { ..with_ben(), section: Section { start: :mariabrunn, finish: :bad_auen } })
+  tab.click("Club")
+  expect tab.texts(css(".verdict")) == ["Don't join: €59.60 short", "Don't join: €56.30 short"]
+}
