@@ -4,11 +4,13 @@ import ../state
 import ./days { Days }
 import ./family { Family }
 import ./membership { Club }
+import ./withdrawals { Withdrawals }
 
 table Screen | title: Str | needs_walkers: Bool {
   family     | "Family"   | false
   days       | "Days"     | true
   club       | "Club"     | true
+  cash       | "Cash"     | true
 }
 
 var screen = Screen.family
@@ -33,6 +35,7 @@ pub view Screens() {
           :family => <Family/>
           :days => <Days/>
           :club => <Club/>
+          :cash => <Withdrawals/>
         }
       }
     </tabs.Panel>

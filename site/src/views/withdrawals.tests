@@ -1,0 +1,65 @@
+import test_tabs { BrowserTab, css }
+import ../helpers { adas_trip, open_trip, totals }
+
+with test_tabs
+
+fn open_cash() -> BrowserTab {
+  tab = open_trip(adas_trip())
+  tab.click("Cash")
+  tab
+}
+
+fn enter(tab: BrowserTab, label: Str, text: Str) {
+  tab.type("{label} (€)", text)
+  tab.press("tab")
+}
+
+fn instructions(tab: BrowserTab) -> List<Text> { tab.texts(css(".instruction")) }
+
+test "each slip shows a sum that comes to its withdrawal" {
+  tab = open_cash()
+  expect tab.texts(css(".slip h3")) == ["St. Orth", "Obertann", "Mariabrunn"]
+  expect instructions(tab) == ["Withdraw €80", "Withdraw €70", "Withdraw €60"]
+  expect tab.texts(css(".slip dd")) == [
+    "€31.90", "€50.00", "€3.10", "−€5.00",
+    "€70.80", "€50.00", "€2.30", "−€53.10",
+    "€61.00", "€50.00", "€1.30", "−€52.30",
+  ]
+}
+
+test "the reserve is withdrawn once, and cash in the pocket is used first" {
+  tab = open_cash()
+  enter(tab, "Emergency reserve", "250")
+  expect instructions(tab) == ["Withdraw €280", "Withdraw €70", "Withdraw €60"]
+  enter(tab, "Already in your pocket", "305")
+  expect instructions(tab) == ["Withdraw nothing", "Withdraw €50", "Withdraw €60"]
+}
+
+test "a low limit means bringing cash from home, which every screen says" {
+  tab = open_cash()
+  expect tab.count(css(".from-home")) == 0
+  enter(tab, "Your cards' limit at one machine", "55")
+  expect instructions(tab) == ["Withdraw €50", "Withdraw €50", "Withdraw €50"]
+  expect tab.texts(css(".from-home strong")) == ["Bring €60 more from home."]
+  expect tab.is_visible("in 3 villages, and bring €60 more from home")
+  tab.click("Days")
+  expect tab.texts(css(".receipt .entry"))[0] == "Bring from home €60.00"
+}
+
+test "a broken machine and a broken reader both raise the withdrawal before them" {
+  tab = open_cash()
+  tab.click("In Obertann")
+  expect instructions(tab) == ["Withdraw €150", "No machine", "Withdraw €60"]
+  tab.click("In Obertann")
+  tab.click("At Eissee Hut")
+  expect instructions(tab) == ["Withdraw €120", "Withdraw €70", "Withdraw €60"]
+  expect totals(tab)[..2] == ["€228.90", "€198.40"]
+}
+
+test "a reserve that isn't money is turned down" {
+  tab = open_cash()
+  for text in ["", "-20", "plenty"] {
+    enter(tab, "Emergency reserve", text)
+    expect tab.value("Emergency reserve (€)") == "50.00" and instructions(tab)[0] == "Withdraw €80"
+  }
+}
