@@ -2,11 +2,12 @@
 import ../rules/money { Amount, TypedEuros }
 import ../rules/trail { Place }
 import ../state
+import ./ledger { Ledger }
 import ./slips { Slips }
 
 pub view Withdrawals() {
   <div class="with-aside">
-    <div class="stack"><Slips/></div>
+    <div class="stack"><Slips/><Ledger/></div>
     <div class="stack"><WalletFields/><Mishaps/></div>
   </div>
 }

@@ -63,3 +63,28 @@ test "a reserve that isn't money is turned down" {
     expect tab.value("Emergency reserve (€)") == "50.00" and instructions(tab)[0] == "Withdraw €80"
   }
 }
+
+test "the ledger follows the cash from stop to stop" {
+  expect open_cash().texts(css(".ledger td")).chunks(5).map(row => row.join("|")) == [
+    "1|St. Orth|+€80.00||€85.00",
+    "1|Gamsblick Hut||−€31.90|€53.10",
+    "3|Obertann|+€70.00||€123.10",
+    "4|Adlerhorst||−€33.30|€89.80",
+    "5|Steinkar Hut||−€37.50|€52.30",
+    "6|Mariabrunn|+€60.00|−€27.70|€84.60",
+    "7|Dreiseen Hut||−€33.30|€51.30",
+  ]
+}
+
+test "the ledger has room for every place on the trail" {
+  var trip = adas_trip()
+  for place in trip.section.places() {
+    trip.broken_readers.add(place)
+    trip.add_extra(place, "Postcard", 1_00)
+  }
+
+  tab = open_trip(trip)
+  tab.click("Cash")
+  expect tab.count(css(".ledger tbody tr")) == 18
+  expect tab.texts(css(".slip h3")).last() == "Bad Auen"
+}
