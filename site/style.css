@@ -26,3 +26,8 @@ h2 { font: 700 1.45rem/1.15 var(--font-heading) }
 @media (min-width: 60rem) {
   .with-aside { grid-template-columns: minmax(0, 1fr) 22rem }
 }
+
+@media print {
+  :root { --paper: #fff; font-size: 11.5px; print-color-adjust: exact }
+  .screen-only { display: none !important }
+}

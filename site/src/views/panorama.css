@@ -71,3 +71,7 @@ figcaption {
 .key.cash-only::before { background: #f5a524 }
 .key.in-hand::before { border-color: var(--cash); border-radius: 0; background: var(--cash-fill) }
 .key.reserve::before { border: 0; border-radius: 0; background: #b5483a }
+
+@media print {
+  svg { min-width: 0 }
+}

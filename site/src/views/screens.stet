@@ -4,6 +4,7 @@ import ../state
 import ./days { Days }
 import ./family { Family }
 import ./membership { Club }
+import ./printout { Printout }
 import ./withdrawals { Withdrawals }
 
 table Screen | title: Str | needs_walkers: Bool {
@@ -11,6 +12,7 @@ table Screen | title: Str | needs_walkers: Bool {
   days       | "Days"     | true
   club       | "Club"     | true
   cash       | "Cash"     | true
+  bills | "Bills" | true
 }
 
 var screen = Screen.family
@@ -19,7 +21,7 @@ pub view Screens() {
   <div>
     <tabs.Tabs
       id="screens"
-      class="screen-tabs"
+      class="screen-tabs screen-only"
       aria-label="Steps"
       items={Screen.all}
       selected={@screen}
@@ -36,6 +38,7 @@ pub view Screens() {
           :days => <Days/>
           :club => <Club/>
           :cash => <Withdrawals/>
+          :bills => <Printout/>
         }
       }
     </tabs.Panel>

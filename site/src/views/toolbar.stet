@@ -18,7 +18,7 @@ action start_over() {
 }
 
 pub view Toolbar() {
-  <div class="row">
+  <div class="row screen-only">
     <button class="ghost" disabled={not state.can_undo} on.click={state.undo_change()}>
       <Icon name={icons.undo_2}/>"Undo"
     </button>
