@@ -4,6 +4,7 @@ import ../state
 import ./days { Days }
 import ./family { Family }
 import ./membership { Club }
+import ./price_list { PriceList }
 import ./printout { Printout }
 import ./withdrawals { Withdrawals }
 
@@ -13,6 +14,7 @@ table Screen | title: Str | needs_walkers: Bool {
   club       | "Club"     | true
   cash       | "Cash"     | true
   bills | "Bills" | true
+  prices | "Prices" | false
 }
 
 var screen = Screen.family
@@ -39,6 +41,7 @@ pub view Screens() {
           :club => <Club/>
           :cash => <Withdrawals/>
           :bills => <Printout/>
+          :prices => <PriceList/>
         }
       }
     </tabs.Panel>

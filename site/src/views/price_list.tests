@@ -1,0 +1,18 @@
+import test_tabs { css, open_tab }
+
+test "the price list has each age's rate, and a member's only where there is one" with test_tabs {
+  tab = open_tab("/")
+  tab.click("Prices")
+  tab.type("Place", "Sonnbahn")
+  expect tab.texts(css(".price-list td")) == [
+    "Cable car",
+    "free",
+    "€12.00 members €9.60",
+    "€18.00 members €14.40",
+    "€24.00 members €19.20",
+    "€19.20 members €15.40",
+  ]
+  tab.type("Place", "Tannbahn")
+  expect tab.texts(css(".price-list td"))
+    == ["Cable car", "free", "€8.00", "€12.00", "€16.00", "€12.80"]
+}
