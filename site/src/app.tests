@@ -8,6 +8,7 @@ test "the totals are those worked out by hand" {
   tab = open_trip(adas_trip())
   expect totals(tab) == ["€228.90", "€163.70", "€210", "€123.10"]
   expect tab.is_visible("and €65.20 by card") and tab.is_visible("1 walker, 8 days")
+  expect tab.is_visible("€228.90 in all, €163.70 in cash")
 }
 
 test "the picture shows each withdrawal, and the cash stepping down to the reserve" {
@@ -26,4 +27,25 @@ test "an empty trip with no reserve shows zeros" {
   tab = open_trip(Trip { wallet: Wallet { reserve: 0 } })
   expect totals(tab) == ["€0.00", "€0.00", "€0", "€0.00"]
   expect tab.count(css("polygon.cash")) == 1
+}
+
+test "the buttons at the bottom lead through every day to the bills" {
+  tab = open_trip(adas_trip())
+  tab.type("From", "Mariabrunn")
+  tab.click("Pick beds and meals")
+  tab.click("On to day 2")
+  expect tab.texts(css(".receipt header p")) == ["Dreiseen Hut → Bad Auen"]
+  tab.click("See whose membership pays")
+  tab.click("Work out the cash")
+  tab.click("See the bills to print")
+  expect tab.is_visible("Print the plan") and tab.count(css(".next button")) == 0
+}
+
+test "a click on the picture opens that day" {
+  tab = open_trip(adas_trip())
+  tab.click(css(".marker text", text: "Steinkar Hut"))
+  expect tab.texts(css(".receipt h2")) == ["Day 5"]
+  tab.click(css(".day text", text: "Day 2"))
+  expect tab.texts(css(".receipt h2")) == ["Day 2"]
+    and tab.texts(css(".day.open text")) == ["Day 2"]
 }

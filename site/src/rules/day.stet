@@ -4,9 +4,8 @@ import ./trail { Section }
 
 pub data Day { visits: List<Visit> }
 
-// The village that the walk starts from belongs to the first day.
 pub fn day_in(budget: Budget, section: Section, number: Int) -> Day {
-  Day { visits: budget.visits.filter(visit => max(1, section.day_of(visit.bill.place)) == number) }
+  Day { visits: budget.visits.filter(visit => section.walking_day(visit.bill.place) == number) }
 }
 
 pub fn Day.total(self) -> Int { @visits.sum(visit => visit.bill.total()) }

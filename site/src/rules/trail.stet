@@ -60,6 +60,9 @@ pub fn Section.day_count(self) -> Int { @day_of(@finish) }
 
 pub fn Section.day_of(self, place: Place) -> Int { place.day - @start.day }
 
+// The same, except that the village at the start belongs to the first day.
+pub fn Section.walking_day(self, place: Place) -> Int { max(1, @day_of(place)) }
+
 pub fn Section.places_on(self, day: Int) -> List<Place> {
   @places().filter(place => @day_of(place) == day)
 }

@@ -1,5 +1,6 @@
 // One day at a time, with what can be picked along the way.
 import widgets/tabs
+import ../navigation
 import ../state
 import ./extras { Extras }
 import ./labels { day_label }
@@ -7,13 +8,9 @@ import ./menu { Menu }
 import ./packages { Packages }
 import ./receipt { Receipt }
 
-var chosen_day = 1
-
-// The walk may have been shortened since a day was chosen.
-live day = min(@chosen_day, state.trip.section.day_count())
-
 pub view Days() {
   live section = state.trip.section
+  live day = navigation.day
 
   <tabs.Tabs
     id="days"
@@ -21,7 +18,7 @@ pub view Days() {
     aria-label="Day"
     items={List.filled_by(@section.day_count(), i => i + 1)}
     selected={@day}
-    on.select={@chosen_day = value}
+    on.select={navigation.show_day(value)}
   >
     view label(number) {
       <strong>{day_label(state.trip, number)}</strong>

@@ -1,6 +1,6 @@
 // Every time that cash changes hands, with what's left afterward.
-import extra/data_table
 import fields
+import extra/data_table
 import ../rules/budget { Visit }
 import ../rules/money { euros }
 import ../rules/trail { Section }
@@ -11,7 +11,7 @@ Movement is fields.Fields
 
 fn movement(section: Section, visit: Visit) -> Movement {
   Movement {
-    day: max(1, section.day_of(visit.bill.place)),
+    day: section.walking_day(visit.bill.place),
     place: visit.bill.place.title,
     withdrawn: if visit.withdrawal > 0 { "+{euros(visit.withdrawal)}" } else { "" },
     paid: if visit.bill.cash_due() > 0 { euros(-visit.bill.cash_due()) } else { "" },
@@ -38,6 +38,11 @@ pub view Ledger() {
         "You set out with {euros(state.trip.wallet.in_pocket + state.budget.from_home)}, and no bill takes you below the {euros(state.trip.wallet.reserve)} reserve."
       </p>
     </hgroup>
-    <data_table.Table table={@table} label="Cash, stop by stop" cards={false} empty="No cash changes hands."/>
+    <data_table.Table
+      table={@table}
+      label="Cash, stop by stop"
+      cards={false}
+      empty="No cash changes hands."
+    />
   </section>
 }

@@ -40,6 +40,11 @@ svg {
   stroke-linejoin: round;
 }
 
+.day, .marker { cursor: pointer }
+.day rect { fill: #fff; opacity: 0 }
+.day:hover rect { opacity: 0.12 }
+.day.open rect { opacity: 0.25 }
+.day.open text { font-weight: 700 }
 .day path { stroke: #fff6 }
 .day text { fill: #fff }
 

@@ -1,4 +1,5 @@
 // The picture at the top of the page: the walk from the side, above the cash that's carried on it.
+import ../navigation
 import ../rules/budget { Budget }
 import ../rules/money { short_euros }
 import ../rules/trail { Place, Section }
@@ -18,8 +19,8 @@ pub view Panorama() {
         aria-label="The trail's heights, and the cash in hand along it"
       >
         <Landscape section={@section}/>
-        for place in [@section.start] + @section.places() { <Marker place={place}/> }
         for day in 1..=@section.day_count() { <DayLabel section={@section} day={day}/> }
+        for place in [@section.start] + @section.places() { <Marker place={place}/> }
         <CashChart section={@section} budget={state.budget} reserve={state.trip.wallet.reserve}/>
       </svg>
     </div>
@@ -61,6 +62,7 @@ view Landscape(section: Section) {
 view Marker(place: Place) {
   <g
     class="marker"
+    on.click={navigation.show_day(state.trip.section.walking_day(place))}
     class.cash-only={state.trip.is_cash_only(place)}
     transform="translate({x_at(state.trip.section, place.km)} {y_at(place.meters)})"
   >
@@ -80,7 +82,12 @@ view DayLabel(section: Section, day: Int) {
   live left = x_at(section, section.end_of(day - 1).km)
   live right = x_at(section, section.end_of(day).km)
 
-  <g class="day">
+  <g
+    class="day"
+    class.open={navigation.screen == :days and navigation.day == day}
+    on.click={navigation.show_day(day)}
+  >
+    <rect x={@left} width={@right - @left} height={ground_bottom + 24}/>
     <path d="M{@left} {ground_bottom + 4} v16 M{@right} {ground_bottom + 4} v16"/>
     <text x={(@left + @right) / 2} y={ground_bottom + 16}>"Day {day}"</text>
   </g>

@@ -1,4 +1,8 @@
-.screen-tabs { position: sticky; top: 0; z-index: 2; background: var(--paper) }
+.screen-bar { position: sticky; top: 0; z-index: 5; background: var(--paper) }
+.running { position: absolute; inset: 0.9rem 0 auto auto; margin: 0; color: var(--muted-foreground) }
+.running strong { color: var(--cash) }
+.next { margin-top: 1.25rem }
+.next button { background: var(--foreground); color: var(--background) }
 .screen-tabs :global([role="tab"]) { min-height: 3rem; font-size: 1.05rem; font-weight: 600 }
 
 /* A short screen would otherwise pull the page, and the tabs, out from under the pointer. */

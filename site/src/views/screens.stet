@@ -1,5 +1,9 @@
 // The steps of planning, each in a tab.
+import icons { Icon }
 import widgets/tabs
+import ../navigation { Screen }
+import ../rules/budget { total_cost }
+import ../rules/money { euros }
 import ../state
 import ./days { Days }
 import ./family { Family }
@@ -8,34 +12,15 @@ import ./price_list { PriceList }
 import ./printout { Printout }
 import ./withdrawals { Withdrawals }
 
-table Screen | title: Str | needs_walkers: Bool {
-  family     | "Family"   | false
-  days       | "Days"     | true
-  club       | "Club"     | true
-  cash       | "Cash"     | true
-  bills | "Bills" | true
-  prices | "Prices" | false
-}
-
-var screen = Screen.family
-
 pub view Screens() {
   <div>
-    <tabs.Tabs
-      id="screens"
-      class="screen-tabs screen-only"
-      aria-label="Steps"
-      items={Screen.all}
-      selected={@screen}
-      on.select={@screen = value}
-    >
-      view label(it) { {it.title} }
-    </tabs.Tabs>
+    <div id="top-of-screens"></div>
+    <ScreenTabs/>
     <tabs.Panel id="screens" class="screen">
-      if @screen.needs_walkers and state.trip.walkers.is_empty() {
+      if navigation.screen.needs_walkers and state.trip.walkers.is_empty() {
         <p class="empty">"Nobody is walking yet. Add somebody under Family."</p>
       } else {
-        match @screen {
+        match navigation.screen {
           :family => <Family/>
           :days => <Days/>
           :club => <Club/>
@@ -44,6 +29,40 @@ pub view Screens() {
           :prices => <PriceList/>
         }
       }
+      if not state.trip.walkers.is_empty() { <NextStep/> }
     </tabs.Panel>
+  </div>
+}
+
+// This stays at the top of the window, so it repeats the totals that scroll away.
+view ScreenTabs() {
+  <div class="screen-bar screen-only">
+    <tabs.Tabs
+      id="screens"
+      class="screen-tabs"
+      aria-label="Steps"
+      items={Screen.all}
+      selected={navigation.screen}
+      on.select={navigation.show(value)}
+    >
+      view label(it) { {it.title} }
+    </tabs.Tabs>
+    <p class="running wide-only">
+      "{euros(total_cost(state.trip))} in all, "
+      <strong>"{euros(state.budget.cash_spent())} in cash"</strong>
+    </p>
+  </div>
+}
+
+view NextStep() {
+  <div class="next screen-only">
+    if navigation.screen == :days and navigation.day < state.trip.section.day_count() {
+      <button on.click={navigation.show_day(navigation.day + 1)}>
+        "On to day {navigation.day + 1}"<Icon name={icons.arrow_right}/>
+      </button>
+    } else if Screen.all.get(Int(navigation.screen) + 1) is some(next)
+        and next.invitation is some(text) {
+      <button on.click={navigation.show(next)}>{text}<Icon name={icons.arrow_right}/></button>
+    }
   </div>
 }
