@@ -1,4 +1,4 @@
-import test_tabs { css }
+import test_tabs { css, open_tab }
 import ./helpers { adas_trip, open_trip, totals }
 import ./rules/trip { Trip, Wallet }
 
@@ -48,4 +48,33 @@ test "a click on the picture opens that day" {
   tab.click(css(".day text", text: "Day 2"))
   expect tab.texts(css(".receipt h2")) == ["Day 2"]
     and tab.texts(css(".day.open text")) == ["Day 2"]
+}
+
+test "every screen fits a phone, even with a long name" {
+  set_time_limit(120s)
+  var trip = adas_trip()
+  trip.add_walker("Wolfgangmaximiliansw", 70, [:goulash])
+  tab = open_trip(trip)
+  tab.resize(360, 800)
+  for screen in ["Family", "Days", "Club", "Bills", "Prices", "Cash"] {
+    tab.click(screen)
+    expect not tab.overflows_horizontally(css("html"))
+  }
+
+  last_column = tab.bounding_box(css(".ledger th:last-child"))
+  expect last_column.x + last_column.width < 360.0
+}
+
+test "a saved plan that can't be read gives way to the example" {
+  tab = open_tab("/")
+  tab.store(:local, "trip", `{"section":{"start":"bad_auen","finish":"obertann"}}`)
+  tab.reload()
+  expect tab.is_visible("This family is an example. Edit them to match yours, or press Start over.")
+}
+
+test "random use never breaks the page" {
+  set_time_limit(120s)
+  tab = open_trip(adas_trip())
+  tab.click(each("Family", "Days", "Cash"))
+  tab.run_random_steps(40)
 }

@@ -5,7 +5,7 @@ import unicode
 import widgets/dialog
 import ../rules/money { euros }
 import ../rules/prices { Age }
-import ../rules/sample { usual_items }
+import ../rules/sample { sample_trip, usual_items }
 import ../rules/trail { Section, villages, whole_trail }
 import ../rules/walker { Walker }
 import ../state
@@ -21,6 +21,11 @@ pub view Family() {
           <Icon name={icons.plus}/>"Add a walker"
         </button>
       </header>
+      if state.trip.walkers == sample_trip().walkers {
+        <p class="muted">
+          "This family is an example. Edit them to match yours, or press Start over."
+        </p>
+      }
       if state.trip.walkers.is_empty() {
         <p class="empty">"Nobody yet. Add the first walker, and the bills will follow."</p>
       }

@@ -5,7 +5,7 @@ hgroup { max-width: 46rem }
 section { --tone: var(--muted-foreground); display: flex; flex-direction: column; gap: 0.6rem }
 section.pays { --tone: var(--primary-text); border-color: var(--primary) }
 h3 { flex-wrap: nowrap; font-size: 1rem; overflow-wrap: anywhere }
-p { margin: 0 }
+section p { margin: 0 }
 .verdict { color: var(--tone); font: 700 1.25rem var(--font-heading) }
 
 .bar p, li { display: flex; justify-content: space-between; margin: 0; font-variant-numeric: tabular-nums }

@@ -15,28 +15,29 @@ h3 {
   grid-template-columns: 8rem minmax(0, 1fr) 3.2rem;
   gap: 0.2rem 0.5rem;
   align-items: center;
-  padding-block: 0.2rem;
+  padding-block: 0.3rem;
 }
 
 .item-title { line-height: 1.2 }
 .item-title small { display: block; color: var(--primary-text); font-size: 0.72rem }
-.picks { display: grid; grid-template-columns: repeat(auto-fill, minmax(7.5rem, 1fr)); gap: 0.35rem }
+.picks { display: grid; grid-template-columns: repeat(auto-fit, minmax(4.2rem, 1fr)); gap: 0.25rem }
 
 .pick {
   display: flex;
-  gap: 0.4rem;
+  flex-direction: column;
+  gap: 0;
   align-items: center;
-  justify-content: space-between;
-  min-height: 2.1rem;
-  padding: 0 0.7rem;
+  max-width: 10rem;
+  padding: 0.25rem 0.4rem;
   border: 1px dashed var(--input);
-  border-radius: 2rem;
+  border-radius: var(--radius);
   color: var(--muted-foreground);
+  line-height: 1.15;
 }
 
 .pick:hover { border-style: solid; background: var(--muted) }
-.pick span { overflow: hidden; text-overflow: ellipsis; white-space: nowrap }
-.pick small { flex: none; color: inherit; font-variant-numeric: tabular-nums }
+.pick span { max-width: 100%; overflow: hidden; text-overflow: ellipsis; white-space: nowrap }
+.pick small { color: inherit; font-size: 0.75rem; font-variant-numeric: tabular-nums }
 
 .pick[aria-pressed="true"] {
   border: 1px solid var(--primary);

@@ -27,7 +27,13 @@ svg {
 .summit { fill: var(--muted-foreground); font-size: 11px; font-style: italic }
 .cross { stroke: var(--muted-foreground); stroke-width: 1.3 }
 
-.marker :is(path, circle) { fill: #fff; stroke: #26302b; stroke-width: 1.4; stroke-linejoin: round }
+.marker :is(path, circle) {
+  fill: #fff;
+  stroke: light-dark(#26302b, #8d9a94);
+  stroke-width: 1.4;
+  stroke-linejoin: round;
+}
+
 .marker.cash-only :is(path, circle) { fill: #f5a524 }
 .marker .village { font-size: 14px }
 

@@ -29,6 +29,7 @@ pub view Panorama() {
       <span class="key">"Takes cards"</span>
       <span class="key in-hand">"Cash in hand"</span>
       <span class="key reserve">"Emergency reserve, {short_euros(state.trip.wallet.reserve)}"</span>
+      <span class="narrow-only screen-only">"Swipe for the rest →"</span>
     </figcaption>
   </figure>
 }
