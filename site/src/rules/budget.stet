@@ -20,7 +20,7 @@ pub fn budget_for(trip: Trip) -> Budget {
   spec places = trip.section.places()
 
   // No place's bill is left out.
-  claim visits.size == places.size + 1
+  claim visits.size == places.size + 1 and visits[0].bill.place == trip.section.start
   claim every i, place in places { visits[i + 1].bill == bill_at(trip, place) }
 
   // Each withdrawal can really be made.
@@ -44,7 +44,7 @@ pub fn budget_for(trip: Trip) -> Budget {
   plan = cash.plan(stops, trip.wallet.in_pocket, trip.wallet.reserve)
   var cash_left: Int = trip.wallet.in_pocket + plan.from_home, followed = List<Visit>()
   for i, bill in bills {
-    invariant followed.size == i
+    invariant followed.size == i and every done in 0..i { followed[done].bill == bills[done] }
     invariant cash_left
       == cash.cash_after(trip.wallet.in_pocket + plan.from_home, plan.withdrawals, stops, i)
     invariant cash_left
@@ -58,7 +58,12 @@ pub fn budget_for(trip: Trip) -> Budget {
 }
 
 fn bills_for(trip: Trip) -> List<Bill> {
-  [Bill { place: trip.section.start, is_cash_only: false }]
+  claim result.size == trip.section.places().size + 1 and result[0].place == trip.section.start
+  claim every i, place in trip.section.places() { result[i + 1] == bill_at(trip, place) }
+  claim every bill in result { bill.is_cash_only == trip.is_cash_only(bill.place) }
+
+  start = trip.section.start
+  [Bill { place: start, is_cash_only: trip.is_cash_only(start) }]
     + trip.section.places().map(place => bill_at(trip, place))
 }
 

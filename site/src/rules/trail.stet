@@ -53,6 +53,8 @@ pub const whole_trail = Section { start: :sankt_orth, finish: :bad_auen }
 // The places where something can be bought. The walk sets out in the morning, so the first
 // village isn't one of them.
 pub fn Section.places(self) -> List<Place> {
+  claim every place: Place { result.has(place) == (@start.km < place.km <= @finish.km) }
+
   Place.all.filter(place => Int(@start) < Int(place) <= Int(@finish))
 }
 
