@@ -10,10 +10,15 @@ pub view Extras(places: List<Place>) {
   var amount: TypedEuros? = none
   var place = places.last() else panic("every day ends somewhere")
 
+  // A new key gives a fresh field, which the browser doesn't yet mark as wrongly left empty.
+  var added_count = 0
+
   fn add() {
     typed = @amount else return
     state.change(trip => trip.add_extra(@place, unicode.trim(@title), typed.units))
     (@title, @amount) = ("", none)
+    @added_count += 1
+    Window.focus("extra-title")
   }
 
   fn remove(id: Int) {
@@ -39,14 +44,16 @@ pub view Extras(places: List<Place>) {
       }
     </ul>
     <form on.submit={add()}>
-      <label>"What" <input value={edit @title} maxlength="40"/></label>
+      <label>"What" <input id="extra-title" value={edit @title} maxlength="40"/></label>
       <label>
         "Where"
         <select value={edit @place}>
           for choice in places { <option value={choice.name}>{choice.title}</option> }
         </select>
       </label>
-      <label>"Euros" <input inputmode="decimal" required value={edit @amount}/></label>
+      <label>
+        "Euros" <input key={@added_count} inputmode="decimal" required value={edit @amount}/>
+      </label>
       <button disabled={unicode.trim(@title).is_empty()}>"Add"</button>
     </form>
   </section>

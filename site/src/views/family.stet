@@ -67,7 +67,7 @@ view WalkerRow(walker: Walker) {
 }
 
 // Changes a walker, or adds one if it's given none.
-view WalkerForm(walker: Walker?, on.close) {
+view WalkerForm(walker: read Walker?, on.close) {
   var name: Text = walker?.name else ""
   var age: Age? = walker?.age
   live trimmed: Text = unicode.trim(@name)

@@ -60,9 +60,11 @@ view Landscape(section: Section) {
   }
 }
 
+// A click on a marker or a day is only a shortcut. The keyboard reaches each day by its tab.
 view Marker(place: Place) {
   <g
     class="marker"
+    role="presentation"
     on.click={navigation.show_day(state.trip.section.walking_day(place))}
     class.cash-only={state.trip.is_cash_only(place)}
     transform="translate({x_at(state.trip.section, place.km)} {y_at(place.meters)})"
@@ -85,6 +87,7 @@ view DayLabel(section: Section, day: Int) {
 
   <g
     class="day"
+    role="presentation"
     class.open={navigation.screen == :days and navigation.day == day}
     on.click={navigation.show_day(day)}
   >
