@@ -34,7 +34,8 @@ These are **only tested:**
 
 - The price list itself: the age bands and rates, the size of each discount, what each place sells and what a package covers.
 - That the places come in walking order, and that a press of a button becomes the right pick on the right bill.
-- That the walk's total, which is added up by person, equals the bills and the fees. So is the grouping of bills into printed lines, days and villages.
+- That the walk's total, which is added up by person, equals the bills and the fees.
+- The grouping of bills into printed lines, days and villages.
 - That no note could be withdrawn later than the plan says.
 - All that the page draws and does. Page tests compare its figures with answers that were worked out by hand, and try its forms, Undo, two tabs at once, a phone and the print styles.
 

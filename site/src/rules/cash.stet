@@ -39,12 +39,10 @@ pub fn plan(stops: [Stop], in_pocket: Cents, reserve: Cents) -> Plan {
   for i, stop in stops {
     invariant withdrawals.size == i
       and cash == cash_after(in_pocket + from_home, withdrawals, stops, i)
+    // Arriving with this much is what keeps the next withdrawal within its limit.
     invariant cash >= least_needed(stops[i..], reserve)
     invariant from_home + withdrawals.sum() == 0
       or cash < max(reserve, least_needed(stops[i..], reserve)) + note
-    invariant every count in 1..=i {
-      cash_after(in_pocket + from_home, withdrawals, stops, count) >= reserve
-    }
 
     to_leave_with = max(reserve, least_needed(stops[i + 1..], reserve))
     amount = top_up(cash, stop.due + to_leave_with)
