@@ -39,6 +39,7 @@ pub fn plan(stops: [Stop], in_pocket: Cents, reserve: Cents) -> Plan {
   for i, stop in stops {
     invariant withdrawals.size == i
       and cash == cash_after(in_pocket + from_home, withdrawals, stops, i)
+
     // Arriving with this much is what keeps the next withdrawal within its limit.
     invariant cash >= least_needed(stops[i..], reserve)
     invariant from_home + withdrawals.sum() == 0

@@ -49,3 +49,13 @@ test "only the huts that are walked to count" {
   tab.click("Club")
   expect tab.texts(css(".verdict")) == ["Don't join: €59.60 short", "Don't join: €56.30 short"]
 }
+
+test "a member's rates show on their own picks and their own total alone" {
+  tab = open_trip(with_ben())
+  tab.click("Club")
+  tab.click("Ben: Will join")
+  tab.click("Family")
+  expect tab.texts(css(".walkers .number")) == ["€228.90", "€303.80"]
+  tab.click("Days")
+  expect tab.texts(css(".pick[aria-pressed=true] small")) == ["€29.40", "€14.70", "€9.40"]
+}

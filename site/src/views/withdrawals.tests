@@ -42,6 +42,7 @@ test "a low limit means bringing cash from home, which every screen says" {
   expect instructions(tab) == ["Withdraw €50", "Withdraw €50", "Withdraw €50"]
   expect tab.texts(css(".from-home strong")) == ["Bring €60 more from home."]
   expect tab.is_visible("in 3 villages, and bring €60 more from home")
+  expect tab.has_text(css(".ledger"), "You set out with €65.00,")
   tab.click("Days")
   expect tab.texts(css(".receipt .entry"))[0] == "Bring from home €60.00"
 }
@@ -54,6 +55,7 @@ test "a broken machine and a broken reader both raise the withdrawal before them
   tab.click("At Eissee Hut")
   expect instructions(tab) == ["Withdraw €120", "Withdraw €70", "Withdraw €60"]
   expect totals(tab)[..2] == ["€228.90", "€198.40"]
+  expect tab.texts(css(".marker.cash-only text")).has("Eissee Hut")
 }
 
 test "a reserve that isn't money is turned down" {
