@@ -2,7 +2,9 @@
 import ./bill { Bill, bill_at }
 import ./cash { Stop, note }
 import ./money { Cents }
-import ./trip { Trip }
+import ./trail { Place }
+import ./trip { Extra, Trip }
+import ./walker { part_of_total }
 
 pub data Visit { bill: Bill, withdrawal: Cents, cash_left: Int }
 
@@ -83,8 +85,16 @@ pub fn Budget.most_carried(self) -> Int {
   @visits.map(visit => visit.cash_before_paying()).max() else 0
 }
 
+pub spec fn extras_at(extras: [Extra], places: [Place]) -> Int {
+  extras.sum(extra => if places.has(extra.place) { extra.amount } else { 0 })
+}
+
 // Every bill, in cash or by card, and the fees of those who are joining.
 pub fn total_cost(trip: Trip) -> Int {
+  spec walked = trip.section.places()
+  claim result
+    == trip.walkers.sum(walker => part_of_total(walker, walked)) + extras_at(trip.extras, walked)
+
   places = trip.section.places()
   extras = trip.extras.filter(extra => places.has(extra.place))
   trip.walkers.sum(walker => walker.cost_with_fee(places)) + extras.sum(extra => extra.amount)

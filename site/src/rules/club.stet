@@ -1,5 +1,6 @@
 // Whether joining the club would pay for itself on this walk.
 import ./money { Cents }
+import ./prices { band_for }
 import ./trail { Place }
 import ./trip { Trip }
 import ./walker { Membership, Walker }
@@ -26,17 +27,48 @@ pub fn advise(walker: Walker, places: [Place]) -> Advice {
   Advice { savings, fee, is_recommended: savings > fee }
 }
 
+spec fn savings_exceed_fee(walker: Walker, places: [Place]) -> Bool {
+  as_guest = places.sum(place => walker.cost_at(place, false))
+  as_member = places.sum(place => walker.cost_at(place, true))
+  as_guest - as_member > band_for(walker.age).fee
+}
+
 // What a walker who takes the advice would be. Nobody who's already a member is asked to leave.
 pub fn advised_membership(walker: Walker, places: [Place]) -> Membership {
-  spec savings = walker.cost(places, false) - walker.cost(places, true)
   claim (result == :member) == (walker.membership == :member)
-  claim result == :member or (result == :joining) == (savings > walker.band().fee)
+  claim result == :member or (result == :joining) == savings_exceed_fee(walker, places)
 
   if walker.membership == :member { return :member }
   if advise(walker, places).is_recommended { :joining } else { :guest }
 }
 
+// Only memberships have changed. Members stay, and the others join exactly when it pays on the
+// part of the trail that's walked.
+spec fn takes_advice(before: Trip, after: Trip) -> Bool {
+  identical(after, Trip { ..before, walkers: after.walkers })
+    and after.walkers.size == before.walkers.size
+    and every i, walker in before.walkers {
+      membership = after.walkers[i].membership
+      was_member = walker.membership == :member
+      should_join = not was_member and savings_exceed_fee(walker, before.section.places())
+      identical(after.walkers[i], Walker { ..walker, membership })
+        and (membership == :member) == was_member
+        and (membership == :joining) == should_join
+    }
+}
+
 pub fn follow_advice(edit trip: Trip) {
+  claim takes_advice(old trip, trip)
+
   places = trip.section.places()
   for edit walker in trip.walkers { walker.membership = advised_membership(walker, places) }
+}
+
+// What the Club screen's heading and button describe.
+pub fn as_advised(trip: Trip) -> Trip {
+  claim takes_advice(trip, result)
+
+  var advised = trip
+  follow_advice(edit advised)
+  advised
 }

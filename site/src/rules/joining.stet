@@ -1,10 +1,10 @@
-// What happens to the family's whole budget when one guest joins the club.
+// What happens to the family's whole budget when guests join the club.
 import ./bill { bill_at }
 import ./budget { total_cost }
-import ./club { advise }
+import ./club { advise, as_advised }
 import ./trail { Place }
 import ./trip { Trip }
-import ./walker { Walker }
+import ./walker { Walker, part_of_total }
 
 // The two trips differ only in that the guest at this position is joining.
 spec fn one_joins(before: Trip, after: Trip, who: Int) -> Bool {
@@ -30,4 +30,47 @@ pub proof fn advice_is_right(before: Trip, after: Trip, who: Int) {
   spec advice = advise(before.walkers[who], before.section.places())
   claim total_cost(before) - total_cost(after) == advice.savings - advice.fee
   claim advice.is_recommended == (total_cost(after) < total_cost(before))
+}
+
+// The two trips differ only in which of those who aren't yet members are joining.
+spec fn differ_in_who_joins(trip: Trip, other: Trip) -> Bool {
+  identical(other, Trip { ..trip, walkers: other.walkers })
+    and other.walkers.size == trip.walkers.size
+    and every i, walker in trip.walkers {
+      membership = other.walkers[i].membership
+      identical(other.walkers[i], Walker { ..walker, membership })
+        and (membership == :member) == (walker.membership == :member)
+    }
+}
+
+// The other trip may be this one, so following the advice never raises the total.
+pub proof fn no_choice_beats_the_advice(trip: Trip, other: Trip) {
+  require differ_in_who_joins(trip, other)
+  claim total_cost(as_advised(trip)) <= total_cost(other)
+
+  spec advised = as_advised(trip)
+  spec places = trip.section.places()
+  prove every i, walker in advised.walkers {
+    part_of_total(walker, places) <= part_of_total(other.walkers[i], places)
+  } by {
+    part_with_membership(trip.walkers[i], walker, places)
+    part_with_membership(trip.walkers[i], other.walkers[i], places)
+  }
+
+  sum_is_no_more(advised.walkers, other.walkers, walker => part_of_total(walker, places))
+}
+
+proof fn sum_is_no_more(these: [Walker], those: [Walker], cost: fn(Walker) -> Int) {
+  require these.size == those.size and every i, walker in these { cost(walker) <= cost(those[i]) }
+  claim these.sum(cost) <= those.sum(cost)
+}
+
+proof fn part_with_membership(walker: Walker, changed: Walker, places: [Place]) {
+  require identical(changed, Walker { ..walker, membership: changed.membership })
+  claim part_of_total(changed, places)
+    == places.sum(place => walker.cost_at(place, changed.is_member())) + changed.fee_due()
+
+  prove every place in places {
+    changed.cost_at(place, changed.is_member()) == walker.cost_at(place, changed.is_member())
+  }
 }

@@ -36,6 +36,8 @@ pub fn Walker.order(self, place: Place, is_member: Bool) -> Order {
 
 // What the walker would pay at a place, as a member or as a guest, with the best deal for each.
 pub fn Walker.cost_at(self, place: Place, is_member: Bool) -> Int {
+  claim never panics
+
   order = @order(place, is_member)
   order.cost(order.best_deal())
 }
@@ -44,7 +46,15 @@ pub fn Walker.cost(self, places: [Place], is_member: Bool) -> Int {
   places.sum(place => @cost_at(place, is_member))
 }
 
+// A walker's part of the walk's total. Proofs add up this version, which can't overflow.
+pub spec fn part_of_total(walker: Walker, places: [Place]) -> Int {
+  fee = if walker.membership == :joining { band_for(walker.age).fee } else { 0 }
+  places.sum(place => walker.cost_at(place, walker.is_member())) + fee
+}
+
 pub fn Walker.cost_with_fee(self, places: [Place]) -> Int {
+  claim result == part_of_total(self, places)
+
   @cost(places, @is_member()) + @fee_due()
 }
 

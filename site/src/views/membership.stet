@@ -2,17 +2,11 @@
 import avatar { Avatar }
 import locale
 import ../rules/budget { total_cost }
-import ../rules/club { Advice, advise, follow_advice, saving_at }
+import ../rules/club { Advice, advise, as_advised, follow_advice, saving_at }
 import ../rules/money { euros }
 import ../rules/prices { Item }
-import ../rules/trip { Trip }
 import ../rules/walker { Membership, Walker }
 import ../state
-
-fn as_advised(take trip: Trip) -> Trip {
-  follow_advice(edit trip)
-  trip
-}
 
 pub view Club() {
   live advised = as_advised(state.trip)

@@ -48,6 +48,22 @@ test "only the huts that are walked to count" {
   tab = open_trip(Trip { ..with_ben(), section: Section { start: :mariabrunn, finish: :bad_auen } })
   tab.click("Club")
   expect tab.texts(css(".verdict")) == ["Don't join: €59.60 short", "Don't join: €56.30 short"]
+  expect tab.texts(css(".joiners")) == ["Nobody would gain by joining the club"]
+  expect tab.is_disabled("Your plan follows the advice")
+}
+
+test "shortening the walk takes back advice that no longer pays" {
+  tab = open_trip(with_ben())
+  tab.click("Club")
+  tab.click("Follow the advice, and save €2.50")
+  tab.click("Family")
+  tab.type("To", "Mariabrunn")
+  tab.click("Club")
+
+  // Without Dreiseen Hut's 15.40 and 3.30, Ben saves 58.80 of his 75.00.
+  expect tab.texts(css(".joiners")) == ["Nobody would gain by joining the club"]
+  tab.click("Follow the advice, and save €16.20")
+  expect tab.texts(css(".segmented [aria-pressed=true]")) == ["Guest", "Guest"]
 }
 
 test "a member's rates show on their own picks and their own total alone" {
