@@ -1,5 +1,5 @@
 // Whether joining the club would pay for itself on this walk.
-import ./money { Cents }
+import ./money { Cents, euros }
 import ./prices { band_for }
 import ./trail { Place }
 import ./trip { Trip }
@@ -25,6 +25,16 @@ pub fn advise(walker: Walker, places: [Place]) -> Advice {
   savings = places.sum(place => saving_at(walker, place))
   fee = walker.band().fee
   Advice { savings, fee, is_recommended: savings > fee }
+}
+
+// The sentence on a walker's card.
+pub fn verdict(walker: Walker, advice: Advice) -> Text {
+  claim result.starts_with("Join") == (walker.membership != :member and advice.savings > advice.fee)
+
+  if walker.membership == :member { return "A member, saving {euros(advice.savings)}" }
+  if advice.is_recommended { return "Join: {euros(advice.savings - advice.fee)} ahead" }
+  if advice.savings == advice.fee { return "Don't join: it only breaks even" }
+  "Don't join: {euros(advice.fee - advice.savings)} short"
 }
 
 spec fn savings_exceed_fee(walker: Walker, places: [Place]) -> Bool {

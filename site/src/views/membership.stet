@@ -2,7 +2,7 @@
 import avatar { Avatar }
 import locale
 import ../rules/budget { total_cost }
-import ../rules/club { Advice, advise, as_advised, follow_advice, saving_at }
+import ../rules/club { Advice, advise, as_advised, follow_advice, saving_at, verdict }
 import ../rules/money { euros }
 import ../rules/prices { Item }
 import ../rules/walker { Membership, Walker }
@@ -44,13 +44,6 @@ pub view Club() {
       for walker in state.trip.walkers { <WalkerCard walker={walker}/> }
     </div>
   </div>
-}
-
-fn verdict(walker: Walker, advice: Advice) -> Text {
-  if walker.membership == :member { return "A member, saving {euros(advice.savings)}" }
-  if advice.is_recommended { return "Join: {euros(advice.savings - advice.fee)} ahead" }
-  if advice.savings == advice.fee { return "Don't join: it only breaks even" }
-  "Don't join: {euros(advice.fee - advice.savings)} short"
 }
 
 view WalkerCard(walker: Walker) {

@@ -24,6 +24,20 @@ test "each walker's savings are set against their fee" {
   expect (tab.attribute(css(".pays .fee div"), "style") else "").contains("96%")
 }
 
+test "a walk that only breaks even isn't a reason to join" {
+  // The bunks save 63.70, the Sonnbahn 4.80, and these two stews 3.20 and 3.30.
+  var trip = Trip {}
+  trip.add_walker("Eva", 40, [:cable_car])
+  trip.walkers[0].picks.set(:gamsblick, :stew, true)
+  trip.walkers[0].picks.set(:dreiseen, :stew, true)
+  tab = open_trip(trip)
+  tab.click("Club")
+  expect tab.texts(css(".bar p")) == ["Savings €75.00", "Adult fee €75.00"]
+  expect tab.texts(css(".verdict")) == ["Don't join: it only breaks even"]
+  expect tab.texts(css(".joiners")) == ["Nobody would gain by joining the club"]
+  expect tab.count(css(".pays")) == 0 and tab.is_disabled("Your plan follows the advice")
+}
+
 test "following the advice saves what the button says" {
   tab = open_trip(with_ben())
   expect totals(tab)[0] == "€535.20"
