@@ -36,7 +36,15 @@ pub fn bill_at(trip: Trip, place: Place) -> Bill {
 
 pub fn Share.total(self) -> Cents { @charges.sum(charge => charge.amount) }
 
+// All that's on a bill. Proofs add up this version, which can't overflow.
+pub spec fn sum_of(bill: Bill) -> Int {
+  bill.shares.sum(share => share.charges.sum(charge => charge.amount))
+    + bill.extras.sum(extra => extra.amount)
+}
+
 pub fn Bill.total(self) -> Cents {
+  claim result == sum_of(self)
+
   @shares.sum(share => share.total()) + @extras.sum(extra => extra.amount)
 }
 

@@ -1,7 +1,8 @@
 // The whole walk's bills, each with the withdrawal that comes before it.
-import ./bill { Bill, bill_at }
+import ./bill { Bill, bill_at, sum_of }
 import ./cash { Stop, note }
 import ./money { Cents }
+import ./sums { sum_is_no_more }
 import ./trail { Place }
 import ./trip { Extra, Trip }
 import ./walker { part_of_total }
@@ -14,23 +15,40 @@ pub data Budget { from_home: Cents, visits: List<Visit> }
 // What can't be paid by card. It's written apart from Bill.cash_due, which it checks.
 spec fn owed_in_cash(trip: Trip, bill: Bill) -> Int {
   card_works = bill.place.takes_cards and not trip.broken_readers.has(bill.place)
-  if card_works { 0 } else { bill.total() }
+  if card_works { 0 } else { sum_of(bill) }
+}
+
+// The most that can be withdrawn at a place. It's written apart from stop_for, which it checks.
+spec fn limit_at(trip: Trip, place: Place) -> Int {
+  has_machine = place.kind is :trailhead | :village and not trip.broken_machines.has(place)
+  if has_machine { trip.wallet.limit } else { 0 }
+}
+
+// How the cash changes at a visit if the machine gives all the notes that it can.
+spec fn gain_at_best(trip: Trip, visit: Visit) -> Int {
+  limit_at(trip, visit.bill.place) / 10_00 * 10_00 - owed_in_cash(trip, visit.bill)
+}
+
+// With this much from home, some bill would eat into the reserve whatever was withdrawn.
+spec fn is_too_little(trip: Trip, visits: [Visit], from_home: Int) -> Bool {
+  any count in 1..=visits.size {
+    gained = visits[..count].sum(visit => gain_at_best(trip, visit))
+    trip.wallet.in_pocket + from_home + gained < trip.wallet.reserve
+  }
 }
 
 pub fn budget_for(trip: Trip) -> Budget {
   spec visits = result.visits
   spec places = trip.section.places()
 
-  // No place's bill is left out.
+  // No place's bill is left out, and nothing is billed at the start.
   claim visits.size == places.size + 1 and visits[0].bill.place == trip.section.start
+  claim visits[0].bill.shares.is_empty() and visits[0].bill.extras.is_empty()
   claim every i, place in places { visits[i + 1].bill == bill_at(trip, place) }
 
   // Each withdrawal can really be made.
   claim every visit in visits {
-    place = visit.bill.place
-    has_machine = place.is_village() and not trip.broken_machines.has(place)
-    visit.withdrawal % note == 0
-      and visit.withdrawal <= (if has_machine { trip.wallet.limit } else { 0 })
+    visit.withdrawal % 10_00 == 0 and visit.withdrawal <= limit_at(trip, visit.bill.place)
   }
 
   // The cash that's left is what there was, plus the withdrawal, less the bill.
@@ -41,12 +59,20 @@ pub fn budget_for(trip: Trip) -> Budget {
 
   claim every visit in visits { visit.cash_left >= trip.wallet.reserve }
 
+  // If any cash is fetched, less than €10 comes home on top of the reserve.
+  claim (result.from_home == 0 and every visit in visits { visit.withdrawal == 0 })
+    or visits[places.size].cash_left < trip.wallet.reserve + 10_00
+
+  // Cash is brought from home only as far as the working machines can't supply it in time.
+  claim result.from_home == 0 or is_too_little(trip, visits, result.from_home - 10_00)
+
   bills = bills_for(trip)
   stops = bills.map(bill => stop_for(trip, bill))
   plan = cash.plan(stops, trip.wallet.in_pocket, trip.wallet.reserve)
   var cash_left: Int = trip.wallet.in_pocket + plan.from_home, followed = List<Visit>()
   for i, bill in bills {
     invariant followed.size == i and every done in 0..i { followed[done].bill == bills[done] }
+    invariant every done in 0..i { followed[done].withdrawal == plan.withdrawals[done] }
     invariant cash_left
       == cash.cash_after(trip.wallet.in_pocket + plan.from_home, plan.withdrawals, stops, i)
     invariant cash_left
@@ -56,11 +82,41 @@ pub fn budget_for(trip: Trip) -> Budget {
     followed.push(Visit { bill, withdrawal: plan.withdrawals[i], cash_left })
   }
 
+  prove if plan.withdrawals.sum() == 0 {
+    every amount in plan.withdrawals { amount == 0 }
+  }
+
+  proof stops_stand_for_visits(trip, stops, followed, plan.from_home - 10_00)
   Budget { from_home: plan.from_home, visits: followed }
+}
+
+proof fn stops_stand_for_visits(trip: Trip, stops: [Stop], visits: [Visit], from_home: Int) {
+  require stops.size == visits.size
+  require every i, visit in visits {
+    stops[i].limit == limit_at(trip, visit.bill.place)
+      and stops[i].due == owed_in_cash(trip, visit.bill)
+  }
+
+  claim if cash.must_fall_short(trip.wallet.in_pocket + from_home, stops, trip.wallet.reserve) {
+    is_too_little(trip, visits, from_home)
+  }
+
+  prove every count in 1..=visits.size {
+    visits[..count].sum(visit => gain_at_best(trip, visit))
+      <= stops[..count].sum(stop => stop.limit / note * note - stop.due)
+  } by {
+    sum_is_no_more(
+      visits[..count],
+      visit => gain_at_best(trip, visit),
+      stops[..count],
+      stop => stop.limit / note * note - stop.due,
+    )
+  }
 }
 
 fn bills_for(trip: Trip) -> List<Bill> {
   claim result.size == trip.section.places().size + 1 and result[0].place == trip.section.start
+  claim result[0].shares.is_empty() and result[0].extras.is_empty()
   claim every i, place in trip.section.places() { result[i + 1] == bill_at(trip, place) }
   claim every bill in result { bill.is_cash_only == trip.is_cash_only(bill.place) }
 

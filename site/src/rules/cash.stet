@@ -20,6 +20,13 @@ pub spec fn can_pay_out(stop: Stop, amount: Int) -> Bool {
   amount <= stop.limit and amount % note == 0
 }
 
+// Some bill would eat into the reserve, even if every machine gave all the notes that it can.
+pub spec fn must_fall_short(at_start: Int, stops: [Stop], reserve: Int) -> Bool {
+  any count in 1..=stops.size {
+    at_start + stops[..count].sum(stop => stop.limit / note * note - stop.due) < reserve
+  }
+}
+
 pub fn plan(stops: [Stop], in_pocket: Cents, reserve: Cents) -> Plan {
   spec at_start = in_pocket + result.from_home
   claim result.withdrawals.size == stops.size
@@ -34,6 +41,10 @@ pub fn plan(stops: [Stop], in_pocket: Cents, reserve: Cents) -> Plan {
   claim result.from_home + result.withdrawals.sum() == 0
     or cash_after(at_start, result.withdrawals, stops, stops.size) < reserve + note
 
+  // With one note less from home, the cash would fall short whatever was withdrawn.
+  claim result.from_home == 0 or must_fall_short(at_start - note, stops, reserve)
+
+  proof less_falls_short(stops, reserve)
   from_home = top_up(in_pocket, least_needed(stops, reserve))
   var cash: Int = in_pocket + from_home, withdrawals = List<Cents>()
   for i, stop in stops {
@@ -60,6 +71,14 @@ pub fn plan(stops: [Stop], in_pocket: Cents, reserve: Cents) -> Plan {
 fn least_needed(stops: [Stop], reserve: Cents) -> Int {
   first = stops.first() else return 0
   first.due + max(reserve, least_needed(stops[1..], reserve)) - first.limit / note * note
+}
+
+proof fn less_falls_short(stops: [Stop], reserve: Cents) {
+  claim if least_needed(stops, reserve) returns least {
+    stops.is_empty() or must_fall_short(least - 1, stops, reserve)
+  }
+
+  if stops.size > 0 { less_falls_short(stops[1..], reserve) }
 }
 
 // The fewest notes that bring the cash up to the target.

@@ -2,6 +2,7 @@
 import ./bill { bill_at }
 import ./budget { total_cost }
 import ./club { advise, as_advised }
+import ./sums { sum_is_no_more }
 import ./trail { Place }
 import ./trip { Trip }
 import ./walker { Walker, part_of_total }
@@ -57,12 +58,12 @@ pub proof fn no_choice_beats_the_advice(trip: Trip, other: Trip) {
     part_with_membership(trip.walkers[i], other.walkers[i], places)
   }
 
-  sum_is_no_more(advised.walkers, other.walkers, walker => part_of_total(walker, places))
-}
-
-proof fn sum_is_no_more(these: [Walker], those: [Walker], cost: fn(Walker) -> Int) {
-  require these.size == those.size and every i, walker in these { cost(walker) <= cost(those[i]) }
-  claim these.sum(cost) <= those.sum(cost)
+  sum_is_no_more(
+    advised.walkers,
+    walker => part_of_total(walker, places),
+    other.walkers,
+    walker => part_of_total(walker, places),
+  )
 }
 
 proof fn part_with_membership(walker: Walker, changed: Walker, places: [Place]) {
