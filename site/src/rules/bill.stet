@@ -2,7 +2,7 @@
 import ./money { Cents }
 import ./trail { Place }
 import ./trip { Extra, Trip }
-import ./walker { Charge, is_fair }
+import ./walker { Charge, has_one_bed, is_cheapest_bill, is_fair }
 
 pub data Share { name: Text, charges: List<Charge> }
 
@@ -14,7 +14,7 @@ pub data Bill {
 }
 
 pub fn bill_at(trip: Trip, place: Place) -> Bill {
-  claim result.shares.size == trip.walkers.size
+  claim result.place == place and result.shares.size == trip.walkers.size
 
   // Each person is charged by their own age and membership, whoever they're walking with.
   claim every i, walker in trip.walkers {
@@ -22,6 +22,12 @@ pub fn bill_at(trip: Trip, place: Place) -> Bill {
       and every charge in result.shares[i].charges { is_fair(charge, walker, place) }
   }
 
+  claim every i, walker in trip.walkers {
+    is_cheapest_bill(result.shares[i].charges, walker, place)
+  }
+
+  claim every share in result.shares { has_one_bed(share.charges, place) }
+  claim result.extras == trip.extras.filter(extra => extra.place == place)
   claim result.total()
     == trip.walkers.sum(walker => walker.cost_at(place, walker.is_member()))
       + trip.extras.filter(extra => extra.place == place).sum(extra => extra.amount)

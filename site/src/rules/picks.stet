@@ -35,7 +35,13 @@ pub fn Picks.wants(self, place: Place, item: Item) -> Bool {
   }
 }
 
-pub fn Picks.at(self, place: Place) -> List<Item> { Item.all.filter(item => @wants(place, item)) }
+pub fn Picks.at(self, place: Place) -> List<Item> {
+  claim every item: Item {
+    result.count(listed => listed == item) == (if @wants(place, item) { 1 } else { 0 })
+  }
+
+  Item.all.filter(item => @wants(place, item))
+}
 
 pub fn Picks.set(edit self, place: Place, item: Item, is_wanted: Bool) {
   if not sells(place, item) { return }

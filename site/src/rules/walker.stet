@@ -1,10 +1,12 @@
 // One person in the family, and what they're charged. Nothing here can see anybody else.
 import json { Json }
-import ./meals { Order }
+import ./meals { Deal, Order, covers }
 import ./money { Cents }
 import ./picks { Picks }
 import ./prices { Age, Band, Item, Rate, band_for, guest_price, is_eligible, price }
 import ./trail { Place }
+
+part proofs/walker
 
 // Somebody who's already a member has paid the fee, so it isn't a cost of this walk.
 pub table Membership | label: Str {
@@ -34,12 +36,42 @@ pub fn Walker.order(self, place: Place, is_member: Bool) -> Order {
   Order { place, wanted: @picks.at(place), rate: Rate { band: @band(), is_member } }
 }
 
+// Under a deal, a walker pays for its package, and for each of their picks that it leaves out.
+// This and the next two go by the picks, and not by the Order, which they check.
+spec fn is_billed(picks: Picks, place: Place, deal: Deal, item: Item) -> Bool {
+  item == deal.package or (picks.wants(place, item) and not covers(deal, item.slot))
+}
+
+spec fn cost_under(picks: Picks, place: Place, rate: Rate, deal: Deal) -> Int {
+  picked = Item.all.filter(item => picks.wants(place, item))
+  left_out = picked.filter(item => not covers(deal, item.slot))
+  for_package = if deal.package is some(package) { price(place, package, rate) } else { 0 }
+  for_package + left_out.sum(item => price(place, item, rate))
+}
+
+// No deal on offer costs less, and a package has to save something.
+spec fn is_cheapest(picks: Picks, place: Place, rate: Rate, deal: Deal) -> Bool {
+  cost = cost_under(picks, place, rate, deal)
+  deal.is_offered(place)
+    and (deal == :separate or cost < cost_under(picks, place, rate, :separate))
+    and every other: Deal {
+      if other.is_offered(place) { cost <= cost_under(picks, place, rate, other) }
+    }
+}
+
 // What the walker would pay at a place, as a member or as a guest, with the best deal for each.
 pub fn Walker.cost_at(self, place: Place, is_member: Bool) -> Int {
+  spec rate = Rate { band: band_for(@age), is_member }
   claim never panics
+  claim any best: Deal {
+    is_cheapest(@picks, place, rate, best) and result == cost_under(@picks, place, rate, best)
+  }
 
   order = @order(place, is_member)
-  order.cost(order.best_deal())
+  deal = order.best_deal()
+  proof best_deal_is_cheapest(@picks, order)
+  proof order_costs_its_picks(@picks, order, deal)
+  order.cost(deal)
 }
 
 pub fn Walker.cost(self, places: [Place], is_member: Bool) -> Int {
@@ -66,12 +98,55 @@ pub spec fn is_fair(charge: Charge, walker: Walker, place: Place) -> Bool {
   charge.amount + charge.discount == as_guest and (charge.discount > 0) == earns_discount
 }
 
+spec fn times_charged(charges: [Charge], item: Item) -> Int {
+  charges.count(charge => charge.item == item)
+}
+
+// There's one charge for each thing that the cheapest deal bills, and none for anything else.
+pub spec fn is_cheapest_bill(charges: [Charge], walker: Walker, place: Place) -> Bool {
+  rate = Rate { band: band_for(walker.age), is_member: walker.membership != :guest }
+  any deal: Deal {
+    is_cheapest(walker.picks, place, rate, deal) and every item: Item {
+      times_charged(charges, item)
+        == (if is_billed(walker.picks, place, deal, item) { 1 } else { 0 })
+    }
+  }
+}
+
+// One bed is paid for at a hut or an inn, and none anywhere else.
+pub spec fn has_one_bed(charges: [Charge], place: Place) -> Bool {
+  charges.count(charge => charge.item is :bunk | :room)
+    == (if place.kind is :hut | :village { 1 } else { 0 })
+}
+
 pub fn Walker.charges(self, place: Place) -> List<Charge> {
+  claim is_cheapest_bill(result, self, place)
+  claim has_one_bed(result, place)
   claim every charge in result { is_fair(charge, self, place) }
   claim result.sum(charge => charge.amount) == @cost_at(place, @is_member())
 
   order = @order(place, @is_member())
-  order.billed(order.best_deal()).map(item => charge_for(item, place, order.rate))
+  deal = order.best_deal()
+  charges = charges_for(order.billed(deal), place, order.rate)
+  proof best_deal_is_cheapest(@picks, order)
+  prove every item: Item {
+    times_charged(charges, item) == (if is_billed(@picks, place, deal, item) { 1 } else { 0 })
+  } by {
+    order_bills_its_picks(@picks, order, deal, item)
+  }
+
+  proof cheapest_bill_has_one_bed(charges, self, place)
+  charges
+}
+
+fn charges_for(items: [Item], place: Place, rate: Rate) -> List<Charge> {
+  claim every item: Item {
+    times_charged(result, item) == items.count(billed => billed == item)
+  }
+
+  claim result.sum(charge => charge.amount) == items.sum(item => price(place, item, rate))
+
+  items.map(item => charge_for(item, place, rate))
 }
 
 fn charge_for(item: Item, place: Place, rate: Rate) -> Charge {

@@ -1,0 +1,37 @@
+part of walker
+
+proof fn order_costs_its_picks(picks: Picks, order: Order, deal: Deal) {
+  require order.wanted == Item.all.filter(item => picks.wants(order.place, item))
+  claim order.cost(deal) == cost_under(picks, order.place, order.rate, deal)
+
+  cost_is_package_and_rest(order, deal)
+}
+
+proof fn cost_is_package_and_rest(order: Order, deal: Deal) {
+  spec left_out = order.wanted.filter(item => not covers(deal, item.slot))
+  claim order.cost(deal) - left_out.sum(item => price(order.place, item, order.rate))
+    == (if deal.package is some(package) { price(order.place, package, order.rate) } else { 0 })
+}
+
+proof fn best_deal_is_cheapest(picks: Picks, order: Order) {
+  require order.wanted == Item.all.filter(item => picks.wants(order.place, item))
+  claim is_cheapest(picks, order.place, order.rate, order.best_deal())
+
+  order_costs_its_picks(picks, order, :separate)
+  order_costs_its_picks(picks, order, :half_board)
+  order_costs_its_picks(picks, order, :full_board)
+}
+
+proof fn order_bills_its_picks(picks: Picks, order: Order, deal: Deal, item: Item) {
+  require order.wanted == picks.at(order.place)
+  claim order.billed(deal).count(billed => billed == item)
+    == (if is_billed(picks, order.place, deal, item) { 1 } else { 0 })
+}
+
+proof fn cheapest_bill_has_one_bed(charges: [Charge], walker: Walker, place: Place) {
+  require is_cheapest_bill(charges, walker, place)
+  claim has_one_bed(charges, place)
+
+  prove charges.count(charge => charge.item is :bunk | :room)
+    == times_charged(charges, :bunk) + times_charged(charges, :room)
+}
