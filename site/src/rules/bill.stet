@@ -2,7 +2,7 @@
 import ./money { Cents }
 import ./trail { Place }
 import ./trip { Extra, Trip }
-import ./walker { Charge, has_one_bed, is_cheapest_bill, is_fair }
+import ./walker { Charge, Walker, has_one_bed, is_cheapest_bill, is_fair }
 
 pub data Share { name: Text, charges: List<Charge> }
 
@@ -11,6 +11,14 @@ pub data Bill {
   is_cash_only: Bool,
   shares: List<Share> = [],
   extras: List<Extra> = [],
+}
+
+pub spec fn charged_at(walkers: [Walker], place: Place) -> Int {
+  walkers.sum(walker => walker.cost_at(place, walker.is_member()))
+}
+
+pub spec fn extras_at(extras: [Extra], place: Place) -> Int {
+  extras.sum(extra => if extra.place == place { extra.amount } else { 0 })
 }
 
 pub fn bill_at(trip: Trip, place: Place) -> Bill {
@@ -28,9 +36,7 @@ pub fn bill_at(trip: Trip, place: Place) -> Bill {
 
   claim every share in result.shares { has_one_bed(share.charges, place) }
   claim result.extras == trip.extras.filter(extra => extra.place == place)
-  claim result.total()
-    == trip.walkers.sum(walker => walker.cost_at(place, walker.is_member()))
-      + trip.extras.filter(extra => extra.place == place).sum(extra => extra.amount)
+  claim sum_of(result) == charged_at(trip.walkers, place) + extras_at(trip.extras, place)
 
   Bill {
     place,

@@ -1,11 +1,13 @@
 // The whole walk's bills, each with the withdrawal that comes before it.
-import ./bill { Bill, bill_at, sum_of }
+import ./bill { Bill, bill_at, charged_at, extras_at, sum_of }
 import ./cash { Stop, note }
 import ./money { Cents }
-import ./sums { sum_is_no_more }
+import ./sums { sum_is_no_more, sums_are_equal }
 import ./trail { Place }
 import ./trip { Extra, Trip }
-import ./walker { part_of_total }
+import ./walker { Walker, part_of_total }
+
+part proofs/budget
 
 pub data Visit { bill: Bill, withdrawal: Cents, cash_left: Int }
 
@@ -90,30 +92,6 @@ pub fn budget_for(trip: Trip) -> Budget {
   Budget { from_home: plan.from_home, visits: followed }
 }
 
-proof fn stops_stand_for_visits(trip: Trip, stops: [Stop], visits: [Visit], from_home: Int) {
-  require stops.size == visits.size
-  require every i, visit in visits {
-    stops[i].limit == limit_at(trip, visit.bill.place)
-      and stops[i].due == owed_in_cash(trip, visit.bill)
-  }
-
-  claim if cash.must_fall_short(trip.wallet.in_pocket + from_home, stops, trip.wallet.reserve) {
-    is_too_little(trip, visits, from_home)
-  }
-
-  prove every count in 1..=visits.size {
-    visits[..count].sum(visit => gain_at_best(trip, visit))
-      <= stops[..count].sum(stop => stop.limit / note * note - stop.due)
-  } by {
-    sum_is_no_more(
-      visits[..count],
-      visit => gain_at_best(trip, visit),
-      stops[..count],
-      stop => stop.limit / note * note - stop.due,
-    )
-  }
-}
-
 fn bills_for(trip: Trip) -> List<Bill> {
   claim result.size == trip.section.places().size + 1 and result[0].place == trip.section.start
   claim result[0].shares.is_empty() and result[0].extras.is_empty()
@@ -141,7 +119,7 @@ pub fn Budget.most_carried(self) -> Int {
   @visits.map(visit => visit.cash_before_paying()).max() else 0
 }
 
-pub spec fn extras_at(extras: [Extra], places: [Place]) -> Int {
+pub spec fn extras_along(extras: [Extra], places: [Place]) -> Int {
   extras.sum(extra => if places.has(extra.place) { extra.amount } else { 0 })
 }
 
@@ -149,9 +127,17 @@ pub spec fn extras_at(extras: [Extra], places: [Place]) -> Int {
 pub fn total_cost(trip: Trip) -> Int {
   spec walked = trip.section.places()
   claim result
-    == trip.walkers.sum(walker => part_of_total(walker, walked)) + extras_at(trip.extras, walked)
+    == trip.walkers.sum(walker => part_of_total(walker, walked)) + extras_along(trip.extras, walked)
 
   places = trip.section.places()
   extras = trip.extras.filter(extra => places.has(extra.place))
   trip.walkers.sum(walker => walker.cost_with_fee(places)) + extras.sum(extra => extra.amount)
+}
+
+// The total is added up by person, and the bills by place.
+pub proof fn total_is_bills_and_fees(trip: Trip) {
+  spec visits = budget_for(trip).visits
+  claim total_cost(trip) == visits.sum(visit => sum_of(visit.bill)) + trip.fees()
+
+  bills_add_up(trip, visits, trip.section.places())
 }

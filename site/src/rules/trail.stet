@@ -54,6 +54,8 @@ pub const whole_trail = Section { start: :sankt_orth, finish: :bad_auen }
 // village isn't one of them.
 pub fn Section.places(self) -> List<Place> {
   claim every place: Place { result.has(place) == (@start.km < place.km <= @finish.km) }
+  claim every place: Place { result.count(other => other == place) <= 1 }
+  claim every i in 1..result.size { result[i - 1].km < result[i].km }
 
   Place.all.filter(place => Int(@start) < Int(place) <= Int(@finish))
 }

@@ -1,0 +1,86 @@
+part of budget
+
+proof fn stops_stand_for_visits(trip: Trip, stops: [Stop], visits: [Visit], from_home: Int) {
+  require stops.size == visits.size
+  require every i, visit in visits {
+    stops[i].limit == limit_at(trip, visit.bill.place)
+      and stops[i].due == owed_in_cash(trip, visit.bill)
+  }
+
+  claim if cash.must_fall_short(trip.wallet.in_pocket + from_home, stops, trip.wallet.reserve) {
+    is_too_little(trip, visits, from_home)
+  }
+
+  prove every count in 1..=visits.size {
+    visits[..count].sum(visit => gain_at_best(trip, visit))
+      <= stops[..count].sum(stop => stop.limit / note * note - stop.due)
+  } by {
+    sum_is_no_more(
+      visits[..count],
+      visit => gain_at_best(trip, visit),
+      stops[..count],
+      stop => stop.limit / note * note - stop.due,
+    )
+  }
+}
+
+proof fn walkers_add_up_by_place(walkers: [Walker], places: [Place]) {
+  claim walkers.sum(walker => part_of_total(walker, places))
+    == places.sum(place => charged_at(walkers, place)) + walkers.sum(walker => walker.fee_due())
+
+  sum_by_rows_or_columns(
+    walkers,
+    places,
+    (walker, place) => walker.cost_at(place, walker.is_member()),
+    walker => part_of_total(walker, places) - walker.fee_due(),
+    place => charged_at(walkers, place),
+  )
+}
+
+proof fn extras_add_up_by_place(extras: [Extra], places: [Place]) {
+  require every place: Place { places.count(other => other == place) <= 1 }
+  claim extras_along(extras, places) == places.sum(place => extras_at(extras, place))
+
+  prove every extra in extras {
+    places.sum(place => if extra.place == place { extra.amount } else { 0 })
+      == (if places.has(extra.place) { extra.amount } else { 0 })
+  } by {
+    extra_is_billed_once(extra, places)
+  }
+
+  sum_by_rows_or_columns(
+    extras,
+    places,
+    (extra, place) => if extra.place == place { extra.amount } else { 0 },
+    extra => if places.has(extra.place) { extra.amount } else { 0 },
+    place => extras_at(extras, place),
+  )
+}
+
+proof fn extra_is_billed_once(extra: Extra, places: [Place]) {
+  require places.count(other => other == extra.place) <= 1
+  claim places.sum(place => if extra.place == place { extra.amount } else { 0 })
+    == (if places.has(extra.place) { extra.amount } else { 0 })
+
+  if places.size > 0 { extra_is_billed_once(extra, places[1..]) }
+}
+
+proof fn bills_add_up(trip: Trip, visits: [Visit], places: [Place]) {
+  require every place: Place { places.count(other => other == place) <= 1 }
+  require visits.size == places.size + 1 and sum_of(visits[0].bill) == 0
+  require every i, place in places {
+    sum_of(visits[i + 1].bill) == charged_at(trip.walkers, place) + extras_at(trip.extras, place)
+  }
+
+  claim visits.sum(visit => sum_of(visit.bill)) + trip.walkers.sum(walker => walker.fee_due())
+    == trip.walkers.sum(walker => part_of_total(walker, places)) + extras_along(trip.extras, places)
+
+  sums_are_equal(
+    places,
+    place => charged_at(trip.walkers, place) + extras_at(trip.extras, place),
+    visits[1..],
+    visit => sum_of(visit.bill),
+  )
+  walkers_add_up_by_place(trip.walkers, places)
+  extras_add_up_by_place(trip.extras, places)
+}
