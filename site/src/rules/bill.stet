@@ -70,11 +70,59 @@ pub data Line { charge: Charge, names: List<Text> }
 pub fn Line.total(self) -> Cents { @charge.amount * @names.size }
 
 pub fn Bill.lines(self) -> List<Line> {
-  var names_for = Map<Charge, List<Text>>()
-  for share in @shares {
-    for charge in share.charges { names_for.get_or_insert(charge, []).push(share.name) }
+  // Each charge is printed with its own walker's name, and no name is on a charge it doesn't have.
+  claim every share in @shares {
+    every charge in share.charges {
+      any line in result { line.charge == charge and line.names.has(share.name) }
+    }
   }
 
-  lines = names_for.map((charge, names) => Line { charge, names })
+  claim every line in result {
+    every name in line.names { is_charged(@shares, name, line.charge) }
+  }
+
+  claim result.sum(line => line.charge.amount * line.names.size)
+      + @extras.sum(extra => extra.amount)
+    == sum_of(self)
+
+  lines = names_by_charge(@shares).map((charge, names) => Line { charge, names })
   lines.sorted_by(line => (Int(line.charge.item), -line.charge.amount))
+}
+
+spec fn is_charged(shares: [Share], name: Text, charge: Charge) -> Bool {
+  any share in shares { share.name == name and share.charges.has(charge) }
+}
+
+// The map holds just these whole shares, and the charges so far of the walker whose turn it is.
+spec fn lists(
+  names_for: Map<Charge, List<Text>>,
+  shares: [Share],
+  walker: Text,
+  so_far: [Charge],
+) -> Bool {
+  listed = names_for.entry_list().sum(entry => entry.key.amount * entry.value.size)
+  charged = shares.sum(share => share.charges.sum(charge => charge.amount))
+  listed == charged + so_far.sum(charge => charge.amount) and every name: Text {
+    every charge: Charge {
+      is_listed = names_for.get(charge) is some(names) and names.has(name)
+      is_listed == (is_charged(shares, name, charge) or (name == walker and so_far.has(charge)))
+    }
+  }
+}
+
+fn names_by_charge(shares: [Share]) -> Map<Charge, List<Text>> {
+  claim lists(result, shares, "", [])
+
+  var names_for = Map<Charge, List<Text>>()
+  for at, share in shares {
+    invariant lists(names_for, shares[..at], "", [])
+
+    for done, charge in share.charges {
+      invariant lists(names_for, shares[..at], share.name, share.charges[..done])
+
+      names_for.get_or_insert(charge, []).push(share.name)
+    }
+  }
+
+  names_for
 }

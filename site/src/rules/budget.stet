@@ -14,10 +14,13 @@ pub data Visit { bill: Bill, withdrawal: Cents, cash_left: Int }
 // The first visit is to the village that the walk starts from, where there's nothing to pay.
 pub data Budget { from_home: Cents, visits: List<Visit> }
 
+spec fn card_works(trip: Trip, place: Place) -> Bool {
+  place.takes_cards and not trip.broken_readers.has(place)
+}
+
 // What can't be paid by card. It's written apart from Bill.cash_due, which it checks.
 spec fn owed_in_cash(trip: Trip, bill: Bill) -> Int {
-  card_works = bill.place.takes_cards and not trip.broken_readers.has(bill.place)
-  if card_works { 0 } else { sum_of(bill) }
+  if card_works(trip, bill.place) { 0 } else { sum_of(bill) }
 }
 
 // The most that can be withdrawn at a place. It's written apart from stop_for, which it checks.
@@ -47,6 +50,11 @@ pub fn budget_for(trip: Trip) -> Budget {
   claim visits.size == places.size + 1 and visits[0].bill.place == trip.section.start
   claim visits[0].bill.shares.is_empty() and visits[0].bill.extras.is_empty()
   claim every i, place in places { visits[i + 1].bill == bill_at(trip, place) }
+
+  // A bill is marked as cash only exactly when a card wouldn't work there.
+  claim every visit in visits {
+    visit.bill.is_cash_only != card_works(trip, visit.bill.place)
+  }
 
   // Each withdrawal can really be made.
   claim every visit in visits {

@@ -1,11 +1,24 @@
 // One day's part of the budget.
-import ./budget { Budget, Visit }
+import ./budget { Budget, Visit, budget_for }
 import ./trail { Section }
+import ./trip { Trip }
 
 pub data Day { visits: List<Visit> }
 
 pub fn day_in(budget: Budget, section: Section, number: Int) -> Day {
   Day { visits: budget.visits.filter(visit => section.walking_day(visit.bill.place) == number) }
+}
+
+// Each bill and withdrawal is printed on the day that its place is reached, and on no other.
+pub proof fn each_visit_has_one_day(trip: Trip, number: Int) {
+  spec budget = budget_for(trip)
+  spec printed = day_in(budget, trip.section, number).visits
+  claim every visit in printed { budget.visits.has(visit) }
+  claim every visit in budget.visits {
+    (start, place) = (trip.section.start, visit.bill.place)
+    reached_on = if place == start { 1 } else { place.day - start.day }
+    1 <= reached_on <= trip.section.day_count() and printed.has(visit) == (number == reached_on)
+  }
 }
 
 pub fn Day.total(self) -> Int { @visits.sum(visit => visit.bill.total()) }

@@ -1,6 +1,10 @@
 // The budget cut at each village, to explain where each withdrawal comes from.
-import ./budget { Budget }
-import ./trail { Place }
+import ./bill { sum_of }
+import ./budget { Budget, Visit, budget_for }
+import ./trail { Place, Section }
+import ./trip { Trip }
+
+part proofs/legs
 
 // A leg's bills begin with its own village's, and stop short of those of the village in `until`.
 pub data Leg {
@@ -11,9 +15,52 @@ pub data Leg {
   bills: Int = 0,
 }
 
+spec fn starts_with(leg: Leg, visit: Visit) -> Bool {
+  leg.village == visit.bill.place and leg.withdrawal == visit.withdrawal
+}
+
+spec fn shows_withdrawals(legs: [Leg], visits: [Visit]) -> Bool {
+  none_is_made_up = every leg in legs {
+    any visit in visits { starts_with(leg, visit) }
+  }
+
+  none_is_made_up and every visit in visits {
+    visit.withdrawal == 0 or any leg in legs { starts_with(leg, visit) }
+  }
+}
+
+// Cash is withdrawn only in a village, and at the finish only for a cash bill there.
+spec fn is_sensible(visit: Visit, finish: Place?) -> Bool {
+  bill = visit.bill
+  visit.withdrawal == 0
+    or (bill.place.is_village()
+      and (bill.place != finish or (bill.is_cash_only and sum_of(bill) > 0)))
+}
+
 pub fn legs_of(budget: Budget) -> List<Leg> {
+  claim if every visit in budget.visits { is_sensible(visit, budget.visits.last()?.bill.place) } {
+    shows_withdrawals(result, budget.visits)
+  }
+
+  // The village at the finish matters only if something there is paid in cash.
+  finish = budget.visits.last()?.bill.place
+  cut_at_villages(budget.visits).filter(leg => leg.village != finish or leg.bills > 0)
+}
+
+fn cut_at_villages(visits: [Visit]) -> List<Leg> {
+  claim every leg in result {
+    any visit in visits { starts_with(leg, visit) }
+  }
+
+  claim every visit in visits {
+    if visit.bill.place.is_village() {
+      due = if visit.bill.is_cash_only { sum_of(visit.bill) } else { 0 }
+      any leg in result { starts_with(leg, visit) and leg.bills >= due }
+    }
+  }
+
   var legs = List<Leg>()
-  for visit in budget.visits {
+  for visit in visits {
     place = visit.bill.place
     if place.is_village() {
       if edit legs.last() is some(previous) { previous.until = place }
@@ -24,10 +71,17 @@ pub fn legs_of(budget: Budget) -> List<Leg> {
     legs[legs.size - 1].bills += visit.bill.cash_due()
   }
 
-  // The village at the finish matters only if something there is paid in cash.
-  finish = budget.visits.last()?.bill.place
-  legs.filter(leg => leg.village != finish or leg.bills > 0)
+  legs
 }
 
 // What's left at the end of the leg, beyond the reserve.
 pub fn Leg.spare(self, reserve: Int) -> Int { @on_arrival + @withdrawal - @bills - reserve }
+
+// The family withdraws what the slips say, so those have to be the budget's own withdrawals.
+pub proof fn slips_show_every_withdrawal(trip: Trip) {
+  claim if budget_for(trip) returns budget and legs_of(budget) returns legs {
+    shows_withdrawals(legs, budget.visits)
+  }
+
+  withdrawals_are_sensible(trip)
+}
