@@ -44,6 +44,18 @@ pub fn Picks.at(self, place: Place) -> List<Item> {
 }
 
 pub fn Picks.set(edit self, place: Place, item: Item, is_wanted: Bool) {
+  // What's on the menu can be picked, and all of it but the bunk can be turned down.
+  spec is_on_menu = sells(place, item) and item.slot is not :board | :tax
+  claim if is_on_menu and (is_wanted or item != :bunk) { @wants(place, item) == is_wanted }
+
+  // Nothing changes at another place, or in another slot.
+  claim every anywhere: Place {
+    every other: Item {
+      (anywhere == place and other.slot == item.slot)
+        or @wants(anywhere, other) == (old self).wants(anywhere, other)
+    }
+  }
+
   if not sells(place, item) { return }
   if is_wanted {
     @chosen[(place, item.slot)] = item
@@ -54,6 +66,12 @@ pub fn Picks.set(edit self, place: Place, item: Item, is_wanted: Bool) {
 
 pub proof fn everyone_has_one_bed(picks: Picks, place: Place) {
   claim if place.has_beds() { picks.wants(place, :bunk) != picks.wants(place, :room) }
+}
+
+pub proof fn picks_can_be_served(picks: Picks, place: Place, item: Item, other: Item) {
+  require picks.wants(place, item)
+  claim sells(place, item)
+  claim if picks.wants(place, other) and other.slot == item.slot { other == item }
 }
 
 // Repeats one night's picks at every other. It goes only by the items that both places sell, so a

@@ -74,6 +74,17 @@ pub fn Walker.cost_at(self, place: Place, is_member: Bool) -> Int {
   order.cost(deal)
 }
 
+// This holds even where the two take different deals.
+pub proof fn member_never_pays_more(walker: Walker, place: Place) {
+  claim walker.cost_at(place, true) <= walker.cost_at(place, false)
+
+  prove every deal: Deal {
+    is_no_dearer_for_members(walker.picks, place, walker.band(), deal)
+  } by {
+    discounts_add_up(walker.picks, place, walker.band(), deal)
+  }
+}
+
 pub fn Walker.cost(self, places: [Place], is_member: Bool) -> Int {
   places.sum(place => @cost_at(place, is_member))
 }

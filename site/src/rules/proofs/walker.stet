@@ -35,3 +35,19 @@ proof fn cheapest_bill_has_one_bed(charges: [Charge], walker: Walker, place: Pla
   prove charges.count(charge => charge.item is :bunk | :room)
     == times_charged(charges, :bunk) + times_charged(charges, :room)
 }
+
+spec fn is_no_dearer_for_members(picks: Picks, place: Place, band: Band, deal: Deal) -> Bool {
+  cost_under(picks, place, Rate { band, is_member: true }, deal)
+    <= cost_under(picks, place, Rate { band, is_member: false }, deal)
+}
+
+proof fn discounts_add_up(picks: Picks, place: Place, band: Band, deal: Deal) {
+  claim is_no_dearer_for_members(picks, place, band, deal)
+
+  spec picked = Item.all.filter(item => picks.wants(place, item))
+  sum_le(
+    picked.filter(item => not covers(deal, item.slot)),
+    item => price(place, item, Rate { band, is_member: true }),
+    item => price(place, item, Rate { band, is_member: false }),
+  )
+}
