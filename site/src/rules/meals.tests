@@ -31,3 +31,10 @@ test "a member's stew can tip the comparison" {
 test "comparing just the meals gives the same answer as comparing everything" (order: Order) {
   expect order.meals().best_deal() == order.best_deal()
 }
+
+test "a package covers dinner and breakfast, and full board the packed lunch too" {
+  covered = Deal.all.map(deal => Item.all.filter(item => covers(deal, item.slot)))
+  expect covered[0].is_empty()
+  expect covered[1] == [:soup, :stew, :spaetzle, :goulash, :strudel, :breakfast]
+  expect covered[2] == covered[1] + [:packed_lunch]
+}

@@ -20,3 +20,11 @@ test "a section counts its days from its own start" {
   expect section.end_of(3) == :mariabrunn
   expect not section.places().has(:obertann)
 }
+
+test "the cards, the machines and the club's rates are where they belong" {
+  expect Place.all.filter(place => place.takes_cards)
+    == [:sankt_orth, :sonnbahn, :eissee, :obertann, :enzianalm, :kreuzbahn, :bad_auen]
+  expect villages == [:sankt_orth, :obertann, :mariabrunn, :bad_auen]
+  expect Place.all.filter(place => place.is_club)
+    == [:sonnbahn, :gamsblick, :eissee, :steinkar, :dreiseen]
+}
