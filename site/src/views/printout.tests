@@ -1,5 +1,11 @@
 import test_tabs { css }
-import ../helpers { adas_trip, open_trip }
+import ../helpers { adas_trip, open_trip, totals }
+import ../rules/money { Amount }
+import ../rules/prices { Age, Item }
+import ../rules/sample { sample_trip }
+import ../rules/trail { Place, Section }
+import ../rules/trip { Trip, Wallet }
+import ../rules/walker { Membership }
 
 with test_tabs
 
@@ -36,4 +42,84 @@ test "paper gets the bills and none of the controls" {
   tab.set_printing(true)
   expect not controls.any(control => tab.is_visible(control))
   expect tab.is_visible("Dreiseen Hut → Bad Auen")
+}
+
+// The amount that a line of the page names, or 0 if it has none.
+fn cents_in(line: Str) -> Int {
+  (_, some(rest)) = line.cut_text("€") else return 0
+  figure = rest.cut(' ').0
+  digits = figure.replace(",", "").replace(".", "").to_int() else panic("not an amount: {line}")
+  if figure.has('.') { digits } else { digits * 100 }
+}
+
+// Does as the printout says, with a purse. It goes by the page's words, and calls none of the
+// rules.
+fn follow_printout(trip: Trip) {
+  tab = open_trip(trip)
+  tab.click("Bills")
+  var purse: Int = trip.wallet.in_pocket, billed = 0, paid = 0, withdrawals = List<Int>()
+  for line in tab.texts(css(".fetch .entry, h3.entry, .left .entry")) {
+    amount = cents_in(line)
+    if line.starts_with("Cash left") {
+      expect amount == purse
+    } else if line.starts_with("Bring from home") {
+      purse += amount
+    } else if line.starts_with("Withdraw in") {
+      purse += amount
+      withdrawals.push(amount)
+    } else {
+      place = Place.all.first_where(it => line.starts_with(it.title)) else panic("no place: {line}")
+      needs_cash = not place.takes_cards or trip.broken_readers.has(place)
+      expect line.contains("Cash only") == needs_cash
+      billed += amount
+      if needs_cash { (purse, paid) = (purse - amount, paid + amount) }
+      expect purse >= trip.wallet.reserve
+    }
+  }
+
+  expect tab.texts(css(".instruction")).map(it => cents_in(it)).filter(it => it > 0) == withdrawals
+  expect tab.texts(css(".receipt section p")).sum(it => cents_in(it)) == billed
+  expect tab.texts(css(".total .amount")).sum(it => cents_in(it)) == billed
+  fees = tab.texts(css(".club-reminder")).join("").split(')').list().sum(it => cents_in(it))
+  expect totals(tab)[..3].map(it => cents_in(it)) == [billed + fees, paid, withdrawals.sum()]
+}
+
+type Choice =
+  | walker(Age, Membership, List<Item>)
+  | extra(Place, Amount)
+  | broken_machine(Place)
+  | broken_reader(Place)
+
+type Choices = List<Choice> where it.size <= 12
+
+test "following any printed plan pays its bills, and keeps the reserve" (
+  section: Section,
+  wallet: Wallet,
+  choices: Choices,
+) {
+  set_time_limit(120s)
+  var trip = Trip { ..adas_trip(), section, wallet }
+  for i, choice in choices {
+    match choice {
+      :walker(age, membership, items) => {
+        trip.add_walker("Walker {i}", age, items)
+        trip.walkers[trip.walkers.size - 1].membership = membership
+      }
+      :extra(place, amount) => trip.add_extra(place, "Map", amount)
+      :broken_machine(place) => trip.broken_machines.add(place)
+      :broken_reader(place) => trip.broken_readers.add(place)
+    }
+  }
+
+  follow_printout(trip)
+}
+
+test "the example family can follow its plan to a cash-only inn, when things go wrong" {
+  var trip = sample_trip()
+  trip.section.finish = :mariabrunn
+  trip.wallet.limit = 405_00
+  (trip.walkers[0].membership, trip.walkers[2].membership) = (:joining, :joining)
+  trip.broken_readers.add(:obertann)
+  trip.broken_machines.add(each(Place.sankt_orth, :obertann, :mariabrunn))
+  follow_printout(trip)
 }
