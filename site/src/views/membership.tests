@@ -32,6 +32,7 @@ test "a walk that only breaks even isn't a reason to join" {
   trip.walkers[0].picks.set(:dreiseen, :stew, true)
   tab = open_trip(trip)
   tab.click("Club")
+  expect tab.texts(css(".savings span")) == ["€4.80", "€17.90", "€16.10", "€17.50", "€18.70"]
   expect tab.texts(css(".bar p")) == ["Savings €75.00", "Adult fee €75.00"]
   expect tab.texts(css(".verdict")) == ["Don't join: it only breaks even"]
   expect tab.texts(css(".joiners")) == ["Nobody would gain by joining the club"]
@@ -55,6 +56,7 @@ test "somebody who's already a member pays no fee, and isn't told to join" {
   tab.click("Ben: Already in")
   expect totals(tab)[0] == "€457.70"
   expect tab.texts(css(".verdict"))[1] == "A member, saving €77.50"
+  expect tab.texts(css(".pays .verdict")) == ["A member, saving €77.50"]
   expect tab.texts(css(".joiners")) == ["Nobody would gain by joining the club"]
 }
 
@@ -88,4 +90,21 @@ test "a member's rates show on their own picks and their own total alone" {
   expect tab.texts(css(".walkers .number")) == ["€228.90", "€303.80"]
   tab.click("Days")
   expect tab.texts(css(".pick[aria-pressed=true] small")) == ["€29.40", "€14.70", "€9.40"]
+}
+
+test "the page promises only the discounts that there are" {
+  tab = open_trip(adas_trip())
+  tab.click("Club")
+  expect tab.has_text(
+    css(".joiners + p"),
+    "50% off a bunk, 25% off a bed in a room and 25% off the climber's stew. The Sonnbahn gives 20% off.",
+  )
+  tab.click("Days")
+  expect tab.texts(css(".menu .badge"))
+    == ["Club rates", "Card", "Cash only", "Club rates", "Cash only"]
+  expect tab.texts(css(".item-title small"))
+    == [20, 50, 25, 25].map(off => "{off}% off for members")
+  tab.click("Day 4 Adlerhorst")
+  expect tab.texts(css(".menu .badge")) == ["Cash only", "Cash only", "Cash only"]
+  expect tab.count(css(".item-title small")) == 0
 }

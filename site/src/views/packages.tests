@@ -1,6 +1,7 @@
 import test_tabs { css }
 import ../helpers { adas_trip, open_trip }
 import ../rules/picks { Picks }
+import ../rules/trip { Trip }
 
 with test_tabs
 
@@ -27,4 +28,25 @@ test "a hut without full board has no column for it, and a member's stew is at t
   tab.click("Days")
   tab.click("Day 2 Eissee Hut")
   expect tab.texts(css(".packages td")) == ["Ada", "✓ €10.30", "€44.00", "nothing"]
+}
+
+test "for the same dinner, a guest takes the package and a member doesn't" {
+  var trip = Trip {}
+  for name in ["Ada", "Ben"] {
+    trip.add_walker(name, 30, [:soup, :stew, :strudel, :breakfast])
+  }
+
+  trip.walkers[1].membership = :member
+  tab = open_trip(trip)
+  tab.click("Days")
+  tab.click("Day 5 Steinkar Hut")
+
+  // The dishes are 7.50, 15.00, 7.50 and 17.50, and Ben gets 3.80 off the stew.
+  expect tab.texts(css(".packages td")) == [
+    "Ada", "€47.50", "✓ €44.00", "€52.00", "€3.50",
+    "Ben", "✓ €43.70", "€44.00", "€52.00", "nothing",
+  ]
+  expect tab.count(css(".pick small", text: "package")) == 4
+  expect tab.texts(css(".receipt section p")).filter(line => line.contains("board"))
+    == ["Half board Ada €44.00"]
 }

@@ -3,6 +3,9 @@ import test_tabs { css, open_tab }
 test "the price list has each age's rate, and a member's only where there is one" with test_tabs {
   tab = open_tab("/")
   tab.click("Prices")
+  expect tab.is_visible(
+    "A year in the club: small child €12, child €24, youth €52, adult €75, senior €58."
+  )
   tab.type("Place", "Sonnbahn")
   expect tab.texts(css(".price-list td")) == [
     "Cable car",
