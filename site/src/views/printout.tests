@@ -1,6 +1,6 @@
 import test_tabs { css }
 import ../helpers { adas_trip, open_trip, totals }
-import ../rules/money { Amount }
+import ../rules/money { Amount, euros }
 import ../rules/prices { Age, Item }
 import ../rules/sample { sample_trip }
 import ../rules/trail { Place, Section }
@@ -82,6 +82,7 @@ fn follow_printout(trip: Trip) {
   expect tab.texts(css(".total .amount")).sum(it => cents_in(it)) == billed
   fees = tab.texts(css(".club-reminder")).join("").split(')').list().sum(it => cents_in(it))
   expect totals(tab)[..3].map(it => cents_in(it)) == [billed + fees, paid, withdrawals.sum()]
+  expect tab.is_visible("and {euros(billed + fees - paid)} by card")
 }
 
 type Choice =

@@ -25,12 +25,16 @@ test "each slip shows a sum that comes to its withdrawal" {
     "€70.80", "€50.00", "€2.30", "−€53.10",
     "€61.00", "€50.00", "€1.30", "−€52.30",
   ]
+  expect tab.texts(css(".slip dt:first-child"))
+    == ["Obertann", "Mariabrunn", "Bad Auen"].map(next => "Cash bills before {next}")
 }
 
 test "the reserve is withdrawn once, and cash in the pocket is used first" {
   tab = open_cash()
   enter(tab, "Emergency reserve", "250")
   expect instructions(tab) == ["Withdraw €280", "Withdraw €70", "Withdraw €60"]
+  expect tab.is_visible("counting the €250 reserve") and tab.is_visible("Emergency reserve, €250")
+  expect tab.has_text(css(".ledger"), "below the €250.00 reserve")
   enter(tab, "Already in your pocket", "305")
   expect instructions(tab) == ["Withdraw nothing", "Withdraw €50", "Withdraw €60"]
 }
@@ -56,6 +60,24 @@ test "a broken machine and a broken reader both raise the withdrawal before them
   expect instructions(tab) == ["Withdraw €120", "Withdraw €70", "Withdraw €60"]
   expect totals(tab)[..2] == ["€228.90", "€198.40"]
   expect tab.texts(css(".marker.cash-only text")).has("Eissee Hut")
+}
+
+test "every screen says that a place whose reader is down needs cash" {
+  tab = open_cash()
+  tab.click("At Eissee Hut")
+  tab.click("Family")
+  expect tab.is_visible("100 km in 8 days, with cash needed for 6 of 7 nights.")
+  tab.click("Days")
+  tab.click("Day 2 Eissee Hut")
+  expect tab.texts(css(".menu .badge")) == ["Cash only", "Club rates", "Cash only"]
+  expect tab.texts(css(".receipt footer .entry"))[1..3] == ["In cash €34.70", "By card €0.00"]
+}
+
+test "if the first machine is broken, its share is brought from home" {
+  tab = open_cash()
+  tab.click("In St. Orth")
+  expect instructions(tab) == ["No machine", "Withdraw €70", "Withdraw €60"]
+  expect tab.texts(css(".from-home strong")) == ["Bring €80 more from home."]
 }
 
 test "a reserve that isn't money is turned down" {
