@@ -48,6 +48,16 @@ test "one night's picks can be used every night" {
   expect totals(tab)[0] == "€254.10"
 }
 
+test "repeating a night repeats each walker's own picks" {
+  tab = open_tab("/")
+  tab.click("Days")
+  tab.click("Drink for Felix at Gamsblick Hut")
+  tab.click("Use these picks every night")
+  tab.click("Day 7 Dreiseen Hut")
+  expect is_picked(tab, "Drink for Felix at Dreiseen Hut")
+  expect not is_picked(tab, "Drink for Anna at Dreiseen Hut")
+}
+
 test "shortening the walk moves to its last day" {
   tab = open_trip(adas_trip())
   tab.click("Days")

@@ -1,4 +1,4 @@
-import test_tabs { css }
+import test_tabs { BrowserTab, css }
 import ../helpers { adas_trip, open_trip, totals }
 
 with test_tabs
@@ -39,4 +39,36 @@ test "a half-filled form doesn't carry its place into another day" {
   tab.click("Add")
   expect tab.texts(css(".extras li small")) == ["Eissee Hut"]
   expect totals(tab)[..2] == ["€237.90", "€163.70"]
+}
+
+fn add_extra(tab: BrowserTab, title: Str, amount: Str) {
+  tab.type("What", title)
+  tab.type("Euros", amount)
+  tab.click("Add")
+}
+
+test "removing an extra leaves the others, and each is listed on its own day alone" {
+  tab = open_trip(adas_trip())
+  tab.click("Days")
+  add_extra(tab, "Cheese", "1")
+  add_extra(tab, "Map", "2")
+  tab.click("Remove Cheese")
+  add_extra(tab, "Tip", "4")
+  tab.click("Remove Tip")
+  expect tab.texts(css(".extras li .number")) == ["€2.00"]
+  tab.click("Day 2 Eissee Hut")
+  expect tab.count(css(".extras li")) == 0
+  expect totals(tab)[..2] == ["€230.90", "€165.70"]
+}
+
+test "an extra on a day that's left out is kept, but not billed" {
+  tab = open_trip(adas_trip())
+  tab.click("Days")
+  tab.click("Day 3 Obertann")
+  add_extra(tab, "Map", "9")
+  tab.click("Family")
+  tab.type("From", "Obertann")
+  expect totals(tab)[0] == "€131.80"
+  tab.type("From", "St. Orth")
+  expect totals(tab)[0] == "€237.90"
 }

@@ -88,3 +88,15 @@ test "two tabs keep each other's changes, and neither can undo the other's" {
   second.click("Save")
   expect names(first) == ["Maria", "Felix"] and first.is_disabled("Undo")
 }
+
+test "a walker who's added after another has left can join alone" {
+  tab = open_tab("/")
+  tab.click("Remove Anna")
+  tab.click("Add a walker")
+  fill_in(tab, "Oma", "70")
+  tab.click("Save")
+  tab.click("Club")
+  tab.click("Oma: Will join")
+  expect tab.texts(css(".segmented [aria-pressed=true]"))
+    == ["Guest", "Guest", "Guest", "Will join"]
+}
