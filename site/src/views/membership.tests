@@ -60,6 +60,14 @@ test "somebody who's already a member pays no fee, and isn't told to join" {
   expect tab.texts(css(".joiners")) == ["Nobody would gain by joining the club"]
 }
 
+test "a member's card shows a gain even if the savings are below the fee" {
+  tab = open_trip(adas_trip())
+  tab.click("Club")
+  expect tab.count(css(".pays")) == 0
+  tab.click("Ada: Already in")
+  expect tab.texts(css(".pays .verdict")) == ["A member, saving €63.70"]
+}
+
 test "only the huts that are walked to count" {
   tab = open_trip(Trip { ..with_ben(), section: Section { start: :mariabrunn, finish: :bad_auen } })
   tab.click("Club")
