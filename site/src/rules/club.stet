@@ -52,19 +52,23 @@ pub fn advised_membership(walker: Walker, places: [Place]) -> Membership {
   if advise(walker, places).is_recommended { :joining } else { :guest }
 }
 
-// Only memberships have changed. Members stay, and the others join exactly when it pays on the
-// part of the trail that's walked.
+// The same walker, who may have chosen differently about joining. A member stays a member.
+pub spec fn could_be(before: Walker, after: Walker) -> Bool {
+  identical(after, Walker { ..before, membership: after.membership })
+    and (after.membership == :member) == (before.membership == :member)
+}
+
+pub spec fn is_advised(before: Walker, after: Walker, places: [Place]) -> Bool {
+  should_join = before.membership != :member and savings_exceed_fee(before, places)
+  could_be(before, after) and (after.membership == :joining) == should_join
+}
+
+// Only memberships have changed, and each goes by the part of the trail that's walked.
 spec fn takes_advice(before: Trip, after: Trip) -> Bool {
+  places = before.section.places()
   identical(after, Trip { ..before, walkers: after.walkers })
     and after.walkers.size == before.walkers.size
-    and every i, walker in before.walkers {
-      membership = after.walkers[i].membership
-      was_member = walker.membership == :member
-      should_join = not was_member and savings_exceed_fee(walker, before.section.places())
-      identical(after.walkers[i], Walker { ..walker, membership })
-        and (membership == :member) == was_member
-        and (membership == :joining) == should_join
-    }
+    and every i, walker in before.walkers { is_advised(walker, after.walkers[i], places) }
 }
 
 pub fn follow_advice(edit trip: Trip) {

@@ -1,7 +1,7 @@
 // What happens to the family's whole budget when guests join the club.
 import ./bill { bill_at }
 import ./budget { total_cost }
-import ./club { advise, as_advised }
+import ./club { advise, as_advised, could_be, is_advised }
 import ./sums { sum_is_no_more }
 import ./trail { Place }
 import ./trip { Trip }
@@ -37,11 +37,7 @@ pub proof fn advice_is_right(before: Trip, after: Trip, who: Int) {
 spec fn differ_in_who_joins(trip: Trip, other: Trip) -> Bool {
   identical(other, Trip { ..trip, walkers: other.walkers })
     and other.walkers.size == trip.walkers.size
-    and every i, walker in trip.walkers {
-      membership = other.walkers[i].membership
-      identical(other.walkers[i], Walker { ..walker, membership })
-        and (membership == :member) == (walker.membership == :member)
-    }
+    and every i, walker in trip.walkers { could_be(walker, other.walkers[i]) }
 }
 
 // The other trip may be this one, so following the advice never raises the total.
@@ -54,8 +50,7 @@ pub proof fn no_choice_beats_the_advice(trip: Trip, other: Trip) {
   prove every i, walker in advised.walkers {
     part_of_total(walker, places) <= part_of_total(other.walkers[i], places)
   } by {
-    part_with_membership(trip.walkers[i], walker, places)
-    part_with_membership(trip.walkers[i], other.walkers[i], places)
+    advice_is_best_for_one(trip.walkers[i], walker, other.walkers[i], places)
   }
 
   sum_is_no_more(
@@ -64,6 +59,14 @@ pub proof fn no_choice_beats_the_advice(trip: Trip, other: Trip) {
     other.walkers,
     walker => part_of_total(walker, places),
   )
+}
+
+proof fn advice_is_best_for_one(walker: Walker, advised: Walker, other: Walker, places: [Place]) {
+  require is_advised(walker, advised, places) and could_be(walker, other)
+  claim part_of_total(advised, places) <= part_of_total(other, places)
+
+  part_with_membership(walker, advised, places)
+  part_with_membership(walker, other, places)
 }
 
 proof fn part_with_membership(walker: Walker, changed: Walker, places: [Place]) {
