@@ -1,8 +1,7 @@
 // The whole walk's bills, each with the withdrawal that comes before it.
 import ./bill { Bill, bill_at, charged_at, extras_at, sum_of }
-import ./cash { Stop, note }
+import ./cash { Stop }
 import ./money { Cents }
-import ./sums { sum_is_no_more, sums_are_equal }
 import ./trail { Place }
 import ./trip { Extra, Trip }
 import ./walker { Walker, part_of_total }

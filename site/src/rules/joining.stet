@@ -2,7 +2,6 @@
 import ./bill { bill_at }
 import ./budget { total_cost }
 import ./club { advise, as_advised, could_be, is_advised }
-import ./sums { sum_is_no_more }
 import ./trail { Place }
 import ./trip { Trip }
 import ./walker { Walker, part_of_total }
@@ -52,13 +51,6 @@ pub proof fn no_choice_beats_the_advice(trip: Trip, other: Trip) {
   } by {
     advice_is_best_for_one(trip.walkers[i], walker, other.walkers[i], places)
   }
-
-  sum_is_no_more(
-    advised.walkers,
-    walker => part_of_total(walker, places),
-    other.walkers,
-    walker => part_of_total(walker, places),
-  )
 }
 
 proof fn advice_is_best_for_one(walker: Walker, advised: Walker, other: Walker, places: [Place]) {
@@ -66,15 +58,11 @@ proof fn advice_is_best_for_one(walker: Walker, advised: Walker, other: Walker, 
   claim part_of_total(advised, places) <= part_of_total(other, places)
 
   part_with_membership(walker, advised, places)
-  part_with_membership(walker, other, places)
+  part_with_membership(walker, other, places)  // So both go by the same walker's costs.
 }
 
 proof fn part_with_membership(walker: Walker, changed: Walker, places: [Place]) {
   require identical(changed, Walker { ..walker, membership: changed.membership })
   claim part_of_total(changed, places)
     == places.sum(place => walker.cost_at(place, changed.is_member())) + changed.fee_due()
-
-  prove every place in places {
-    changed.cost_at(place, changed.is_member()) == walker.cost_at(place, changed.is_member())
-  }
 }

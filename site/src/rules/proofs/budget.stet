@@ -10,18 +10,6 @@ proof fn stops_stand_for_visits(trip: Trip, stops: [Stop], visits: [Visit], from
   claim if cash.must_fall_short(trip.wallet.in_pocket + from_home, stops, trip.wallet.reserve) {
     is_too_little(trip, visits, from_home)
   }
-
-  prove every count in 1..=visits.size {
-    visits[..count].sum(visit => gain_at_best(trip, visit))
-      <= stops[..count].sum(stop => stop.limit / note * note - stop.due)
-  } by {
-    sum_is_no_more(
-      visits[..count],
-      visit => gain_at_best(trip, visit),
-      stops[..count],
-      stop => stop.limit / note * note - stop.due,
-    )
-  }
 }
 
 proof fn walkers_add_up_by_place(walkers: [Walker], places: [Place]) {
@@ -83,4 +71,15 @@ proof fn bills_add_up(trip: Trip, visits: [Visit], places: [Place]) {
   )
   walkers_add_up_by_place(trip.walkers, places)
   extras_add_up_by_place(trip.extras, places)
+}
+
+proof fn sums_are_equal<A: Exact, B: Exact>(
+  these: [A],
+  this_term: fn(A) -> Int,
+  those: [B],
+  that_term: fn(B) -> Int,
+) {
+  require these.size == those.size
+  require every i, item in these { this_term(item) == that_term(those[i]) }
+  claim these.sum(this_term) == those.sum(that_term)
 }

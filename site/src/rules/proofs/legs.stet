@@ -9,12 +9,10 @@ proof fn withdrawals_are_sensible(trip: Trip) {
     spec visits = budget.visits
     spec last = visits.size - 1
     finish_comes_last(trip.section)
-    prove visits[last].bill.place == trip.section.finish
-    prove every i in 1..last { visits[i].bill.place == trip.section.places()[i - 1] }
-    prove every i in 0..last { visits[i].bill.place != trip.section.finish }
     prove every i in 0..last { is_sensible(visits[i], trip.section.finish) }
+
+    // The reserve is whole on arrival, so a note that paid no bill would be one too many.
     prove visits[last - 1].cash_left >= trip.wallet.reserve
-    prove is_sensible(visits[last], trip.section.finish)
   }
 }
 

@@ -17,9 +17,12 @@ proof fn best_deal_is_cheapest(picks: Picks, order: Order) {
   require order.wanted == Item.all.filter(item => picks.wants(order.place, item))
   claim is_cheapest(picks, order.place, order.rate, order.best_deal())
 
-  order_costs_its_picks(picks, order, :separate)
-  order_costs_its_picks(picks, order, :half_board)
-  order_costs_its_picks(picks, order, :full_board)
+  // best_deal compares the order's costs, and those are the picks' costs.
+  prove every deal: Deal {
+    order.cost(deal) == cost_under(picks, order.place, order.rate, deal)
+  } by {
+    order_costs_its_picks(picks, order, deal)
+  }
 }
 
 proof fn order_bills_its_picks(picks: Picks, order: Order, deal: Deal, item: Item) {
