@@ -22,22 +22,33 @@ The page opens with an example family. The picture shows the trail above the cas
 
 ## The rules
 
-These are **proved** for every family and every choice, in site/src/rules/. The proofs are about calculations that finish, so they leave out a sum that overflows, which would take far more than anyone can type.
+These are **proved** for every family and every choice, in site/src/rules/.
 
-- **The cash lasts.** If you follow the plan, every cash-only bill between the start and the finish is paid, and the reserve is whole after each. Withdrawals are in €10 notes, within your limit, and only at village machines that work. If the plan fetches any cash, you finish with less than €10 over the reserve. (budget.stet, cash.stet)
-- **A discount is the member's own.** A charge is below the guest's price for that age exactly when that person is a member, and it's for a bunk, a bed in a room, the climber's stew or a cable car, at a club place, and wasn't already free. One person's joining changes nobody else's charges. (prices.stet, bill.stet, joining.stet)
-- **Joining is recommended exactly when the savings exceed the fee,** which is exactly when it lowers the walk's total. (club.stet, joining.stet)
-- **Each person's meals are billed by the cheapest deal on offer,** and a package is used only if it saves something. Each dish is paid for by itself or in the package, and never both. (meals.stet, walker.stet)
-- **Everyone has exactly one bed** at each hut or inn. (picks.stet)
+- **The cash lasts.** If you follow the plan, every cash-only bill between the start and the finish is paid, in walking order, and the reserve is whole after each. Withdrawals are in €10 notes, within your limit, and only at village machines that work. (budget.stet, cash.stet, trail.stet)
+- **You fetch no more than you need.** If the plan fetches any cash, you finish with less than €10 over the reserve. If it says to bring cash from home, €10 less would be too little, whatever you withdrew. (budget.stet)
+- **A discount is the member's own.** A charge is below the guest's price for that age exactly when that person is a member, and it's for a bunk, a bed in a room, the climber's stew or a cable car, at a club place, and wasn't already free. A member never pays more at a place than they would as a guest, and one person's joining changes nobody else's charges. (prices.stet, walker.stet, bill.stet, joining.stet)
+- **Joining is recommended exactly when the savings exceed the fee,** for anyone who isn't a member yet. That's exactly when it lowers the walk's total, and when their verdict begins with "Join". Following the advice goes by the part of the trail that you walk, and changes only memberships. No other choice of who joins costs less. (club.stet, joining.stet)
+- **Each person is billed for just what they picked, by the cheapest deal on offer.** Each pick is paid for once, by itself or in the package, and a package is used only if it saves something. The savings of membership compare the cheapest deals too. (walker.stet, bill.stet)
+- **Everyone is billed for exactly one bed** at each hut or inn after the start, and for none elsewhere. (walker.stet, bill.stet)
+- **A pick changes only its own choice,** such as the main dish, at that place alone. Nobody has two main dishes, or anything that the place doesn't sell. (picks.stet)
+- **The walk's total equals the bills and the fees.** (budget.stet)
+- **The printout's lists lose nothing.** Each bill belongs to just the day that its place is reached. Its lines and extras add up to its total, and a name is on a line exactly when that person has that charge. Each withdrawal has a village's slip, and each slip has the plan's amount. (day.stet, bill.stet, legs.stet)
+
+**The proofs stop** in three places:
+
+- At the values that the views are given. No claim says what a view passes to a rule, or what it draws.
+- At the price list and the trail's table, which they take as given.
+- At a calculation that doesn't finish, as when a sum overflows, which would take far more than anyone can type.
 
 These are **only tested:**
 
-- The price list itself: the age bands and rates, the size of each discount, what each place sells and what a package covers.
-- That the places come in walking order, and that a press of a button becomes the right pick on the right bill.
-- That the walk's total, which is added up by person, equals the bills and the fees.
-- The grouping of bills into printed lines, days and villages.
+- The price list itself: the age bands, rates and fees, the size of each discount, what each place sells, which take cards or give club rates, and what a package covers.
+- That a press of a button changes the right person's pick or membership, and "Use these picks every night".
 - That no note could be withdrawn later than the plan says.
-- All that the page draws and does. Page tests compare its figures with answers that were worked out by hand, and try its forms, Undo, two tabs at once, a phone and the print styles.
+- The sum that explains each slip, each day's totals, the totals of cash spent, withdrawn and carried, and writing cents as euros.
+- All that the page draws and does. Page tests compare its figures with answers that were worked out by hand, and try its forms, Undo, two tabs at once, a phone and the print styles. One follows the printed plan with a purse, on generated trips.
+
+These are **checked at run time,** as they're entered or read from a saved plan: that an age or an amount is in range, and that the route goes from one village to a later one.
 
 ## Where the brief was silent
 
@@ -51,7 +62,7 @@ These are **only tested:**
 
 ## The code
 
-site/src/rules/ has the rules, with no vars or views. state.stet keeps the trip, navigation.stet the open screen, and views/ draws them.
+site/src/rules/ has the rules, with no vars or views, and its proofs/ has their longer lemmas. state.stet keeps the trip, navigation.stet the open screen, and views/ draws them.
 
 The page uses Stet's look, tabs, dialogs, toasts, icons, avatars, extra/undo and extra/data_table. Three parts that might have fitted were left:
 
