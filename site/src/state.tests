@@ -1,6 +1,7 @@
 import json
-import test_tabs { css }
-import ./helpers { adas_trip, open_trip }
+import test_tabs { BrowserTab, css }
+import ./helpers { adas_trip, open_trip, totals }
+import ./rules/sample { usual_items }
 
 with test_tabs
 
@@ -12,4 +13,76 @@ test "a tab that slept through another's changes doesn't erase them" {
   tab.type("To", "Obertann")
   tab.reload()
   expect tab.texts(css(".walkers strong")) == ["Ada", "Ben"]
+}
+
+type Step = remove_walker | add_walker | pick | add_extra | join | break_machine | undo | redo
+
+// Does all that comes before the press that changes the plan, and returns what to press.
+fn lead_up_to(tab: BrowserTab, step: Step) -> Text {
+  match step {
+    :remove_walker => "Remove Ada"
+    :undo => "Undo"
+    :redo => "Redo"
+    :add_walker => {
+      tab.click("Add a walker")
+      tab.type("Name", "Oma")
+      tab.type("Age during the walk", "70")
+      "Save"
+    }
+    :pick => {
+      tab.click("Days")
+      "Drink for Ada at Zirbenalm"
+    }
+    :add_extra => {
+      tab.click("Days")
+      tab.type("What", "Map")
+      tab.type("Euros", "9")
+      "Add"
+    }
+    :join => {
+      tab.click("Club")
+      "Ada: Will join"
+    }
+    :break_machine => {
+      tab.click("Cash")
+      "In Obertann"
+    }
+  }
+}
+
+fn saved_trip(tab: BrowserTab) -> Trip? { json.try_decode<Trip>(try tab.stored(:local, "trip")) }
+
+// Zoe has Ada's id, so merging a press that was meant for Ada would change the wrong person.
+test "no press on an old plan changes a newer one, and the page then shows the newer" {
+  set_time_limit(120s)
+  tab = open_trip(adas_trip())
+  tab.type("To", "Obertann")
+  tab.type("To", "Mariabrunn")
+  tab.click("Undo")
+  target = lead_up_to(tab, each(Step.all))
+  var newer = Trip {}
+  newer.add_walker("Zoe", 4, [])
+  tab.store(:local, "trip", json.encode(newer), is_heard: false)
+  tab.click(target)
+  expect saved_trip(tab) == newer and totals(tab)[..3] == ["€0.00", "€0.00", "€150"]
+  expect tab.is_disabled("Undo") and tab.is_disabled("Redo")
+  expect tab.has_text(css("body"), "The plan was changed in another tab")
+}
+
+test "a form that met a newer plan keeps its entries, and a second press adds them to it" {
+  tab = open_trip(adas_trip())
+  step = each(Step.add_walker, :add_extra)
+  target = lead_up_to(tab, step)
+  var newer = adas_trip()
+  newer.add_walker("Ben", 30, [])
+  tab.store(:local, "trip", json.encode(newer), is_heard: false)
+  tab.click(target)
+  tab.click(target)
+  if step == :add_walker {
+    newer.add_walker("Oma", 70, usual_items)
+  } else {
+    newer.add_extra(:gamsblick, "Map", 9_00)
+  }
+
+  expect saved_trip(tab) == newer
 }
