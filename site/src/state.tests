@@ -1,7 +1,7 @@
 import json
 import test_tabs { BrowserTab, css }
 import ./helpers { adas_trip, open_trip, totals }
-import ./rules/sample { usual_items }
+import ./rules/sample { sample_trip, usual_items }
 
 with test_tabs
 
@@ -85,4 +85,22 @@ test "a form that met a newer plan keeps its entries, and a second press adds th
   }
 
   expect saved_trip(tab) == newer
+}
+
+test "changes that couldn't be saved stay on the page, and are saved once there's room" {
+  tab = open_trip(sample_trip())
+  tab.set_storage_full(true)
+  tab.click("Remove Anna")
+  tab.click("Remove Jonas")
+  expect tab.has_text(css("body"), "Your changes couldn't be saved on this device.")
+  tab.set_storage_full(false)
+  tab.click("Remove Mia")
+  tab.reload()
+  expect tab.texts(css(".walkers strong")) == ["Felix"]
+}
+
+test "a plan reads back as it was saved, so a tab never takes its own for a newer one" (
+  trip: Trip,
+) {
+  expect json.try_decode<Trip>(json.encode(trip)) == trip
 }

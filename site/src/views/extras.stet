@@ -15,7 +15,8 @@ pub view Extras(places: List<Place>) {
 
   fn add() {
     typed = @amount else return
-    state.change(trip => trip.add_extra(@place, unicode.trim(@title), typed.units))
+    is_saved = state.change(trip => trip.add_extra(@place, unicode.trim(@title), typed.units))
+    if not is_saved { return }
     (@title, @amount) = ("", none)
     @added_count += 1
     Window.focus("extra-title")

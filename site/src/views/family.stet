@@ -75,13 +75,13 @@ view WalkerForm(walker: read Walker?, on.close) {
 
   fn save() {
     years = @age else return
-    if walker?.id is some(id) {
+    is_saved = if walker?.id is some(id) {
       state.change(trip => trip.change_walker(id, it => (it.name, it.age) = (@trimmed, years)))
     } else {
       state.change(trip => trip.add_walker(@trimmed, years, usual_items))
     }
 
-    on.close()
+    if is_saved { on.close() }
   }
 
   <dialog.Dialog aria-label="Walker" on.close={on.close()}>

@@ -30,11 +30,11 @@ table heading_for(slot: Slot) -> Heading? {
 }
 
 fn repeat_nightly(place: Place) {
-  state.change(trip => {
+  is_saved = state.change(trip => {
     for edit walker in trip.walkers { walker.picks.repeat_nightly(place) }
   })
 
-  toasts.show("Every night now matches {place.title}, as far as the menus allow.")
+  if is_saved { toasts.show("Every night now matches {place.title}, as far as the menus allow.") }
 }
 
 pub view Menu(place: Place) {
