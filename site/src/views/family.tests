@@ -100,3 +100,14 @@ test "a walker who's added after another has left can join alone" {
   expect tab.texts(css(".segmented [aria-pressed=true]"))
     == ["Guest", "Guest", "Guest", "Will join"]
 }
+
+test "renaming a walker keeps the age that another tab gave them meanwhile" {
+  (first, second) = (open_tab("/"), open_tab("/"))
+  second.click("Edit Felix")
+  first.click("Edit Felix")
+  first.type("Age during the walk", "15")
+  first.click("Save")
+  second.type("Name", "Flo")
+  second.click("Save")
+  expect first.texts(css(".who"))[3] == "Flo Age 15, youth rate"
+}
