@@ -111,3 +111,23 @@ test "renaming a walker keeps the age that another tab gave them meanwhile" {
   second.click("Save")
   expect first.texts(css(".who"))[3] == "Flo Age 15, youth rate"
 }
+
+fn retype(tab: BrowserTab, name: Str?, age: Str?) {
+  if name is some(typed) { tab.type("Name", typed) }
+  if age is some(typed) { tab.type("Age during the walk", typed) }
+}
+
+test "with two forms open on one walker, each field ends as it was last changed" {
+  (first, second) = (open_trip(adas_trip()), open_tab("/"))
+  first.click("Edit Ada")
+  second.click("Edit Ada")
+  (early_name, early_age) = (each(none, some("Bea")), each(none, some("40")))
+  (late_name, late_age) = (each(none, some("Cleo")), each(none, some("50")))
+  retype(first, early_name, early_age)
+  retype(second, late_name, late_age)
+  first.click("Save")
+  second.click("Save")
+  name = late_name else early_name else "Ada"
+  age = late_age else early_age else "30"
+  expect first.texts(css(".who")) == ["{name} Age {age}, adult rate"]
+}
