@@ -73,10 +73,17 @@ view WalkerForm(walker: read Walker?, on.close) {
   live trimmed: Text = unicode.trim(@name)
   live is_taken = state.trip.is_name_taken(@trimmed, walker?.id)
 
+  // Another tab may edit the walker meanwhile, so only the fields that were changed here are saved.
+  var opening_name: Text = walker?.name else ""
+  var opening_age: Age? = walker?.age
+
   fn save() {
     years = @age else return
     is_saved = if walker?.id is some(id) {
-      state.change(trip => trip.change_walker(id, it => (it.name, it.age) = (@trimmed, years)))
+      state.change(trip => trip.change_walker(id, it => {
+        if @trimmed != @opening_name { it.name = @trimmed }
+        if years != @opening_age { it.age = years }
+      }))
     } else {
       state.change(trip => trip.add_walker(@trimmed, years, usual_items))
     }
