@@ -76,3 +76,27 @@ test "with nobody walking, the page says what to do" {
   tab.click("Days")
   expect tab.is_visible("Nobody is walking yet. Add somebody under Family.")
 }
+
+test "repeating the night at a hut that has only bunks keeps the rooms elsewhere" {
+  tab = open_trip(adas_trip())
+  tab.click("Days")
+  tab.click("Bed in a room for Ada at Gamsblick Hut")
+  tab.click("Day 5 Steinkar Hut")
+  tab.click("Use these picks every night")
+  tab.click("Day 1 Gamsblick Hut")
+  expect is_picked(tab, "Bed in a room for Ada at Gamsblick Hut")
+}
+
+test "repeating a night keeps the picks of the days that are left out" {
+  tab = open_trip(adas_trip())
+  tab.click("Days")
+  tab.click("Goulash for Ada at Gamsblick Hut")
+  tab.click("Family")
+  tab.type("From", "Obertann")
+  tab.click("Days")
+  tab.click("Use these picks every night")
+  tab.click("Family")
+  tab.type("From", "St. Orth")
+  tab.click("Days")
+  expect is_picked(tab, "Goulash for Ada at Gamsblick Hut")
+}
