@@ -1,7 +1,7 @@
 // What one walker has chosen along the trail.
 import json { Json }
 import ./prices { Item, Slot, sells }
-import ./trail { Place }
+import ./trail { Place, Section }
 
 // Keeping one item for each slot makes two main dishes, or two beds, impossible.
 pub type Picks { chosen: Map<(Place, Slot), Item> = Map() }
@@ -74,9 +74,37 @@ pub proof fn picks_can_be_served(picks: Picks, place: Place, item: Item, other: 
   claim if picks.wants(place, other) and other.slot == item.slot { other == item }
 }
 
+// At the model, the walker turned this item down, or chose another in its place. A bunk is no
+// choice where there are no rooms.
+spec fn is_passed_over(picks: Picks, model: Place, item: Item) -> Bool {
+  not picks.wants(model, item)
+    and (sells(model, item) or any other: Item {
+      other != :bunk and other.slot == item.slot and picks.wants(model, other)
+    })
+}
+
+// Only the nights of this walk have changed. A pick has gone only if it was passed over at the
+// model, and has come only if it was wanted there.
+spec fn keeps_the_rest(before: Picks, after: Picks, model: Place, section: Section) -> Bool {
+  every place: Place {
+    is_night = place.has_beds() and section.start.km < place.km <= section.finish.km
+    every item: Item {
+      after.wants(place, item) == before.wants(place, item)
+        or (is_night
+          and if before.wants(place, item) {
+            is_passed_over(before, model, item)
+          } else {
+            before.wants(model, item)
+          })
+    }
+  }
+}
+
 // Repeats one night's picks at every other. It goes only by the items that both places sell, so a
 // hut with no showers doesn't cancel the rest, and a dish that's off a menu leaves nobody hungry.
-pub fn Picks.repeat_nightly(edit self, model: Place) {
+pub fn Picks.repeat_nightly(edit self, model: Place, section: Section) {
+  claim keeps_the_rest(old self, self, model, section)
+
   wanted = @at(model)
   for place in Place.all.filter(it => it.has_beds()) {
     unavailable = wanted.filter(item => not sells(place, item)).map(item => item.slot)

@@ -1,3 +1,5 @@
+import ./trail { whole_trail }
+
 test "a night always has a bed and the tax" {
   expect Picks().at(:eissee) == [:bunk, :visitor_tax]
   expect Picks().at(:seealm).is_empty()
@@ -29,7 +31,7 @@ test "repeating a night leaves alone what one of the two places doesn't sell" {
   var picks = Picks.everywhere([:soup, :goulash, :shower])
   picks.set(:steinkar, :stew, true)
   picks.set(:steinkar, :soup, false)
-  picks.repeat_nightly(:steinkar)
+  picks.repeat_nightly(:steinkar, whole_trail)
   expect picks.at(:eissee) == [:bunk, :stew, :shower, :visitor_tax]
   expect picks.at(:adlerhorst) == [:bunk, :goulash, :shower, :visitor_tax]
 }

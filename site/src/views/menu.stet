@@ -31,10 +31,12 @@ table heading_for(slot: Slot) -> Heading? {
 
 fn repeat_nightly(place: Place) {
   is_saved = state.change(trip => {
-    for edit walker in trip.walkers { walker.picks.repeat_nightly(place) }
+    for edit walker in trip.walkers { walker.picks.repeat_nightly(place, trip.section) }
   })
 
-  if is_saved { toasts.show("Every night now matches {place.title}, as far as the menus allow.") }
+  if is_saved {
+    toasts.show("Every night now matches {place.title}, as far as the menus allow.")
+  }
 }
 
 pub view Menu(place: Place) {
