@@ -100,16 +100,42 @@ spec fn keeps_the_rest(before: Picks, after: Picks, model: Place, section: Secti
   }
 }
 
-// Repeats one night's picks at every other. It goes only by the items that both places sell, so a
-// hut with no showers doesn't cancel the rest, and a dish that's off a menu leaves nobody hungry.
+// Repeats one night's picks at every other night of the walk. It goes only by the items that both
+// places sell, so a hut with no showers or no rooms doesn't cancel the rest, and where a dish is
+// off the menu, whatever was picked there stays.
 pub fn Picks.repeat_nightly(edit self, model: Place, section: Section) {
   claim keeps_the_rest(old self, self, model, section)
 
-  wanted = @at(model)
-  for place in Place.all.filter(it => it.has_beds()) {
-    unavailable = wanted.filter(item => not sells(place, item)).map(item => item.slot)
-    for item in Item.all.filter(it => sells(model, it) and not unavailable.has(it.slot)) {
-      @set(place, item, wanted.has(item))
+  before = copy self
+  for place in section.places().filter(it => it.has_beds()) {
+    invariant keeps_the_rest(before, self, model, section)
+
+    unavailable = before.at(model).filter(item => not sells(place, item)).map(item => item.slot)
+    for item in Item.all.filter(it => is_choice(model, it) and not unavailable.has(it.slot)) {
+      invariant keeps_the_rest(before, self, model, section)
+
+      @follow(before, model, place, item)
     }
   }
 }
+
+fn Picks.follow(edit self, before: Picks, model: Place, place: Place, item: Item) {
+  require is_choice(model, item)
+  claim every anywhere: Place {
+    every other: Item {
+      is_wanted = @wants(anywhere, other)
+      is_wanted == (old self).wants(anywhere, other)
+        or (anywhere == place
+          and if is_wanted {
+            before.wants(model, other)
+          } else {
+            is_passed_over(before, model, other)
+          })
+    }
+  }
+
+  @set(place, item, before.wants(model, item))
+}
+
+// A bunk is what's left when a room is turned down, so it's never repeated by itself.
+fn is_choice(place: Place, item: Item) -> Bool { sells(place, item) and item != :bunk }

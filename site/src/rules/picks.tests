@@ -35,3 +35,24 @@ test "repeating a night leaves alone what one of the two places doesn't sell" {
   expect picks.at(:eissee) == [:bunk, :stew, :shower, :visitor_tax]
   expect picks.at(:adlerhorst) == [:bunk, :goulash, :shower, :visitor_tax]
 }
+
+test "after a night is repeated, each night matches it in all that both places offer" (
+  everywhere: List<Item>,
+  here_and_there: List<(Place, Item)>,
+  section: Section,
+) {
+  var before = Picks.everywhere(everywhere)
+  for (place, item) in here_and_there { before.set(place, item, true) }
+  nights = section.places().filter(place => place.has_beds())
+  for model in nights {
+    var after = copy before
+    after.repeat_nightly(model, section)
+    for night in nights {
+      for item in Item.all.filter(it => sells(model, it) and sells(night, it)) {
+        picked = before.at(model).first_where(it => it.slot == item.slot) else item
+        if not sells(night, picked) or (item == :bunk and not sells(model, :room)) { continue }
+        expect after.wants(night, item) == before.wants(model, item)
+      }
+    }
+  }
+}
