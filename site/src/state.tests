@@ -104,3 +104,13 @@ test "a plan reads back as it was saved, so a tab never takes its own for a newe
 ) {
   expect json.try_decode<Trip>(json.encode(trip)) == trip
 }
+
+const unreadable_notice = "Your saved plan couldn't be read"
+
+test "the page says so when the example stands in for a plan that it can't read" {
+  tab = open_trip(adas_trip())
+  expect not tab.has_text(css("body"), unreadable_notice)
+  tab.store(:local, "trip", `{"section":{"start":"bad_auen","finish":"obertann"}}`)
+  tab.reload()
+  expect tab.has_text(css("body"), unreadable_notice)
+}
