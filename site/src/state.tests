@@ -114,3 +114,27 @@ test "the page says so when the example stands in for a plan that it can't read"
   tab.reload()
   expect tab.has_text(css("body"), unreadable_notice)
 }
+
+test "any unreadable plan is announced on every screen, and its text outlasts the next change" {
+  set_time_limit(120s)
+  good = json.encode(adas_trip())
+  damaged: Text = each(
+    good.first_bytes(40),
+    good.replace(`"age":30`, `"age":121`),
+    good.replace(`"reserve":5000`, `"reserve":-1`),
+    good.replace("bad_auen", "zirbenalm"),
+    good.replace("guest", "honorary"),
+  )
+  tab = open_trip(adas_trip())
+  tab.store(:local, "trip", damaged)
+  tab.reload()
+  for screen in ["Days", "Club", "Cash", "Bills", "Prices", "Family"] {
+    tab.click(screen)
+    expect tab.has_text(css("body"), unreadable_notice)
+  }
+
+  expect tab.stored(:local, "trip") == damaged
+  tab.click("Remove Anna")
+  expect not tab.has_text(css("body"), unreadable_notice)
+  expect tab.stored(:local, "trip.unread") == damaged
+}
