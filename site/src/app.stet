@@ -1,4 +1,5 @@
 import widgets/toasts
+import ./state
 import ./views/screens { Screens }
 import ./views/toolbar { Toolbar }
 import ./views/panorama { Panorama }
@@ -15,6 +16,11 @@ view Page() {
     <Toolbar/>
   </header>
   <main class="measure">
+    if state.is_unreadable {
+      <p class="alert warning" role="alert">
+        "Your saved plan couldn't be read, so these figures are an example family's. If you change anything, this plan takes its place."
+      </p>
+    }
     <Panorama/>
     <Totals/>
     <Screens/>

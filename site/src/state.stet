@@ -12,6 +12,7 @@ var history = undo.History<Trip>.new(max_steps: 100)
 live saved = storage.slot("trip", sample_trip(), on.outside_change: @history.clear())
 
 pub live trip = @saved.value
+pub live is_unreadable = @saved.is_unreadable
 pub live budget = budget_for(@trip)
 pub live can_undo = @history.can_undo()
 pub live can_redo = @history.can_redo()
