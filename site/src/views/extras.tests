@@ -72,3 +72,12 @@ test "an extra on a day that's left out is kept, but not billed" {
   tab.type("From", "St. Orth")
   expect totals(tab)[0] == "€237.90"
 }
+
+test "an expense that's half typed survives a look at the prices" {
+  tab = open_trip(adas_trip())
+  tab.click("Days")
+  tab.type("What", "Cheese")
+  tab.click("Prices")
+  tab.click("Days")
+  expect tab.value("What") == "Cheese"
+}
