@@ -81,3 +81,24 @@ test "an expense that's half typed survives a look at the prices" {
   tab.click("Days")
   expect tab.value("What") == "Cheese"
 }
+
+test "wherever you go in the page, each day's form is as you left it" {
+  tab = open_trip(adas_trip())
+  tab.click("Days")
+  tab.type("What", "Cheese")
+  tab.type("Where", "Zirbenalm")
+  tab.type("Euros", "18.25")
+  tab.click("On to day 2")
+  expect (tab.value("What"), tab.value("Where"), tab.value("Euros")) == ("", "eissee", "")
+  tab.type("What", "Map")
+  for screen in ["Family", "Club", "Cash", "Bills", "Prices"] {
+    tab.click(screen)
+    tab.click("Days")
+    expect tab.value("What") == "Map"
+  }
+
+  tab.click("Day 1 Gamsblick Hut")
+  tab.click("Add")
+  expect tab.texts(css(".extras li div, .extras li .number")) == ["Cheese Zirbenalm", "€18.25"]
+  expect (tab.value("What"), tab.value("Euros")) == ("", "")
+}
