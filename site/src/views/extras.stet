@@ -2,22 +2,27 @@
 import icons { Icon }
 import unicode
 import ../rules/money { TypedEuros, euros }
-import ../rules/trail { Place }
+import ../rules/trail { Place, whole_trail }
 import ../state
 
+data Draft { title: Text = "", amount: TypedEuros? = none, place: Place }
+
+// There's one for each day of the whole trail. They're kept here so that they outlast the view.
+var drafts =
+  List.filled_by(whole_trail.day_count() + 1, day => Draft { place: whole_trail.end_of(day) })
+
 pub view Extras(places: List<Place>) {
-  var title = ""
-  var amount: TypedEuros? = none
-  var place = places.last() else panic("every day ends somewhere")
+  live day = places.last()?.day else panic("every day ends somewhere")
+  live title: Text = unicode.trim(@drafts[@day].title)
 
   // A new key gives a fresh field, which the browser doesn't yet mark as wrongly left empty.
   var added_count = 0
 
   fn add() {
-    typed = @amount else return
-    is_saved = state.change(trip => trip.add_extra(@place, unicode.trim(@title), typed.units))
+    typed = @drafts[@day].amount else return
+    is_saved = state.change(trip => trip.add_extra(@drafts[@day].place, @title, typed.units))
     if not is_saved { return }
-    (@title, @amount) = ("", none)
+    @drafts[@day] = Draft { place: @drafts[@day].place }
     @added_count += 1
     Window.focus("extra-title")
   }
@@ -45,17 +50,20 @@ pub view Extras(places: List<Place>) {
       }
     </ul>
     <form on.submit={add()}>
-      <label>"What" <input id="extra-title" value={edit @title} maxlength="40"/></label>
+      <label>
+        "What" <input id="extra-title" value={edit @drafts[@day].title} maxlength="40"/>
+      </label>
       <label>
         "Where"
-        <select value={edit @place}>
+        <select value={edit @drafts[@day].place}>
           for choice in places { <option value={choice.name}>{choice.title}</option> }
         </select>
       </label>
       <label>
-        "Euros" <input key={@added_count} inputmode="decimal" required value={edit @amount}/>
+        "Euros"
+        <input key={@added_count} inputmode="decimal" required value={edit @drafts[@day].amount}/>
       </label>
-      <button disabled={unicode.trim(@title).is_empty()}>"Add"</button>
+      <button disabled={@title.is_empty()}>"Add"</button>
     </form>
   </section>
 }
