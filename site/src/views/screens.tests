@@ -18,3 +18,26 @@ test "going back through the picks by keyboard never hides one under the tabs" {
     expect not is_focus_covered(tab)
   }
 }
+
+test "on every screen, the control that has the focus is clear of the tabs" {
+  set_time_limit(120s)
+  tab = open_trip(adas_trip())
+  tab.resize(360, 400)
+  for screen in ["Family", "Days", "Club", "Cash", "Bills", "Prices"] {
+    tab.click(screen)
+    tab.focus(css(".screen-bar [aria-selected=true]"))
+    var stops = 0
+    loop {
+      tab.press("tab")
+      if tab.count(css(".screen:focus, .screen :focus")) == 0 { break }
+      stops += 1
+    }
+
+    expect stops > 0
+    for _ in 0..stops {
+      tab.press("shift+tab")
+      if tab.count(css(".screen :is(button, input, select):focus")) == 0 { continue }
+      expect not is_focus_covered(tab)
+    }
+  }
+}
