@@ -7,3 +7,6 @@
 
 /* A short screen would otherwise pull the page, and the tabs, out from under the pointer. */
 .screen { min-height: 60vh; padding-top: 1.25rem }
+
+/* The browser knows nothing of the bar, and would scroll a focused control to just behind it. */
+.screen :global(*) { scroll-margin-top: 4rem }
