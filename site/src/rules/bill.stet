@@ -2,7 +2,7 @@
 import ./money { Cents }
 import ./trail { Place }
 import ./trip { Extra, Trip }
-import ./walker { Charge, Walker, has_one_bed, is_cheapest_bill, is_fair }
+import ./walker { Charge, Walker, has_one_bed, has_one_tax, is_cheapest_bill, is_fair }
 
 pub data Share { name: Text, charges: List<Charge> }
 
@@ -35,6 +35,7 @@ pub fn bill_at(trip: Trip, place: Place) -> Bill {
   }
 
   claim every share in result.shares { has_one_bed(share.charges, place) }
+  claim every share in result.shares { has_one_tax(share.charges, place) }
   claim result.extras == trip.extras.filter(extra => extra.place == place)
   claim sum_of(result) == charged_at(trip.walkers, place) + extras_at(trip.extras, place)
 
@@ -67,7 +68,11 @@ pub fn Bill.cash_due(self) -> Cents {
 // One line of a printed bill, for everyone who has the same item at the same price.
 pub data Line { charge: Charge, names: List<Text> }
 
-pub fn Line.total(self) -> Cents { @charge.amount * @names.size }
+pub fn Line.total(self) -> Cents {
+  claim result == @names.sum(_ => @charge.amount)
+
+  @charge.amount * @names.size
+}
 
 pub fn Bill.lines(self) -> List<Line> {
   // Each charge is printed with its own walker's name, and no name is on a charge it doesn't have.

@@ -41,6 +41,12 @@ spec fn is_too_little(trip: Trip, visits: [Visit], from_home: Int) -> Bool {
   }
 }
 
+// Leaving a place with €10 less than this would eat into the reserve, there or further on.
+spec fn is_all_needed(trip: Trip, cash_left: Int, ahead: [Visit]) -> Bool {
+  cash_left - 10_00 < trip.wallet.reserve
+    or is_too_little(trip, ahead, cash_left - 10_00 - trip.wallet.in_pocket)
+}
+
 pub fn budget_for(trip: Trip) -> Budget {
   spec visits = result.visits
   spec places = trip.section.places()
@@ -75,6 +81,11 @@ pub fn budget_for(trip: Trip) -> Budget {
   // Cash is brought from home only as far as the working machines can't supply it in time.
   claim result.from_home == 0 or is_too_little(trip, visits, result.from_home - 10_00)
 
+  // No note is carried that a later machine could have given.
+  claim every i, visit in visits {
+    visit.withdrawal == 0 or is_all_needed(trip, visit.cash_left, visits[i + 1..])
+  }
+
   bills = bills_for(trip)
   stops = bills.map(bill => stop_for(trip, bill))
   plan = cash.plan(stops, trip.wallet.in_pocket, trip.wallet.reserve)
@@ -84,6 +95,15 @@ pub fn budget_for(trip: Trip) -> Budget {
     invariant every done in 0..i { followed[done].withdrawal == plan.withdrawals[done] }
     invariant cash_left
       == cash.cash_after(trip.wallet.in_pocket + plan.from_home, plan.withdrawals, stops, i)
+    invariant every done in 0..i {
+      followed[done].cash_left == cash.cash_after(
+        trip.wallet.in_pocket + plan.from_home,
+        plan.withdrawals,
+        stops,
+        done + 1,
+      )
+    }
+
     invariant cash_left
       == (if i == 0 { trip.wallet.in_pocket + plan.from_home } else { followed[i - 1].cash_left })
 
@@ -96,6 +116,17 @@ pub fn budget_for(trip: Trip) -> Budget {
   }
 
   proof stops_stand_for_visits(trip, stops, followed, plan.from_home - 10_00)
+  prove every i, visit in followed {
+    visit.withdrawal == 0 or is_all_needed(trip, visit.cash_left, followed[i + 1..])
+  } by {
+    stops_stand_for_visits(
+      trip,
+      stops[i + 1..],
+      followed[i + 1..],
+      visit.cash_left - 10_00 - trip.wallet.in_pocket,
+    )
+  }
+
   Budget { from_home: plan.from_home, visits: followed }
 }
 

@@ -27,6 +27,11 @@ pub spec fn must_fall_short(at_start: Int, stops: [Stop], reserve: Int) -> Bool 
   }
 }
 
+// Leaving a stop with one note less than this would eat into the reserve, there or further on.
+pub spec fn is_needed(left: Int, ahead: [Stop], reserve: Int) -> Bool {
+  left - note < reserve or must_fall_short(left - note, ahead, reserve)
+}
+
 pub fn plan(stops: [Stop], in_pocket: Cents, reserve: Cents) -> Plan {
   spec at_start = in_pocket + result.from_home
   claim result.withdrawals.size == stops.size
@@ -44,6 +49,12 @@ pub fn plan(stops: [Stop], in_pocket: Cents, reserve: Cents) -> Plan {
   // With one note less from home, the cash would fall short whatever was withdrawn.
   claim result.from_home == 0 or must_fall_short(at_start - note, stops, reserve)
 
+  // No note is carried that a later machine could have given.
+  claim every i in 0..stops.size {
+    left = cash_after(at_start, result.withdrawals, stops, i + 1)
+    result.withdrawals[i] == 0 or is_needed(left, stops[i + 1..], reserve)
+  }
+
   proof less_falls_short(stops, reserve)
   from_home = top_up(in_pocket, least_needed(stops, reserve))
   var cash: Int = in_pocket + from_home, withdrawals = List<Cents>()
@@ -55,7 +66,12 @@ pub fn plan(stops: [Stop], in_pocket: Cents, reserve: Cents) -> Plan {
     invariant cash >= least_needed(stops[i..], reserve)
     invariant from_home + withdrawals.sum() == 0
       or cash < max(reserve, least_needed(stops[i..], reserve)) + note
+    invariant every done in 0..i {
+      left = cash_after(in_pocket + from_home, withdrawals, stops, done + 1)
+      withdrawals[done] == 0 or is_needed(left, stops[done + 1..], reserve)
+    }
 
+    proof less_falls_short(stops[i + 1..], reserve)
     to_leave_with = max(reserve, least_needed(stops[i + 1..], reserve))
     amount = top_up(cash, stop.due + to_leave_with)
     withdrawals.push(amount)

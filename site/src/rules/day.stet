@@ -21,6 +21,28 @@ pub proof fn each_visit_has_one_day(trip: Trip, number: Int) {
   }
 }
 
+// A day's withdrawals and bills are printed once each, in walking order.
+pub proof fn days_are_in_walking_order(trip: Trip, number: Int) {
+  spec printed = day_in(budget_for(trip), trip.section, number).visits
+  claim every i in 1..printed.size { printed[i - 1].bill.place.km < printed[i].bill.place.km }
+
+  visits_are_in_walking_order(trip)
+  day_keeps_order(budget_for(trip), trip.section, number)
+}
+
+spec fn is_in_order(visits: [Visit]) -> Bool {
+  every later in 0..visits.size {
+    every earlier in 0..later { visits[earlier].bill.place.km < visits[later].bill.place.km }
+  }
+}
+
+proof fn visits_are_in_walking_order(trip: Trip) { claim is_in_order(budget_for(trip).visits) }
+
+proof fn day_keeps_order(budget: Budget, section: Section, number: Int) {
+  require is_in_order(budget.visits)
+  claim is_in_order(day_in(budget, section, number).visits)
+}
+
 pub fn Day.total(self) -> Int { @visits.sum(visit => visit.bill.total()) }
 
 pub fn Day.in_cash(self) -> Int { @visits.sum(visit => visit.bill.cash_due()) }

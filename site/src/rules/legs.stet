@@ -24,7 +24,8 @@ spec fn shows_withdrawals(legs: [Leg], visits: [Visit]) -> Bool {
     any visit in visits { starts_with(leg, visit) }
   }
 
-  none_is_made_up and every visit in visits {
+  none_is_twice = legs.sum(leg => leg.withdrawal) == visits.sum(visit => visit.withdrawal)
+  none_is_made_up and none_is_twice and every visit in visits {
     visit.withdrawal == 0 or any leg in legs { starts_with(leg, visit) }
   }
 }
@@ -44,20 +45,33 @@ pub fn legs_of(budget: Budget) -> List<Leg> {
 
   // The village at the finish matters only if something there is paid in cash.
   finish = budget.visits.last()?.bill.place
-  cut_at_villages(budget.visits).filter(leg => leg.village != finish or leg.bills > 0)
+  legs = cut_at_villages(budget.visits)
+  prove if every visit in budget.visits { is_sensible(visit, finish) } {
+    every leg in legs {
+      leg.village != finish or leg.bills > 0 or leg.withdrawal == 0
+    }
+  }
+
+  legs.filter(leg => leg.village != finish or leg.bills > 0)
+}
+
+spec fn due_at(visit: Visit) -> Int {
+  if visit.bill.is_cash_only { sum_of(visit.bill) } else { 0 }
 }
 
 fn cut_at_villages(visits: [Visit]) -> List<Leg> {
   claim every leg in result {
-    any visit in visits { starts_with(leg, visit) }
+    any visit in visits { starts_with(leg, visit) and leg.bills >= due_at(visit) }
   }
 
   claim every visit in visits {
     if visit.bill.place.is_village() {
-      due = if visit.bill.is_cash_only { sum_of(visit.bill) } else { 0 }
-      any leg in result { starts_with(leg, visit) and leg.bills >= due }
+      any leg in result { starts_with(leg, visit) and leg.bills >= due_at(visit) }
     }
   }
+
+  claim result.sum(leg => leg.withdrawal)
+    == visits.sum(visit => if visit.bill.place.is_village() { visit.withdrawal } else { 0 })
 
   var legs = List<Leg>()
   for visit in visits {

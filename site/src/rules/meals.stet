@@ -15,6 +15,13 @@ pub table covers(deal: Deal, slot: Slot) -> Bool {
 }
 
 pub fn Deal.is_offered(self, place: Place) -> Bool {
+  // The claims about the cheapest deal go by this, so it mustn't leave out a package that's sold.
+  claim result == match self {
+    :separate => true
+    :half_board => sells(place, :half_board)
+    :full_board => sells(place, :full_board)
+  }
+
   package = @package else return true
   sells(place, package)
 }

@@ -55,7 +55,9 @@ pub const whole_trail = Section { start: :sankt_orth, finish: :bad_auen }
 pub fn Section.places(self) -> List<Place> {
   claim every place: Place { result.has(place) == (@start.km < place.km <= @finish.km) }
   claim every place: Place { result.count(other => other == place) <= 1 }
-  claim every i in 1..result.size { result[i - 1].km < result[i].km }
+  claim every later in 0..result.size {
+    every earlier in 0..later { result[earlier].km < result[later].km }
+  }
 
   Place.all.filter(place => Int(@start) < Int(place) <= Int(@finish))
 }

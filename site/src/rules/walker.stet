@@ -130,9 +130,15 @@ pub spec fn has_one_bed(charges: [Charge], place: Place) -> Bool {
     == (if place.kind is :hut | :village { 1 } else { 0 })
 }
 
+// Nobody picks the visitor's tax. It comes with each night.
+pub spec fn has_one_tax(charges: [Charge], place: Place) -> Bool {
+  times_charged(charges, :visitor_tax) == (if place.kind is :hut | :village { 1 } else { 0 })
+}
+
 pub fn Walker.charges(self, place: Place) -> List<Charge> {
   claim is_cheapest_bill(result, self, place)
   claim has_one_bed(result, place)
+  claim has_one_tax(result, place)
   claim every charge in result { is_fair(charge, self, place) }
   claim result.sum(charge => charge.amount) == @cost_at(place, @is_member())
 
