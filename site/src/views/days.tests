@@ -66,6 +66,9 @@ test "shortening the walk moves to its last day" {
   tab.type("To", "Obertann")
   tab.type("First day (optional)", "2027-07-30")
   tab.click("Days")
+  tab.click("Family")
+  expect tab.value("First day (optional)") == "2027-07-30"
+  tab.click("Days")
   expect tab.texts(css(".menu h2")) == ["Moosalm", "Obertann"]
   expect tab.texts(css(".day-tabs strong")) == ["Day 1 · Jul 30", "Day 2 · Jul 31", "Day 3 · Aug 1"]
 }
@@ -99,4 +102,13 @@ test "repeating a night keeps the picks of the days that are left out" {
   tab.type("From", "St. Orth")
   tab.click("Days")
   expect is_picked(tab, "Goulash for Ada at Gamsblick Hut")
+}
+
+test "each row names its item, and each button its walker" {
+  tab = open_tab("/")
+  tab.click("Days")
+  expect tab.texts(css("[aria-label=Zirbenalm] .item-title"))
+    == ["Brettljause", "Kaiserschmarrn", "Drink"]
+  expect tab.texts(css("[aria-label=Sonnbahn] .pick > *"))
+    == ["Anna", "€24.00", "Jonas", "€24.00", "Mia", "€18.00", "Felix", "€12.00"]
 }

@@ -16,6 +16,7 @@ test "each walker's savings are set against their fee" {
   tab = open_trip(with_ben())
   tab.click("Club")
   expect tab.texts(css(".joiners")) == ["Joining the club pays for Ben"]
+  expect tab.has_text(css(".pays h3"), "Ben, 30")
   expect tab.texts(css(".verdict")) == ["Don't join: €11.30 short", "Join: €2.50 ahead"]
   expect tab.texts(css(".bar p"))
     == ["Savings €63.70", "Adult fee €75.00", "Savings €77.50", "Adult fee €75.00"]

@@ -50,3 +50,13 @@ test "for the same dinner, a guest takes the package and a member doesn't" {
   expect tab.texts(css(".receipt section p")).filter(line => line.contains("board"))
     == ["Half board Ada €44.00"]
 }
+
+test "the comparison names just the deals that the hut offers" {
+  tab = open_trip(adas_trip())
+  tab.click("Days")
+  expect tab.texts(css(".packages th"))
+    == ["Walker", "Separate dishes", "Half board", "Full board", "A package saves"]
+  expect tab.has_text(css(".packages"), "Full board adds a packed lunch.")
+  tab.click("Day 2 Eissee Hut")
+  expect not tab.has_text(css(".packages"), "Full board")
+}

@@ -19,3 +19,10 @@ test "the price list has each age's rate, and a member's only where there is one
   expect tab.texts(css(".price-list td"))
     == ["Cable car", "free", "€8.00", "€12.00", "€16.00", "€12.80"]
 }
+
+test "each column says which ages it's for" with test_tabs {
+  tab = open_tab("/")
+  tab.click("Prices")
+  expect tab.texts(css(".price-list th"))
+    == ["Item", "Small child 0–5", "Child 6–14", "Youth 15–25", "Adult 26–64", "Senior 65+"]
+}

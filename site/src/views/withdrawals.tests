@@ -112,3 +112,32 @@ test "the ledger has room for every place on the trail" {
   expect tab.count(css(".ledger tbody tr")) == 18
   expect tab.texts(css(".slip h3")).last() == "Bad Auen"
 }
+
+test "the fields and the ticks show what the plan is based on" {
+  var trip = adas_trip()
+  trip.wallet.limit = 400_00
+  trip.broken_machines.add(:mariabrunn)
+  trip.broken_readers.add(:obertann)
+  tab = open_trip(trip)
+  tab.click("Cash")
+  fields = ["Emergency reserve", "Already in your pocket", "Your cards' limit at one machine"]
+  expect fields.map(label => tab.value("{label} (€)")) == ["50.00", "5.00", "400.00"]
+  expect tab.texts(css("label:has(:checked)")) == ["In Mariabrunn", "At Obertann"]
+}
+
+test "each figure of the totals, the slips and the ledger has its own label" {
+  var trip = adas_trip()
+  trip.section.finish = :mariabrunn
+  tab = open_trip(trip)
+  tab.click("Cash")
+  expect tab.texts(css(".totals dt"))
+    == ["The whole walk", "To pay in cash", "To withdraw", "Most cash carried"]
+  expect tab.texts(css(".slip:last-child :is(dt, dd)")) == [
+    "Cash bills here", "€27.70",
+    "Emergency reserve", "€50.00",
+    "Left over, to carry on", "€4.60",
+    "Less what you arrive with", "−€52.30",
+  ]
+  expect tab.texts(css(".ledger th")) == ["Day", "Place", "Withdraw", "Pay", "Cash left"]
+  expect tab.texts(css(".key.cash-only")) == ["Cash only"]
+}
