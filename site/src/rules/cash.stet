@@ -55,7 +55,6 @@ pub fn plan(stops: [Stop], in_pocket: Cents, reserve: Cents) -> Plan {
     result.withdrawals[i] == 0 or is_needed(left, stops[i + 1..], reserve)
   }
 
-  proof less_falls_short(stops, reserve)
   from_home = top_up(in_pocket, least_needed(stops, reserve))
   var cash: Int = in_pocket + from_home, withdrawals = List<Cents>()
   for i, stop in stops {
@@ -71,6 +70,7 @@ pub fn plan(stops: [Stop], in_pocket: Cents, reserve: Cents) -> Plan {
       withdrawals[done] == 0 or is_needed(left, stops[done + 1..], reserve)
     }
 
+    // This is why any less would be too little for the stops ahead.
     proof less_falls_short(stops[i + 1..], reserve)
     to_leave_with = max(reserve, least_needed(stops[i + 1..], reserve))
     amount = top_up(cash, stop.due + to_leave_with)

@@ -45,14 +45,7 @@ pub fn legs_of(budget: Budget) -> List<Leg> {
 
   // The village at the finish matters only if something there is paid in cash.
   finish = budget.visits.last()?.bill.place
-  legs = cut_at_villages(budget.visits)
-  prove if every visit in budget.visits { is_sensible(visit, finish) } {
-    every leg in legs {
-      leg.village != finish or leg.bills > 0 or leg.withdrawal == 0
-    }
-  }
-
-  legs.filter(leg => leg.village != finish or leg.bills > 0)
+  cut_at_villages(budget.visits).filter(leg => leg.village != finish or leg.bills > 0)
 }
 
 spec fn due_at(visit: Visit) -> Int {

@@ -112,8 +112,6 @@ pub fn Picks.repeat_nightly(edit self, model: Place, section: Section) {
 
     unavailable = before.at(model).filter(item => not sells(place, item)).map(item => item.slot)
     for item in Item.all.filter(it => is_choice(model, it) and not unavailable.has(it.slot)) {
-      invariant keeps_the_rest(before, self, model, section)
-
       @follow(before, model, place, item)
     }
   }

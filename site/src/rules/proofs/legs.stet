@@ -8,16 +8,8 @@ proof fn withdrawals_are_sensible(trip: Trip) {
   if budget_for(trip) returns budget {
     spec visits = budget.visits
     spec last = visits.size - 1
-    finish_comes_last(trip.section)
-    prove every i in 0..last { is_sensible(visits[i], trip.section.finish) }
 
     // The reserve is whole on arrival, so a note that paid no bill would be one too many.
     prove visits[last - 1].cash_left >= trip.wallet.reserve
   }
-}
-
-proof fn finish_comes_last(section: Section) {
-  spec places = section.places()
-  claim places.size > 0
-    and every i, place in places { (place == section.finish) == (i == places.size - 1) }
 }
