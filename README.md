@@ -8,6 +8,17 @@ It's a web page with no server, written in Stet, and the plan is saved in your b
     stet prove --thorough             # proves the claims
     stet test --thorough --scripts    # needs Node 22.15 or later, and Chromium
 
+## Questions for the owner
+
+The brief is silent on these. The first three can leave a family short of cash though they follow the plan.
+
+- **Should there be a bill in the village that you start from?** There's none, and no expense can be added there. An expense in Obertann or Mariabrunn drops out if the walk is changed to start there. The alternative is a bill for the evening before.
+- **Should card readers be trusted?** Wherever cards are taken, no cash is set aside unless you tick that reader under "What if…". The alternative is to carry enough for the dearest one to fail.
+- **Should the page point out a night with no dinner?** If you repeat the climber's stew every night, Adlerhorst, which doesn't sell it, keeps what was picked there, which may be nothing. The alternative is a warning, or another dish in its place.
+- **Should the plan outlast a browser that's killed?** That can lose the last minute's changes. Stet's `:unsent` storage would keep them, but everyone's saved plan would have to be moved there.
+- **Should typing outlast a reload?** An expense that hasn't been added, a walker's open form and an amount whose field you haven't left are lost, and so are the steps to undo.
+- **Should a plan that can't be read be offered as a download?** The page says that it's showing the example. The next change replaces the plan, whose text is then only in the browser's storage, under "trip.unread".
+
 ## Using it
 
 The page opens with an example family. The picture shows the trail above the cash in your pocket, and a click on it opens that day.
@@ -25,14 +36,15 @@ The page opens with an example family. The picture shows the trail above the cas
 These are **proved** for every family and every choice, in site/src/rules/.
 
 - **The cash lasts.** If you follow the plan, every cash-only bill between the start and the finish is paid, in walking order, and the reserve is whole after each. Withdrawals are in €10 notes, within your limit, and only at village machines that work. (budget.stet, cash.stet, trail.stet)
-- **You fetch no more than you need.** If the plan fetches any cash, you finish with less than €10 over the reserve. If it says to bring cash from home, €10 less would be too little, whatever you withdrew. (budget.stet)
+- **You fetch no more than you need.** If the plan fetches any cash, you finish with less than €10 over the reserve. If it says to bring cash from home, €10 less would be too little, whatever you withdrew. No note is withdrawn that a later machine could have given. (budget.stet)
 - **A discount is the member's own.** A charge is below the guest's price for that age exactly when that person is a member, and it's for a bunk, a bed in a room, the climber's stew or a cable car, at a club place, and wasn't already free. A member never pays more at a place than they would as a guest, and one person's joining changes nobody else's charges. (prices.stet, walker.stet, bill.stet, joining.stet)
 - **Joining is recommended exactly when the savings exceed the fee,** for anyone who isn't a member yet. That's exactly when it lowers the walk's total, and when their verdict begins with "Join". Following the advice goes by the part of the trail that you walk, and changes only memberships. No other choice of who joins costs less. (club.stet, joining.stet)
-- **Each person is billed for just what they picked, by the cheapest deal on offer.** Each pick is paid for once, by itself or in the package, and a package is used only if it saves something. The savings of membership compare the cheapest deals too. (walker.stet, bill.stet)
-- **Everyone is billed for exactly one bed** at each hut or inn after the start, and for none elsewhere. (walker.stet, bill.stet)
+- **Each person is billed for just what they picked and the tax, by the cheapest deal on offer.** Each pick is paid for once, by itself or in the package, and a package is used only if it saves something. The savings of membership compare the cheapest deals too. (meals.stet, walker.stet, bill.stet)
+- **Everyone is billed for exactly one bed and one visitor's tax** at each hut or inn after the start, and for none elsewhere. (walker.stet, bill.stet)
 - **A pick changes only its own choice,** such as the main dish, at that place alone. Nobody has two main dishes, or anything that the place doesn't sell. (picks.stet)
+- **"Use these picks every night" changes only the nights of your walk.** It adds only what you have on the night that's repeated, and removes only what you turned down or chose another dish for there. So a hut with no rooms or showers doesn't cancel the others'. (picks.stet)
 - **The walk's total equals the bills and the fees.** (budget.stet)
-- **The printout's lists lose nothing.** Each bill belongs to just the day that its place is reached. Its lines and extras add up to its total, and a name is on a line exactly when that person has that charge. Each withdrawal has a village's slip, and each slip has the plan's amount. (day.stet, bill.stet, legs.stet)
+- **The printout's lists lose nothing.** Each bill belongs to just the day that its place is reached, and a day's bills are in walking order. A bill's lines and extras add up to its total, and a name is on a line exactly when somebody of that name has that charge. Each withdrawal has a village's slip, each slip has the plan's amount, and the slips add up to the withdrawals. (day.stet, bill.stet, legs.stet)
 
 **The proofs stop** in three places:
 
@@ -43,10 +55,11 @@ These are **proved** for every family and every choice, in site/src/rules/.
 These are **only tested:**
 
 - The price list itself: the age bands, rates and fees, the size of each discount, what each place sells, which take cards or give club rates, and what a package covers.
-- That a press of a button changes the right person's pick or membership, and "Use these picks every night".
-- That no note could be withdrawn later than the plan says.
+- That a press of a button changes the right person's pick or membership, and that "Use these picks every night" does make each night match.
+- That no two walkers share a name or an id. The form sees to that, and a saved plan isn't checked for it.
+- That a change never overwrites another tab's, and that a saved plan reads back as it was.
 - The sum that explains each slip, each day's totals, the totals of cash spent, withdrawn and carried, and writing cents as euros.
-- All that the page draws and does. Page tests compare its figures with answers that were worked out by hand, and try its forms, Undo, two tabs at once, a phone and the print styles. One follows the printed plan with a purse, on generated trips.
+- All that the page draws and does. Page tests compare its figures with answers that were worked out by hand, and try its forms, Undo, two tabs at once, the keyboard's focus, a phone and the print styles. One follows the printed plan with a purse, on generated trips.
 
 These are **checked at run time,** as they're entered or read from a saved plan: that an age or an amount is in range, and that the route goes from one village to a later one.
 
@@ -58,6 +71,7 @@ These are **checked at run time,** as they're entered or read from a saved plan:
 - Savings count this walk alone. A member and a guest are each priced with their own best meal deal, and breaking even isn't enough.
 - Breakfast and a packed lunch go on the bill of the night before. No night is billed in the village that you start from, or in Bad Auen at the trail's end.
 - Shortening the walk keeps the picks and expenses of the days that are left out, but doesn't bill them.
+- If another tab has saved a plan that this one hasn't heard of, a change here is turned down, and the page shows the newer plan and says why.
 - Listed prices and discounts are rounded to ten cents, and an amount that you type can be up to €100,000.
 
 ## The code
