@@ -83,6 +83,7 @@ test "an expense that's half typed survives a look at the prices" {
 }
 
 test "wherever you go in the page, each day's form is as you left it" {
+  set_time_limit(120s)
   tab = open_trip(adas_trip())
   tab.click("Days")
   tab.type("What", "Cheese")

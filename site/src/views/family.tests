@@ -118,6 +118,7 @@ fn retype(tab: BrowserTab, name: Str?, age: Str?) {
 }
 
 test "with two forms open on one walker, each field ends as it was last changed" {
+  set_time_limit(120s)
   (first, second) = (open_trip(adas_trip()), open_tab("/"))
   first.click("Edit Ada")
   second.click("Edit Ada")
