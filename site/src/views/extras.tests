@@ -1,4 +1,4 @@
-import test_tabs { BrowserTab, css }
+import test_tabs { BrowserTab, css, open_tab }
 import ../helpers { adas_trip, open_trip, totals }
 
 with test_tabs
@@ -102,4 +102,28 @@ test "wherever you go in the page, each day's form is as you left it" {
   tab.click("Add")
   expect tab.texts(css(".extras li div, .extras li .number")) == ["Cheese Zirbenalm", "€18.25"]
   expect (tab.value("What"), tab.value("Euros")) == ("", "")
+}
+
+// The example family, who added a taxi in Mariabrunn and then chose to start there.
+fn start_with_taxi() -> BrowserTab {
+  tab = open_tab("/")
+  tab.click("Days")
+  tab.click("Day 6 Mariabrunn")
+  add_extra(tab, "Taxi", "90")
+  tab.click("Family")
+  tab.type("From", "Mariabrunn")
+  tab
+}
+
+test "an expense in the first village is paid after the withdrawal, and before the rest" {
+  tab = start_with_taxi()
+  expect totals(tab)[..2] == ["€467.80", "€374.50"]
+  tab.click("Cash")
+  expect tab.texts(css(".instruction")) == ["Withdraw €490"]
+  tab.click("Days")
+  entries = tab.texts(css(".receipt .entry"))
+  expect entries[..3]
+    == ["Withdraw in Mariabrunn €490.00", "Mariabrunn Cash only €90.00", "Taxi €90.00"]
+  expect entries[3].starts_with("Enzianalm Card")
+  expect tab.texts(css(".total .amount, .left .amount")) == ["€396.30", "€155.50"]
 }
