@@ -130,6 +130,18 @@ pub fn budget_for(trip: Trip) -> Budget {
   Budget { from_home: plan.from_home, visits: followed }
 }
 
+// Wherever the family is, from the first village to the last, their own expenses there are on the
+// bill. Unless a card works, they have the cash for those on top of the reserve.
+pub proof fn every_expense_is_paid(trip: Trip, place: Place) {
+  require trip.section.start.km <= place.km <= trip.section.finish.km
+  claim any visit in budget_for(trip).visits {
+    spare = visit.cash_left + owed_in_cash(trip, visit.bill) - trip.wallet.reserve
+    visit.bill.place == place
+      and visit.bill.extras == trip.extras.filter(extra => extra.place == place)
+      and (card_works(trip, place) or spare >= extras_at(trip.extras, place))
+  }
+}
+
 fn bills_for(trip: Trip) -> List<Bill> {
   claim result.size == trip.section.places().size + 1 and result[0].place == trip.section.start
   claim result[0].shares.is_empty() and result[0].extras.is_empty()

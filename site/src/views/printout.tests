@@ -83,6 +83,12 @@ fn follow_printout(trip: Trip) {
   fees = tab.texts(css(".club-reminder")).join("").split(')').list().sum(it => cents_in(it))
   expect totals(tab)[..3].map(it => cents_in(it)) == [billed + fees, paid, withdrawals.sum()]
   expect tab.is_visible("and {euros(billed + fees - paid)} by card")
+
+  // The purse pays only what's printed, so the family's own expenses all have to be.
+  (start, finish) = (trip.section.start, trip.section.finish)
+  on_the_way = trip.extras.filter(extra => start.km <= extra.place.km <= finish.km)
+  expect tab.texts(css(".receipt section p")).filter(line => line.starts_with("Map"))
+    == on_the_way.sorted_by(it => it.place.km).map(it => "Map {euros(it.amount)}")
 }
 
 type Choice =
@@ -122,5 +128,13 @@ test "the example family can follow its plan to a cash-only inn, when things go 
   (trip.walkers[0].membership, trip.walkers[2].membership) = (:joining, :joining)
   trip.broken_readers.add(:obertann)
   trip.broken_machines.add(each(Place.sankt_orth, :obertann, :mariabrunn))
+  follow_printout(trip)
+}
+
+test "a printed plan pays an expense at every place, wherever the walk starts" {
+  var trip = adas_trip()
+  trip.section.start = each(Place.sankt_orth, :obertann, :mariabrunn)
+  for place in Place.all { trip.add_extra(place, "Map", 20_00 + place.km) }
+  trip.broken_readers.add(:obertann)
   follow_printout(trip)
 }
