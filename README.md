@@ -10,9 +10,8 @@ It's a web page with no server, written in Stet, and the plan is saved in your b
 
 ## Questions for the owner
 
-The brief is silent on these. The first three can leave a family short of cash though they follow the plan.
+The brief is silent on these. The first two can leave a family short of cash though they follow the plan.
 
-- **Should there be a bill in the village that you start from?** There's none, and no expense can be added there. An expense in Obertann or Mariabrunn drops out if the walk is changed to start there. The alternative is a bill for the evening before.
 - **Should card readers be trusted?** Wherever cards are taken, no cash is set aside unless you tick that reader under "What if…". The alternative is to carry enough for the dearest one to fail.
 - **Should the page point out a night with no dinner?** If you repeat the climber's stew every night, Adlerhorst, which doesn't sell it, keeps what was picked there, which may be nothing. The alternative is a warning, or another dish in its place.
 - **Should the plan outlast a browser that's killed?** That can lose the last minute's changes. Stet's `:unsent` storage would keep them, but everyone's saved plan would have to be moved there.
@@ -35,7 +34,8 @@ The page opens with an example family. The picture shows the trail above the cas
 
 These are **proved** for every family and every choice, in site/src/rules/.
 
-- **The cash lasts.** If you follow the plan, every cash-only bill between the start and the finish is paid, in walking order, and the reserve is whole after each. Withdrawals are in €10 notes, within your limit, and only at village machines that work. (budget.stet, cash.stet, trail.stet)
+- **The cash lasts.** If you follow the plan, every cash-only bill from the first village to the last, both included, is paid, in walking order, and the reserve is whole after each. Withdrawals are in €10 notes, within your limit, and only at village machines that work. (budget.stet, cash.stet, trail.stet)
+- **Your own expenses all count.** Each one from the first village to the last is on its place's bill. The first village's bill has those and nothing else, so without one it adds nothing to any amount. (budget.stet, bill.stet)
 - **You fetch no more than you need.** If the plan fetches any cash, you finish with less than €10 over the reserve. If it says to bring cash from home, €10 less would be too little, whatever you withdrew. No note is withdrawn that a later machine could have given. (budget.stet)
 - **A discount is the member's own.** A charge is below the guest's price for that age exactly when that person is a member, and it's for a bunk, a bed in a room, the climber's stew or a cable car, at a club place, and wasn't already free. A member never pays more at a place than they would as a guest, and one person's joining changes nobody else's charges. (prices.stet, walker.stet, bill.stet, joining.stet)
 - **Joining is recommended exactly when the savings exceed the fee,** for anyone who isn't a member yet. That's exactly when it lowers the walk's total, and when their verdict begins with "Join". Following the advice goes by the part of the trail that you walk, and changes only memberships. No other choice of who joins costs less. (club.stet, joining.stet)
@@ -70,6 +70,7 @@ These are **checked at run time,** as they're entered or read from a saved plan:
 - Wherever cards are taken, you pay by card. Club fees are paid by card before the walk, and somebody who's already a member pays none. Bank fees aren't counted.
 - Savings count this walk alone. A member and a guest are each priced with their own best meal deal, and breaking even isn't enough.
 - Breakfast and a packed lunch go on the bill of the night before. No night is billed in the village that you start from, or in Bad Auen at the trail's end.
+- Your own expenses in the first village belong to day 1. They come first on its bill, after the withdrawal, and are paid as that village takes payment. One that you added at an inn's village still counts if the walk is changed to start there.
 - Shortening the walk keeps the picks and expenses of the days that are left out, but doesn't bill them.
 - If another tab has saved a plan that this one hasn't heard of, a change here is turned down, and the page shows the newer plan and says why.
 - Listed prices and discounts are rounded to ten cents, and an amount that you type can be up to €100,000.

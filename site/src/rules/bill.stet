@@ -47,6 +47,20 @@ pub fn bill_at(trip: Trip, place: Place) -> Bill {
   }
 }
 
+// Nobody sleeps or eats in the first village, so only the family's own expenses are paid there.
+pub fn bill_at_start(trip: Trip) -> Bill {
+  claim result.place == trip.section.start and result.shares.is_empty()
+  claim result.extras == trip.extras.filter(extra => extra.place == trip.section.start)
+  claim sum_of(result) == extras_at(trip.extras, trip.section.start)
+
+  place = trip.section.start
+  Bill {
+    place,
+    is_cash_only: trip.is_cash_only(place),
+    extras: trip.extras.filter(extra => extra.place == place),
+  }
+}
+
 pub fn Share.total(self) -> Cents { @charges.sum(charge => charge.amount) }
 
 // All that's on a bill. Proofs add up this version, which can't overflow.

@@ -1,5 +1,5 @@
 // The whole walk's bills, each with the withdrawal that comes before it.
-import ./bill { Bill, bill_at, charged_at, extras_at, sum_of }
+import ./bill { Bill, bill_at, bill_at_start, charged_at, extras_at, sum_of }
 import ./cash { Stop }
 import ./money { Cents }
 import ./trail { Place }
@@ -10,7 +10,7 @@ part proofs/budget
 
 pub data Visit { bill: Bill, withdrawal: Cents, cash_left: Int }
 
-// The first visit is to the village that the walk starts from, where there's nothing to pay.
+// The first visit is to the village that the walk starts from, where only extras are paid for.
 pub data Budget { from_home: Cents, visits: List<Visit> }
 
 spec fn card_works(trip: Trip, place: Place) -> Bool {
@@ -51,9 +51,8 @@ pub fn budget_for(trip: Trip) -> Budget {
   spec visits = result.visits
   spec places = trip.section.places()
 
-  // No place's bill is left out, and nothing is billed at the start.
-  claim visits.size == places.size + 1 and visits[0].bill.place == trip.section.start
-  claim visits[0].bill.shares.is_empty() and visits[0].bill.extras.is_empty()
+  // No place's bill is left out.
+  claim visits.size == places.size + 1 and visits[0].bill == bill_at_start(trip)
   claim every i, place in places { visits[i + 1].bill == bill_at(trip, place) }
 
   // A bill is marked as cash only exactly when a card wouldn't work there.
@@ -134,23 +133,29 @@ pub fn budget_for(trip: Trip) -> Budget {
 // bill. Unless a card works, they have the cash for those on top of the reserve.
 pub proof fn every_expense_is_paid(trip: Trip, place: Place) {
   require trip.section.start.km <= place.km <= trip.section.finish.km
-  claim any visit in budget_for(trip).visits {
-    spare = visit.cash_left + owed_in_cash(trip, visit.bill) - trip.wallet.reserve
-    visit.bill.place == place
-      and visit.bill.extras == trip.extras.filter(extra => extra.place == place)
-      and (card_works(trip, place) or spare >= extras_at(trip.extras, place))
+  claim any visit in budget_for(trip).visits { visit.bill.place == place }
+  claim every visit in budget_for(trip).visits {
+    if visit.bill.place == place {
+      spare = visit.cash_left + owed_in_cash(trip, visit.bill) - trip.wallet.reserve
+      visit.bill.extras == trip.extras.filter(extra => extra.place == place)
+        and (card_works(trip, place) or spare >= extras_at(trip.extras, place))
+    }
   }
+
+  prove every visit in budget_for(trip).visits {
+    sum_of(visit.bill) >= visit.bill.extras.sum(extra => extra.amount)
+  }
+
+  prove trip.extras.filter(extra => extra.place == place).sum(extra => extra.amount)
+    == extras_at(trip.extras, place)
 }
 
 fn bills_for(trip: Trip) -> List<Bill> {
-  claim result.size == trip.section.places().size + 1 and result[0].place == trip.section.start
-  claim result[0].shares.is_empty() and result[0].extras.is_empty()
+  claim result.size == trip.section.places().size + 1 and result[0] == bill_at_start(trip)
   claim every i, place in trip.section.places() { result[i + 1] == bill_at(trip, place) }
   claim every bill in result { bill.is_cash_only == trip.is_cash_only(bill.place) }
 
-  start = trip.section.start
-  [Bill { place: start, is_cash_only: trip.is_cash_only(start) }]
-    + trip.section.places().map(place => bill_at(trip, place))
+  [bill_at_start(trip)] + trip.section.places().map(place => bill_at(trip, place))
 }
 
 fn stop_for(trip: Trip, bill: Bill) -> Stop {
@@ -177,10 +182,11 @@ pub spec fn extras_along(extras: [Extra], places: [Place]) -> Int {
 pub fn total_cost(trip: Trip) -> Int {
   spec walked = trip.section.places()
   claim result
-    == trip.walkers.sum(walker => part_of_total(walker, walked)) + extras_along(trip.extras, walked)
+    == trip.walkers.sum(walker => part_of_total(walker, walked))
+      + extras_along(trip.extras, trip.section.places_from_start())
 
-  places = trip.section.places()
-  extras = trip.extras.filter(extra => places.has(extra.place))
+  (places, from_start) = (trip.section.places(), trip.section.places_from_start())
+  extras = trip.extras.filter(extra => from_start.has(extra.place))
   trip.walkers.sum(walker => walker.cost_with_fee(places)) + extras.sum(extra => extra.amount)
 }
 

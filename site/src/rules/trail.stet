@@ -50,8 +50,8 @@ pub Section is Json
 
 pub const whole_trail = Section { start: :sankt_orth, finish: :bad_auen }
 
-// The places where something can be bought. The walk sets out in the morning, so the first
-// village isn't one of them.
+// The places where something on the price list can be bought. The walk sets out in the morning, so
+// the first village isn't one of them.
 pub fn Section.places(self) -> List<Place> {
   claim every place: Place { result.has(place) == (@start.km < place.km <= @finish.km) }
   claim every place: Place { result.count(other => other == place) <= 1 }
@@ -60,6 +60,13 @@ pub fn Section.places(self) -> List<Place> {
   }
 
   Place.all.filter(place => Int(@start) < Int(place) <= Int(@finish))
+}
+
+// The first village too, where the family may have expenses of their own.
+pub fn Section.places_from_start(self) -> List<Place> {
+  claim every place: Place { result.has(place) == (@start.km <= place.km <= @finish.km) }
+
+  [@start] + @places()
 }
 
 pub fn Section.day_count(self) -> Int { @day_of(@finish) }

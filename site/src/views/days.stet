@@ -11,6 +11,7 @@ import ./receipt { Receipt }
 pub view Days() {
   live section = state.trip.section
   live day = navigation.day
+  live passed = @section.places_from_start().filter(place => @section.walking_day(place) == @day)
 
   <tabs.Tabs
     id="days"
@@ -32,7 +33,7 @@ pub view Days() {
         <Menu place={place}/>
         if place.has_beds() { <Packages place={place}/> }
       }
-      <Extras key={@section.end_of(@day)} places={@section.places_on(@day)}/>
+      <Extras key={@section.end_of(@day)} places={@passed}/>
     </div>
     <aside><Receipt number={@day}/></aside>
   </tabs.Panel>

@@ -15,14 +15,21 @@ pub view Extras(places: List<Place>) {
   live day = places.last()?.day else panic("every day ends somewhere")
   live title: Text = unicode.trim(@drafts[@day].title)
 
+  // A draft may name the village that the walk used to start from, which this day no longer offers.
+  live place = if places.has(@drafts[@day].place) {
+    @drafts[@day].place
+  } else {
+    whole_trail.end_of(@day)
+  }
+
   // A new key gives a fresh field, which the browser doesn't yet mark as wrongly left empty.
   var added_count = 0
 
   fn add() {
     typed = @drafts[@day].amount else return
-    is_saved = state.change(trip => trip.add_extra(@drafts[@day].place, @title, typed.units))
+    is_saved = state.change(trip => trip.add_extra(@place, @title, typed.units))
     if not is_saved { return }
-    @drafts[@day] = Draft { place: @drafts[@day].place }
+    @drafts[@day] = Draft { place: @place }
     @added_count += 1
     Window.focus("extra-title")
   }
@@ -55,7 +62,7 @@ pub view Extras(places: List<Place>) {
       </label>
       <label>
         "Where"
-        <select value={edit @drafts[@day].place}>
+        <select value={@place} on.change={@drafts[@day].place = value}>
           for choice in places { <option value={choice.name}>{choice.title}</option> }
         </select>
       </label>

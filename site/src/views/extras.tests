@@ -65,6 +65,7 @@ test "an extra on a day that's left out is kept, but not billed" {
   tab = open_trip(adas_trip())
   tab.click("Days")
   tab.click("Day 3 Obertann")
+  tab.type("Where", "Moosalm")
   add_extra(tab, "Map", "9")
   tab.click("Family")
   tab.type("From", "Obertann")
@@ -121,9 +122,76 @@ test "an expense in the first village is paid after the withdrawal, and before t
   tab.click("Cash")
   expect tab.texts(css(".instruction")) == ["Withdraw €490"]
   tab.click("Days")
+  tab.click("Day 1 Dreiseen Hut")
   entries = tab.texts(css(".receipt .entry"))
   expect entries[..3]
     == ["Withdraw in Mariabrunn €490.00", "Mariabrunn Cash only €90.00", "Taxi €90.00"]
   expect entries[3].starts_with("Enzianalm Card")
   expect tab.texts(css(".total .amount, .left .amount")) == ["€396.30", "€155.50"]
+}
+
+test "day 1 alone lists the first village's expenses, which don't sway the club's verdicts" {
+  tab = start_with_taxi()
+  tab.click("Club")
+  verdicts = tab.texts(css(".verdict"))
+  tab.click("Days")
+  tab.click("Day 2 Bad Auen")
+  expect tab.texts(css(".extras option")) == ["Kreuzbahn", "Bad Auen"]
+  expect tab.count(css(".extras li")) == 0
+  tab.click("Day 1 Dreiseen Hut")
+  expect tab.texts(css(".extras option")) == ["Mariabrunn", "Enzianalm", "Dreiseen Hut"]
+  expect tab.texts(css(".menu h2")) == ["Enzianalm", "Dreiseen Hut"]
+  tab.click("Remove Taxi")
+  expect totals(tab)[..3] == ["€377.80", "€284.50", "€400"]
+  expect not tab.has_text(css(".receipt section"), "Mariabrunn")
+  tab.click("Club")
+  expect verdicts.size == 4 and tab.texts(css(".verdict")) == verdicts
+}
+
+test "if the first village's machine is broken, the cash for an expense there comes from home" {
+  tab = start_with_taxi()
+  tab.click("Cash")
+  tab.click("In Mariabrunn")
+  expect tab.texts(css(".from-home strong")) == ["Bring €490 more from home."]
+  expect tab.texts(css(".instruction, .slip dd"))[..2] == ["No machine", "€374.50"]
+  expect not tab.is_visible("At Mariabrunn")
+}
+
+test "an expense in a first village that takes cards needs cash only if its reader is down" {
+  tab = open_tab("/")
+  tab.click("Days")
+  tab.type("Where", "St. Orth")
+  add_extra(tab, "Map", "25")
+  tab.click("Cash")
+  expect totals(tab)[..2] == ["€2,309.90", "€1,552.40"]
+  expect tab.texts(css(".instruction")) == ["Withdraw €460", "Withdraw €680", "Withdraw €530"]
+  tab.click("At St. Orth")
+  expect totals(tab)[..2] == ["€2,309.90", "€1,577.40"]
+  expect tab.texts(css(".instruction")) == ["Withdraw €480", "Withdraw €690", "Withdraw €520"]
+  tab.click("Family")
+  tab.type("From", "Obertann")
+  with_map = totals(tab)
+  tab.click("Bills")
+  expect not tab.has_text(css(".receipts"), "Map")
+  tab.click("Family")
+  tab.type("From", "St. Orth")
+  tab.click("Days")
+  tab.click("Remove Map")
+  tab.click("Family")
+  tab.type("From", "Obertann")
+  expect totals(tab) == with_map
+}
+
+test "a half-filled form doesn't keep a first village that's no longer on its day" {
+  tab = open_trip(adas_trip())
+  tab.type("From", "Mariabrunn")
+  tab.click("Days")
+  tab.type("Where", "Mariabrunn")
+  tab.click("Family")
+  tab.type("From", "St. Orth")
+  tab.click("Days")
+  tab.click("Day 7 Dreiseen Hut")
+  expect tab.value("Where") == "dreiseen"
+  add_extra(tab, "Map", "9")
+  expect tab.texts(css(".extras li small")) == ["Dreiseen Hut"]
 }

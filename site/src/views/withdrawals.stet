@@ -49,13 +49,13 @@ fn set_broken(edit broken: Set<Place>, place: Place, is_broken: Bool) {
 }
 
 view Mishaps() {
-  live places = state.trip.section.places()
+  live places = state.trip.section.places_from_start()
 
   <section class="card stack">
     <h2>"What if…"</h2>
     <fieldset>
       <legend>"…a cash machine is out of order?"</legend>
-      for place in [state.trip.section.start] + @places if place.is_village() {
+      for place in @places if place.is_village() {
         <label>
           <input
             type="checkbox"

@@ -54,14 +54,18 @@ proof fn extra_is_billed_once(extra: Extra, places: [Place]) {
 }
 
 proof fn bills_add_up(trip: Trip, visits: [Visit], places: [Place]) {
-  require every place: Place { places.count(other => other == place) <= 1 }
-  require visits.size == places.size + 1 and sum_of(visits[0].bill) == 0
+  spec from_start = [trip.section.start] + places
+
+  require every place: Place { from_start.count(other => other == place) <= 1 }
+  require visits.size == places.size + 1
+  require sum_of(visits[0].bill) == extras_at(trip.extras, trip.section.start)
   require every i, place in places {
     sum_of(visits[i + 1].bill) == charged_at(trip.walkers, place) + extras_at(trip.extras, place)
   }
 
   claim visits.sum(visit => sum_of(visit.bill)) + trip.walkers.sum(walker => walker.fee_due())
-    == trip.walkers.sum(walker => part_of_total(walker, places)) + extras_along(trip.extras, places)
+    == trip.walkers.sum(walker => part_of_total(walker, places))
+      + extras_along(trip.extras, from_start)
 
   sums_are_equal(
     places,
@@ -70,7 +74,7 @@ proof fn bills_add_up(trip: Trip, visits: [Visit], places: [Place]) {
     visit => sum_of(visit.bill),
   )
   walkers_add_up_by_place(trip.walkers, places)
-  extras_add_up_by_place(trip.extras, places)
+  extras_add_up_by_place(trip.extras, from_start)
 }
 
 proof fn sums_are_equal<A: Exact, B: Exact>(
