@@ -1,4 +1,4 @@
-import test_tabs { BrowserTab, css }
+import test_tabs { BrowserTab, css, open_tab }
 import ../helpers { adas_trip, open_trip, totals }
 
 with test_tabs
@@ -140,4 +140,15 @@ test "each figure of the totals, the slips and the ledger has its own label" {
   ]
   expect tab.texts(css(".ledger th")) == ["Day", "Place", "Withdraw", "Pay", "Cash left"]
   expect tab.texts(css(".key.cash-only")) == ["Cash only"]
+}
+
+test "a click that comes straight after typing a limit ticks its box" {
+  tab = open_tab("/")
+  tab.resize(1280, 1080)
+  tab.click("Cash")
+  expect tab.bounding_box(css(".totals")).y > 0.0  // This needs a browser that has a layout.
+  tab.type("Your cards' limit at one machine (€)", "400")
+  tab.click("In Obertann")
+  expect tab.is_checked("In Obertann")
+  expect tab.texts(css(".from-home strong")) == ["Bring €870 more from home."]
 }
