@@ -152,3 +152,54 @@ test "a click that comes straight after typing a limit ticks its box" {
   expect tab.is_checked("In Obertann")
   expect tab.texts(css(".from-home strong")) == ["Bring €870 more from home."]
 }
+
+// In a real browser, a click fails the test if its target moves or is covered before the release.
+fn open_cash_in_window(width: Int, height: Int) -> BrowserTab {
+  tab = open_tab("/")
+  tab.resize(width, height)
+  expect not tab.overflows_horizontally(css("html"))
+  tab.click("Cash")
+  tab
+}
+
+test "whatever a typed amount does to the page, the click after it lands" {
+  set_time_limit(240s)
+  (width, height) = each((1280, 1080), (800, 2000), (390, 800))
+  tab = open_cash_in_window(width, height)
+
+  // The advice comes, changes, stays through two refusals, and goes. Then the ledger loses rows.
+  (limit, pocket) = ("Your cards' limit at one machine (€)", "Already in your pocket (€)")
+  steps = [
+    (limit, "400", "400", "Bring €470 more from home."),
+    (limit, "0", "0", "Bring €1,670 more from home."),
+    (limit, "€200", "0.00", "Bring €1,670 more from home."),
+    (pocket, "", "40.00", "Bring €1,670 more from home."),
+    (limit, "1000", "1000", ""),
+    (pocket, "100000", "100000", ""),
+  ]
+  for (field, typed, kept, advice) in steps {
+    was_ticked = tab.is_checked("In Bad Auen")
+    tab.type(field, typed)
+    tab.click("In Bad Auen")
+    expect tab.is_checked("In Bad Auen") != was_ticked and tab.value(field) == kept
+    expect tab.texts(css(".from-home strong")).join("") == advice
+  }
+}
+
+test "a click that leaves the screen, or undoes, comes after the amount that was typed" {
+  set_time_limit(240s)
+  (width, height) = each((1280, 2000), (390, 800))
+  tab = open_cash_in_window(width, height)
+  for target in ["See the bills to print", "Bills"] {
+    tab.type("Your cards' limit at one machine (€)", "400")
+    tab.click(target)
+    expect tab.is_visible("Print the plan")
+    expect tab.texts(css(".from-home strong")) == ["Bring €470 more from home."]
+    tab.click("Cash")
+    tab.type("Emergency reserve (€)", "900")
+    tab.click("Undo")
+    expect tab.value("Emergency reserve (€)") == "150.00" and tab.count(css(".from-home")) == 1
+    tab.click("Undo")
+    expect tab.count(css(".from-home")) == 0
+  }
+}
