@@ -73,11 +73,12 @@ These are **checked at run time,** as they're entered or read from a saved plan:
 - Your own expenses in the first village belong to day 1. They come first on its bill, after the withdrawal, and are paid as that village takes payment. One that you added at an inn's village still counts if the walk is changed to start there.
 - Shortening the walk keeps the picks and expenses of the days that are left out, but doesn't bill them.
 - If another tab has saved a plan that this one hasn't heard of, a change here is turned down, and the page shows the newer plan and says why.
+- An amount on Cash counts once you leave its field or press Enter. If you leave it by a click, it counts as the button comes up, so the page holds still under the pointer.
 - Listed prices and discounts are rounded to ten cents, and an amount that you type can be up to €100,000.
 
 ## The code
 
-site/src/rules/ has the rules, with no vars or views, and its proofs/ has their longer lemmas. state.stet keeps the trip, navigation.stet the open screen, and views/ draws them.
+site/src/rules/ has the rules, with no vars or views, and its proofs/ has their longer lemmas. state.stet keeps the trip, navigation.stet the open screen, and views/ draws them. pointer.stet lets a field wait for the end of a press.
 
 The page uses Stet's look, tabs, dialogs, toasts, icons, avatars, extra/undo and extra/data_table. Three parts that might have fitted were left:
 

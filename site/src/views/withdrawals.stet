@@ -1,4 +1,5 @@
 // The withdrawal plan, and what it's based on.
+import ../pointer
 import ../rules/money { Amount, TypedEuros }
 import ../rules/trail { Place }
 import ../state
@@ -39,8 +40,13 @@ view WalletFields() {
 view AmountField(label: Str, amount: Amount, on.change: Amount) {
   live typed: TypedEuros = TypedEuros.units(amount)
 
+  fn enter(entered: TypedEuros) {
+    await pointer.released()
+    await on.change(entered.units)
+  }
+
   <label>
-    "{label} (€)" <input inputmode="decimal" value={@typed} on.change={on.change(value.units)}/>
+    "{label} (€)" <input inputmode="decimal" value={@typed} on.change={await enter(value)}/>
   </label>
 }
 

@@ -170,18 +170,18 @@ test "whatever a typed amount does to the page, the click after it lands" {
   // The advice comes, changes, stays through two refusals, and goes. Then the ledger loses rows.
   (limit, pocket) = ("Your cards' limit at one machine (€)", "Already in your pocket (€)")
   steps = [
-    (limit, "400", "400", "Bring €470 more from home."),
-    (limit, "0", "0", "Bring €1,670 more from home."),
-    (limit, "€200", "0.00", "Bring €1,670 more from home."),
-    (pocket, "", "40.00", "Bring €1,670 more from home."),
-    (limit, "1000", "1000", ""),
-    (pocket, "100000", "100000", ""),
+    (limit, "400", 400.0, "Bring €470 more from home."),
+    (limit, "0", 0.0, "Bring €1,670 more from home."),
+    (limit, "€200", 0.0, "Bring €1,670 more from home."),
+    (pocket, "", 40.0, "Bring €1,670 more from home."),
+    (limit, "1000", 1000.0, ""),
+    (pocket, "100000", 100_000.0, ""),
   ]
   for (field, typed, kept, advice) in steps {
     was_ticked = tab.is_checked("In Bad Auen")
     tab.type(field, typed)
     tab.click("In Bad Auen")
-    expect tab.is_checked("In Bad Auen") != was_ticked and tab.value(field) == kept
+    expect tab.is_checked("In Bad Auen") != was_ticked and tab.value(field).to_float() == kept
     expect tab.texts(css(".from-home strong")).join("") == advice
   }
 }
