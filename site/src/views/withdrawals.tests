@@ -1,4 +1,4 @@
-import test_tabs { BrowserTab, css, open_tab }
+import test_tabs { BrowserTab, css, open_tab, wait }
 import ../helpers { adas_trip, open_trip, totals }
 
 with test_tabs
@@ -202,4 +202,16 @@ test "a click that leaves the screen, or undoes, comes after the amount that was
     tab.click("Undo")
     expect tab.count(css(".from-home")) == 0
   }
+}
+
+test "word of a refused amount doesn't come between the pointer and the foot of the window" {
+  set_time_limit(120s)
+  tab = open_cash_in_window(390, 800)
+  tab.focus("Emergency reserve (€)")
+  tab.scroll_by("Emergency reserve (€)", 0.0, tab.bounding_box("In Obertann").y - 750.0)
+  wait(1s)
+  expect 740.0 < tab.bounding_box("In Obertann").y < 760.0
+  tab.type("Emergency reserve (€)", "250,00")
+  tab.click("In Obertann")
+  expect tab.is_checked("In Obertann")
 }
