@@ -3,7 +3,7 @@
 pub type Cents = Int where it >= 0
 
 // What people type into a field, and the same in cents. The limit keeps totals from overflowing.
-pub type TypedEuros = Decimal(2) where 0 <= it <= 100_000, "Give an amount from 0 to 100,000."
+pub type TypedEuros = Decimal(2) where 0 <= it <= 100_000
 pub type Amount = Int where 0 <= it <= 100_000_00
 
 // Writes an amount as on a bill, such as "€1,204.50".

@@ -1,8 +1,7 @@
 // The withdrawal plan, and what it's based on.
-import ../pointer
-import ../rules/money { Amount, TypedEuros }
 import ../rules/trail { Place }
 import ../state
+import ./amounts { AmountField }
 import ./ledger { Ledger }
 import ./slips { Slips }
 
@@ -35,19 +34,6 @@ view WalletFields() {
     />
     <p class="muted">"Machines pay out in €10 notes, so each withdrawal is rounded up."</p>
   </section>
-}
-
-view AmountField(label: Str, amount: Amount, on.change: Amount) {
-  live typed: TypedEuros = TypedEuros.units(amount)
-
-  fn enter(entered: TypedEuros) {
-    await pointer.released()
-    await on.change(entered.units)
-  }
-
-  <label>
-    "{label} (€)" <input inputmode="decimal" value={@typed} on.change={await enter(value)}/>
-  </label>
 }
 
 fn set_broken(edit broken: Set<Place>, place: Place, is_broken: Bool) {

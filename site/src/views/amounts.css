@@ -1,0 +1,1 @@
+.refusal { margin: 0.3rem 0 0; font-size: 0.85rem }
