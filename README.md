@@ -74,7 +74,7 @@ These are **checked at run time,** as they're entered or read from a saved plan:
 - Shortening the walk keeps the picks and expenses of the days that are left out, but doesn't bill them.
 - If another tab has saved a plan that this one hasn't heard of, a change here is turned down, and the page shows the newer plan and says why.
 - An amount on Cash counts once you leave its field or press Enter. If you leave it by a click, it counts as the button comes up, so the page holds still under the pointer.
-- Listed prices and discounts are rounded to ten cents, and an amount that you type can be up to €100,000.
+- Listed prices and discounts are rounded to ten cents, and an amount that you type can be up to €100,000. If one is refused, the page says how to write it, and a field on Cash goes back to what it held.
 
 ## The code
 

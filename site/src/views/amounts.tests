@@ -91,3 +91,36 @@ test "another tab's change to something else leaves a half-typed amount alone" {
   tab.press("enter")
   expect tab.is_visible("counting the €90 reserve")
 }
+
+test "an expense's form says how to write an amount that it refuses, and then takes one" {
+  set_time_limit(120s)
+  tab = open_trip(adas_trip())
+  tab.click("Days")
+  tab.type("What", "Cheese")
+  tab.click("Add")
+  expect alerts(tab) == ["That amount can't be added. {help}"]
+  for text in ["250,00", "€200", "-1", "100000.01"] {
+    tab.type("Euros", text)
+    expect alerts(tab).is_empty()
+    tab.click("Add")
+    expect alerts(tab) == ["That amount can't be added. {help}"]
+    expect tab.value("Euros") == text and tab.is_focused("Euros")
+  }
+
+  tab.type("Euros", "250.50")
+  tab.press("enter")
+  expect tab.texts(css(".extras li .number")) == ["€250.50"] and alerts(tab).is_empty()
+}
+
+test "a click lands after an expense's amount that's refused, below the form or above it" {
+  tab = open_trip(adas_trip())
+  tab.click("Days")
+  expect not tab.overflows_horizontally(css("html"))  // This needs a browser that has a layout.
+  tab.type("Euros", "€200")
+  tab.click("Hot shower for Ada at Gamsblick Hut")
+  expect tab.attribute("Hot shower for Ada at Gamsblick Hut", "aria-pressed") == "true"
+  expect tab.has_text(css(".extras"), help)
+  tab.type("Euros", "250,00")
+  tab.click("On to day 2")
+  expect tab.texts(css(".receipt h2")) == ["Day 2"] and not tab.has_text(css(".extras"), help)
+}

@@ -1,9 +1,11 @@
 // A day's expenses that aren't on the price list.
 import icons { Icon }
 import unicode
+import ../pointer
 import ../rules/money { TypedEuros, euros }
 import ../rules/trail { Place, whole_trail }
 import ../state
+import ./amounts { Refusal }
 
 data Draft { title: Text = "", amount: TypedEuros? = none, place: Place }
 
@@ -24,6 +26,13 @@ pub view Extras(places: List<Place>) {
 
   // A new key gives a fresh field, which the browser doesn't yet mark as wrongly left empty.
   var added_count = 0
+  var is_refused = false
+
+  fn check_amount() {
+    is_unread = @drafts[@day].amount is none
+    await pointer.released()
+    @is_refused = is_unread
+  }
 
   fn add() {
     typed = @drafts[@day].amount else return
@@ -68,9 +77,23 @@ pub view Extras(places: List<Place>) {
       </label>
       <label>
         "Euros"
-        <input key={@added_count} inputmode="decimal" required value={edit @drafts[@day].amount}/>
+        <input
+          key={@added_count}
+          id="extra-amount"
+          inputmode="decimal"
+          required
+          aria-describedby="refusal-extra"
+          value={edit @drafts[@day].amount}
+          on.input={@is_refused = false}
+          on.change={await check_amount()}
+          on.invalid.prevent={
+            @is_refused = true
+            Window.focus("extra-amount")
+          }
+        />
       </label>
       <button disabled={@title.is_empty()}>"Add"</button>
     </form>
+    if @is_refused { <Refusal id="extra" reason="That amount can't be added."/> }
   </section>
 }
