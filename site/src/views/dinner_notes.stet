@@ -1,0 +1,1 @@
+// Says who has no main dish, and where.
