@@ -10,10 +10,9 @@ It's a web page with no server, written in Stet, and the plan is saved in your b
 
 ## Questions for the owner
 
-The brief is silent on these. The first two can leave a family short of cash though they follow the plan.
+The brief is silent on these. The first can leave a family short of cash though they follow the plan.
 
 - **Should card readers be trusted?** Wherever cards are taken, no cash is set aside unless you tick that reader under "What if…". The alternative is to carry enough for the dearest one to fail.
-- **Should the page point out a night with no dinner?** If you repeat the climber's stew every night, Adlerhorst, which doesn't sell it, keeps what was picked there, which may be nothing. The alternative is a warning, or another dish in its place.
 - **Should the plan outlast a browser that's killed?** That can lose the last minute's changes. Stet's `:unsent` storage would keep them, but everyone's saved plan would have to be moved there.
 - **Should typing outlast a reload?** An expense that hasn't been added, a walker's open form and an amount whose field you haven't left are lost, and so are the steps to undo.
 - **Should a plan that can't be read be offered as a download?** The page says that it's showing the example. The next change replaces the plan, whose text is then only in the browser's storage, under "trip.unread".
@@ -43,6 +42,7 @@ These are **proved** for every family and every choice, in site/src/rules/.
 - **Everyone is billed for exactly one bed and one visitor's tax** at each hut or inn after the start, and for none elsewhere. (walker.stet, bill.stet)
 - **A pick changes only its own choice,** such as the main dish, at that place alone. Nobody has two main dishes, or anything that the place doesn't sell. (picks.stet)
 - **"Use these picks every night" changes only the nights of your walk.** It adds only what you have on the night that's repeated, and removes only what you turned down or chose another dish for there. So a hut with no rooms or showers doesn't cancel the others'. (picks.stet)
+- **The list of missing main dishes is exact.** Of the places that it's asked about, it has a name at a hut or an inn exactly when somebody of that name, aged six or more, has no main dish there. (dinners.stet)
 - **The walk's total equals the bills and the fees.** (budget.stet)
 - **The printout's lists lose nothing.** Each bill belongs to just the day that its place is reached, and a day's bills are in walking order. A bill's lines and extras add up to its total, and a name is on a line exactly when somebody of that name has that charge. Each withdrawal has a village's slip, each slip has the plan's amount, and the slips add up to the withdrawals. (day.stet, bill.stet, legs.stet)
 
@@ -71,6 +71,7 @@ These are **checked at run time,** as they're entered or read from a saved plan:
 - Savings count this walk alone. A member and a guest are each priced with their own best meal deal, and breaking even isn't enough.
 - Breakfast and a packed lunch go on the bill of the night before. No night is billed in the village that you start from, or in Bad Auen at the trail's end.
 - Your own expenses in the first village belong to day 1. They come first on its bill, after the withdrawal, and are paid as that village takes payment. One that you added at an inn's village still counts if the walk is changed to start there.
+- If somebody aged six or more has no main dish on a night of the walk, a note says who and where: at that place on Days, and once on Cash for the whole walk. It picks no dish and changes no amount, since some families cook for themselves.
 - Shortening the walk keeps the picks and expenses of the days that are left out, but doesn't bill them.
 - If another tab has saved a plan that this one hasn't heard of, a change here is turned down, and the page shows the newer plan and says why.
 - An amount on Cash counts once you leave its field or press Enter. If you leave it by a click, it counts as the button comes up, so the page holds still under the pointer.

@@ -1,5 +1,5 @@
-// A press on one control takes the focus from a field, and so ends its entry. If that moved the page
-// at once, the release would come on something else, and there would be no click.
+// A press on one control takes the focus from a field, and so ends its entry. If that moved the
+// page at once, the release would come on something else, and there would be no click.
 
 var is_down = false
 
@@ -15,5 +15,6 @@ task watch {
   }
 }
 
-// Waits out a press, if there is one. The click's target is then settled, and its handler runs next.
+// Waits out a press, if there is one. The click's target is then settled, and its handler runs
+// next.
 pub fn released() { await until not @is_down }

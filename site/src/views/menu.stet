@@ -7,6 +7,7 @@ import ../rules/prices { Item, Slot, discount_percent, price, sells }
 import ../rules/trail { Place }
 import ../rules/walker { Walker }
 import ../state
+import ./dinner_notes { DinnerNote }
 import ./labels { Payment }
 
 table Heading | text: Str {
@@ -56,6 +57,7 @@ pub view Menu(place: Place) {
       if items.is_empty() { continue }
       <h3>{heading.text}</h3>
       for item in items { <ItemRow place={place} item={item}/> }
+      if heading == :dinner { <DinnerNote places={[place]}/> }
     }
     if place.has_beds() {
       <button class="repeat" on.click={repeat_nightly(place)}>

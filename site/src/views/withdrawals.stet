@@ -2,12 +2,13 @@
 import ../rules/trail { Place }
 import ../state
 import ./amounts { AmountField }
+import ./dinner_notes { DinnerNote }
 import ./ledger { Ledger }
 import ./slips { Slips }
 
 pub view Withdrawals() {
   <div class="with-aside">
-    <div class="stack"><Slips/><Ledger/></div>
+    <div class="stack"><Slips/><DinnerNote places={state.trip.section.places()}/><Ledger/></div>
     <div class="stack"><WalletFields/><Mishaps/></div>
   </div>
 }

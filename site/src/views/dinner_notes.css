@@ -1,0 +1,1 @@
+.dinner-note { overflow-wrap: anywhere }
