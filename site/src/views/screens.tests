@@ -41,3 +41,11 @@ test "on every screen, the control that has the focus is clear of the tabs" {
     }
   }
 }
+
+test "after Enter on the way to day 2, Tab comes to that day's first pick" {
+  tab = open_trip(adas_trip())
+  tab.click("Days")
+  tab.press_in("On to day 2", "enter")
+  tab.press("tab")
+  expect tab.is_focused("Brettljause for Ada at Seealm")
+}
