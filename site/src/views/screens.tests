@@ -1,5 +1,6 @@
 import test_tabs { BrowserTab, css }
 import ../helpers { adas_trip, open_trip }
+import ../rules/trail { Place }
 
 with test_tabs
 
@@ -48,4 +49,31 @@ test "after Enter on the way to day 2, Tab comes to that day's first pick" {
   tab.press_in("On to day 2", "enter")
   tab.press("tab")
   expect tab.is_focused("Brettljause for Ada at Seealm")
+}
+
+test "each button at the foot takes the keyboard to the top of what it opens, in sight" {
+  set_time_limit(120s)
+  tab = open_trip(adas_trip())
+  tab.resize(1280, 700)
+  first_places =
+    Place.all.filter(place => place.day > 0 and Place.all[Int(place) - 1].day < place.day)
+  for place in first_places {
+    tab.press_in(css(".next button"), "enter")
+    expect tab.count(css("[role=tabpanel]:focus")) == 1 and not is_focus_covered(tab)
+    expect tab.bounding_box(css(".menu h2", text: place.title)).y < 700.0
+    if place.day == 1 {
+      // The row of days, and then the day itself, come first on that screen.
+      for _ in 0..2 { tab.press("tab") }
+    }
+
+    tab.press("tab")
+    expect tab.name_of(css(":focus")).ends_with(" for Ada at {place.title}")
+  }
+
+  for first in ["Ada: Guest", "Emergency reserve (€)", "Print the plan"] {
+    tab.press_in(css(".next button"), "enter")
+    expect tab.count(css("[role=tabpanel]:focus")) == 1 and not is_focus_covered(tab)
+    tab.press("tab")
+    expect tab.is_focused(first)
+  }
 }
