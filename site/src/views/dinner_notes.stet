@@ -12,7 +12,7 @@ pub view DinnerNote(places: List<Place>) {
   live gaps = dinner_gaps(state.trip.walkers, places)
 
   if @gaps.is_empty() { return }
-  <p class="alert dinner-note" role="note">
+  <p class="alert warning dinner-note" role="note">
     "No main dish is picked {@gaps.map(gap => who_and_where(gap)).join("; ")}. "
     "The plan has no money for what isn't picked."
   </p>
