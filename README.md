@@ -27,7 +27,7 @@ The page opens with an example family. The picture shows the trail above the cas
 4. **Cash:** set the reserve and your cards' limit, and try a broken machine or card reader.
 5. **Bills:** print the withdrawals and the daily bills.
 
-**Prices** has the whole price list, and Undo takes back a change.
+**Prices** has the whole price list, and Undo takes back a change. The button at the foot of a day or a screen leads to the next, and takes the keyboard's focus to its top.
 
 ## The rules
 

@@ -54,15 +54,28 @@ view ScreenTabs() {
   </div>
 }
 
+// These buttons are at the foot of the page, so they take the keyboard up to the panel that opens.
+// The focus goes first, since it scrolls the panel's top under the tabs, and showing it scrolls
+// back.
 view NextStep() {
+  fn go_to_day(number: Int) {
+    Window.focus("days-panel")
+    navigation.show_day(number)
+  }
+
+  fn go_to(screen: Screen) {
+    Window.focus("screens-panel")
+    navigation.show(screen)
+  }
+
   <div class="next screen-only">
     if navigation.screen == :days and navigation.day < state.trip.section.day_count() {
-      <button on.click={navigation.show_day(navigation.day + 1)}>
+      <button on.click={go_to_day(navigation.day + 1)}>
         "On to day {navigation.day + 1}"<Icon name={icons.arrow_right}/>
       </button>
     } else if Screen.all.get(Int(navigation.screen) + 1) is some(next)
         and next.invitation is some(text) {
-      <button on.click={navigation.show(next)}>{text}<Icon name={icons.arrow_right}/></button>
+      <button on.click={go_to(next)}>{text}<Icon name={icons.arrow_right}/></button>
     }
   </div>
 }

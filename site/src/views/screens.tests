@@ -51,6 +51,12 @@ test "after Enter on the way to day 2, Tab comes to that day's first pick" {
   expect tab.is_focused("Brettljause for Ada at Seealm")
 }
 
+// A panel's padding touches the tabs, so this goes by what's in it.
+fn is_at_top_of_panel(tab: BrowserTab) -> Bool {
+  content = tab.bounding_box(css("[role=tabpanel]:focus > :first-child"))
+  not content.overlaps(tab.bounding_box(css(".screen-bar")))
+}
+
 test "each button at the foot takes the keyboard to the top of what it opens, in sight" {
   set_time_limit(120s)
   tab = open_trip(adas_trip())
@@ -59,7 +65,7 @@ test "each button at the foot takes the keyboard to the top of what it opens, in
     Place.all.filter(place => place.day > 0 and Place.all[Int(place) - 1].day < place.day)
   for place in first_places {
     tab.press_in(css(".next button"), "enter")
-    expect tab.count(css("[role=tabpanel]:focus")) == 1 and not is_focus_covered(tab)
+    expect is_at_top_of_panel(tab)
     expect tab.bounding_box(css(".menu h2", text: place.title)).y < 700.0
     if place.day == 1 {
       // The row of days, and then the day itself, come first on that screen.
@@ -70,10 +76,10 @@ test "each button at the foot takes the keyboard to the top of what it opens, in
     expect tab.name_of(css(":focus")).ends_with(" for Ada at {place.title}")
   }
 
-  for first in ["Ada: Guest", "Emergency reserve (€)", "Print the plan"] {
+  for first in ["Ada: Guest", "Cash, stop by stop", "Print the plan"] {
     tab.press_in(css(".next button"), "enter")
-    expect tab.count(css("[role=tabpanel]:focus")) == 1 and not is_focus_covered(tab)
+    expect is_at_top_of_panel(tab)
     tab.press("tab")
-    expect tab.is_focused(first)
+    expect tab.name_of(css(":focus")) == first
   }
 }
