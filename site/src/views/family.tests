@@ -132,3 +132,12 @@ test "with two forms open on one walker, each field ends as it was last changed"
   age = late_age else early_age else "30"
   expect first.texts(css(".who")) == ["{name} Age {age}, adult rate"]
 }
+
+test "a zero-width space makes no new name, and isn't one by itself" {
+  tab = open_tab("/")
+  tab.click("Add a walker")
+  fill_in(tab, "Anna\u{200B}", "10")
+  expect tab.is_disabled("Save") and tab.is_visible("Somebody already has that name.")
+  fill_in(tab, "\u{200B}", "10")
+  expect tab.is_disabled("Save") and not tab.is_visible("Somebody already has that name.")
+}
