@@ -141,3 +141,23 @@ test "a zero-width space makes no new name, and isn't one by itself" {
   fill_in(tab, "\u{200B}", "10")
   expect tab.is_disabled("Save") and not tab.is_visible("Somebody already has that name.")
 }
+
+test "neither a walker nor an expense can have a name that shows nothing" {
+  blanks = ["\u{200D}", "\u{2060} \u{200C}", " \u{200B}\u{FEFF} \u{200B}"]
+  tab = open_trip(adas_trip())
+  tab.click("Edit Ada")
+  for blank in blanks {
+    tab.type("Name", blank)
+    expect tab.is_disabled("Save")
+  }
+
+  // Persian needs its non-joiner, so a name is kept as it was typed.
+  tab.type("Name", "علی\u{200C}رضا")
+  tab.click("Save")
+  expect names(tab) == ["علی\u{200C}رضا"]
+  tab.click("Days")
+  for blank in blanks {
+    tab.type("What", blank)
+    expect tab.is_disabled("Add")
+  }
+}
