@@ -73,6 +73,7 @@ These are **checked at run time,** as they're entered or read from a saved plan:
 - Your own expenses in the first village belong to day 1. They come first on its bill, after the withdrawal, and are paid as that village takes payment. One that you added at an inn's village still counts if the walk is changed to start there.
 - If somebody aged six or more has no main dish on a night of the walk, a note says who and where: at that place on Days, and once on Cash for the whole walk. It picks no dish and changes no amount, since some families cook for themselves.
 - Shortening the walk keeps the picks and expenses of the days that are left out, but doesn't bill them.
+- Case and zero-width characters don't count in deciding whether a name is taken, and a name or an expense's title that shows nothing is empty. What's accepted is saved as it was typed.
 - If another tab has saved a plan that this one hasn't heard of, a change here is turned down, and the page shows the newer plan and says why.
 - An amount on Cash counts once you leave its field or press Enter. If you leave it by a click, it counts as the button comes up, so the page holds still under the pointer.
 - Listed prices and discounts are rounded to ten cents, and an amount that you type can be up to €100,000. If one is refused, the page says how to write it, and a field on Cash goes back to what it held.

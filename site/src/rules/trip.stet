@@ -39,10 +39,24 @@ pub fn Trip.fees(self) -> Int { @walkers.sum(walker => walker.fee_due()) }
 
 pub fn Trip.date_of(self, day: Int) -> time.Date? { (try @first_day).plus_days(day - 1) }
 
+// Leaves out what has no width, which can come along with pasted text.
+fn visible_part(text: Str) -> Text {
+  var visible = ""
+  for c in text.chars {
+    if not unicode.is_default_ignorable(c) { visible.push_char(c) }
+  }
+
+  visible
+}
+
+pub fn looks_blank(text: Str) -> Bool { unicode.trim(visible_part(text)).is_empty() }
+
+fn name_key(name: Str) -> Text { unicode.name_key(visible_part(name)) }
+
 // Bills tell people apart by name, so no two may share one.
 pub fn Trip.is_name_taken(self, name: Str, except_id: Int?) -> Bool {
-  wanted = unicode.name_key(name)
-  @walkers.any(walker => walker.id != except_id and unicode.name_key(walker.name) == wanted)
+  wanted = name_key(name)
+  @walkers.any(walker => walker.id != except_id and name_key(walker.name) == wanted)
 }
 
 pub fn Trip.add_walker(edit self, name: Str, age: Age, items: [Item]) {

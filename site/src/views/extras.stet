@@ -4,6 +4,7 @@ import unicode
 import ../pointer
 import ../rules/money { TypedEuros, euros }
 import ../rules/trail { Place, whole_trail }
+import ../rules/trip { looks_blank }
 import ../state
 import ./amounts { Refusal }
 
@@ -92,7 +93,7 @@ pub view Extras(places: List<Place>) {
           }
         />
       </label>
-      <button disabled={@title.is_empty()}>"Add"</button>
+      <button disabled={looks_blank(@title)}>"Add"</button>
     </form>
     if @is_refused { <Refusal id="extra" reason="That amount can't be added."/> }
   </section>

@@ -7,6 +7,7 @@ import ../rules/money { euros }
 import ../rules/prices { Age }
 import ../rules/sample { sample_trip, usual_items }
 import ../rules/trail { Section, villages, whole_trail }
+import ../rules/trip { looks_blank }
 import ../rules/walker { Walker }
 import ../state
 
@@ -108,7 +109,7 @@ view WalkerForm(walker: read Walker?, on.close) {
       }
       <footer>
         <button type="button" on.click={on.close()}>"Cancel"</button>
-        <button class="primary" disabled={@trimmed.is_empty() or @is_taken}>"Save"</button>
+        <button class="primary" disabled={looks_blank(@trimmed) or @is_taken}>"Save"</button>
       </footer>
     </form>
   </dialog.Dialog>
