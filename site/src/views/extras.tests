@@ -153,7 +153,7 @@ test "if the first village's machine is broken, the cash for an expense there co
   tab.click("Cash")
   tab.click("In Mariabrunn")
   expect tab.texts(css(".from-home strong")) == ["Bring €490 more from home."]
-  expect tab.texts(css(".instruction, .slip dd"))[..2] == ["No machine", "€374.50"]
+  expect tab.texts(css(".instruction, .slip dd"))[..2] == ["Machine out of order", "€374.50"]
   expect not tab.is_visible("At Mariabrunn")
 }
 

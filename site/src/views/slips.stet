@@ -22,7 +22,7 @@ view Slip(leg: Leg, reserve: Int) {
     <h3>{leg.village.title}</h3>
     <p class="instruction">
       if not state.trip.can_withdraw(leg.village) {
-        "No machine"
+        "Machine out of order"
       } else if leg.withdrawal == 0 {
         "Withdraw nothing"
       } else {

@@ -54,7 +54,7 @@ test "a low limit means bringing cash from home, which every screen says" {
 test "a broken machine and a broken reader both raise the withdrawal before them" {
   tab = open_cash()
   tab.click("In Obertann")
-  expect instructions(tab) == ["Withdraw €150", "No machine", "Withdraw €60"]
+  expect instructions(tab) == ["Withdraw €150", "Machine out of order", "Withdraw €60"]
   tab.click("In Obertann")
   tab.click("At Eissee Hut")
   expect instructions(tab) == ["Withdraw €120", "Withdraw €70", "Withdraw €60"]
@@ -76,7 +76,7 @@ test "every screen says that a place whose reader is down needs cash" {
 test "if the first machine is broken, its share is brought from home" {
   tab = open_cash()
   tab.click("In St. Orth")
-  expect instructions(tab) == ["No machine", "Withdraw €70", "Withdraw €60"]
+  expect instructions(tab) == ["Machine out of order", "Withdraw €70", "Withdraw €60"]
   expect tab.texts(css(".from-home strong")) == ["Bring €80 more from home."]
 }
 
