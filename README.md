@@ -67,6 +67,7 @@ These are **checked at run time,** as they're entered or read from a saved plan:
 
 - The first withdrawal includes the reserve, which is then carried to the end. In a village, you go to the machine before you pay the inn.
 - What a low limit or a broken machine can't supply is withdrawn earlier. If that's still too little, the plan says what to bring from home.
+- A slip that withdraws something and leaves €10 or more over says that it's needed for later bills.
 - Wherever cards are taken, you pay by card. Club fees are paid by card before the walk, and somebody who's already a member pays none. Bank fees aren't counted.
 - Savings count this walk alone. A member and a guest are each priced with their own best meal deal, and breaking even isn't enough.
 - Breakfast and a packed lunch go on the bill of the night before. No night is billed in the village that you start from, or in Bad Auen at the trail's end.

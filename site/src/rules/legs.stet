@@ -1,6 +1,7 @@
 // The budget cut at each village, to explain where each withdrawal comes from.
 import ./bill { sum_of }
 import ./budget { Budget, Visit, budget_for }
+import ./cash { note }
 import ./trail { Place, Section }
 import ./trip { Trip }
 
@@ -83,6 +84,11 @@ fn cut_at_villages(visits: [Visit]) -> List<Leg> {
 
 // What's left at the end of the leg, beyond the reserve.
 pub fn Leg.spare(self, reserve: Int) -> Int { @on_arrival + @withdrawal - @bills - reserve }
+
+// Rounding up leaves less than one note over. A plan withdraws more than that only for later bills.
+pub fn Leg.withdraws_ahead(self, reserve: Int) -> Bool {
+  @withdrawal > 0 and @spare(reserve) >= note
+}
 
 // The family withdraws what the slips say, so those have to be the budget's own withdrawals.
 pub proof fn slips_show_every_withdrawal(trip: Trip) {

@@ -16,3 +16,20 @@ test "the legs hold every withdrawal and cash bill, and each starts where the la
     expect purse >= trip.wallet.reserve
   }
 }
+
+test "a leg withdraws ahead only if, with a note less, no later machines could pay the bills" (
+  trip: Trip,
+) {
+  (legs, reserve) = (legs_of(budget_for(trip)), trip.wallet.reserve)
+  for i, leg in legs {
+    if not leg.withdraws_ahead(reserve) { continue }
+    var spare = leg.spare(reserve) - 10_00, falls_short = false
+    for later in legs[i + 1..] {
+      if trip.can_withdraw(later.village) { spare += trip.wallet.limit / 10_00 * 10_00 }
+      spare -= later.bills
+      if spare < 0 { falls_short = true }
+    }
+
+    expect falls_short
+  }
+}

@@ -7,3 +7,4 @@ h3 { padding-top: 0.8rem; font-size: 0.9rem }
 dl { display: grid; grid-template-columns: 1fr auto; gap: 0.15rem 0.4rem; margin: 0.8rem 0.9rem }
 dt, dd { margin: 0; font-size: 0.76rem; font-weight: 400 }
 dd { font-variant-numeric: tabular-nums; text-align: end }
+.for-later { margin: 0 0.9rem 0.8rem; color: var(--cash); font-size: 0.76rem; font-weight: 600 }

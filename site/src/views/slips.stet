@@ -41,5 +41,10 @@ view Slip(leg: Leg, reserve: Int) {
       <dt>"Less what you arrive with"</dt>
       <dd>{euros(-leg.on_arrival)}</dd>
     </dl>
+    if leg.withdraws_ahead(reserve) {
+      <p class="for-later">
+        "What's left over is needed for later bills, which the machines ahead can't cover."
+      </p>
+    }
   </section>
 }

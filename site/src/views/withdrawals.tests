@@ -215,3 +215,38 @@ test "word of a refused amount doesn't come between the pointer and the foot of 
   tab.click("In Obertann")
   expect tab.is_checked("In Obertann")
 }
+
+fn slips_for_later(tab: BrowserTab) -> List<Text> { tab.texts(css(".slip:has(.for-later) h3")) }
+
+test "a slip that withdraws for later bills says so, on paper too" {
+  tab = open_tab("/")
+  tab.click("Cash")
+  expect slips_for_later(tab).is_empty()
+  tab.click("In Mariabrunn")
+  expect instructions(tab) == ["Withdraw €670", "Withdraw €1,000", "Machine out of order"]
+  expect tab.texts(css(".slip dd:nth-of-type(3)"))[..2] == ["€217.10", "€533.20"]
+  expect slips_for_later(tab) == ["St. Orth", "Obertann"]
+  tab.click("Bills")
+  tab.set_printing(true)
+  sentence = "What's left over is needed for later bills, which the machines ahead can't cover."
+  expect tab.texts(css(".for-later")) == [sentence, sentence]
+}
+
+test "what's left of a full pocket isn't said to be for later bills" {
+  tab = open_tab("/")
+  tab.click("Cash")
+  enter(tab, "Already in your pocket", "2000")
+  expect instructions(tab) == List.filled(3, "Withdraw nothing") and slips_for_later(tab).is_empty()
+}
+
+test "the sentence about later bills begins at €10 over" {
+  // Ada's bills after Obertann are 70.80, and its machine gives 70, so she brings 0.80 or more.
+  var trip = adas_trip()
+  trip.wallet.limit = 70_00
+  tab = open_trip(trip)
+  tab.click("Cash")
+  for (pocket, over, slips) in [("31.90", "€10.00", 1), ("31.89", "€9.99", 0)] {
+    enter(tab, "Already in your pocket", pocket)
+    expect tab.texts(css(".slip dd"))[2] == over and slips_for_later(tab).size == slips
+  }
+}
