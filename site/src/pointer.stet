@@ -10,11 +10,11 @@ task watch {
     @is_down = true
 
     // There's no "mouseup" on a disabled button, or after a drag, a menu or a change of window.
-    await Window.wait_for(["mouseup", "pointerup", "dragend", "contextmenu", "keyup", "blur"])
+    // A new key ends any press that these miss, so that an entry never waits for ever.
+    await Window.wait_for(["mouseup", "pointerup", "dragend", "contextmenu", "keydown", "blur"])
     @is_down = false
   }
 }
 
-// Waits out a press, if there is one. The click's target is then settled, and its handler runs
-// next.
+// Waits out any press. The click's target is then settled, and its handler runs next.
 pub fn released() { await until not @is_down }

@@ -216,6 +216,19 @@ test "word of a refused amount doesn't come between the pointer and the foot of 
   expect tab.is_checked("In Obertann")
 }
 
+test "a click lands even if the amount's last key comes up during the press" {
+  tab = open_cash_in_window(1280, 1400)
+  tab.type("Your cards' limit at one machine (€)", "40")
+  tab.key_down("0")
+  tab.hover("In Obertann")
+  tab.pointer_down()
+  tab.key_up("0")
+  wait(200ms)
+  tab.pointer_up()
+  expect tab.is_checked("In Obertann")
+  expect tab.texts(css(".from-home strong")) == ["Bring €870 more from home."]
+}
+
 fn slips_for_later(tab: BrowserTab) -> List<Text> { tab.texts(css(".slip:has(.for-later) h3")) }
 
 test "a slip that withdraws for later bills says so, on paper too" {
