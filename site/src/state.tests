@@ -138,3 +138,18 @@ test "any unreadable plan is announced on every screen, and its text outlasts th
   expect not tab.has_text(css("body"), unreadable_notice)
   expect tab.stored(:local, "trip.unread") == damaged
 }
+
+test "a plan that an earlier page saved still opens, with its first village's expense billed" {
+  tab = open_trip(adas_trip())
+  earlier = `{"walkers":[{"id":1,"name":"Ada","age":30,"membership":"guest",`
+    + `"picks":{"chosen":[[["dreiseen","main"],"stew"]]}},`
+    + `{"id":2,"name":"Ada\u200b","age":9,"membership":"guest","picks":{"chosen":[]}}],`
+    + `"section":{"start":"mariabrunn","finish":"bad_auen"},`
+    + `"extras":[{"id":1,"place":"mariabrunn","title":"Taxi","amount":9000}],`
+    + `"wallet":{"in_pocket":500,"reserve":5000,"limit":100000},`
+    + `"broken_machines":[],"broken_readers":["enzianalm"]}`
+  tab.store(:local, "trip", earlier)
+  tab.reload()
+  expect tab.texts(css(".walkers .number")) == ["€46.50", "€15.40"]
+  expect totals(tab)[..3] == ["€151.90", "€151.90", "€200"]
+}
