@@ -8,15 +8,6 @@ It's a web page with no server, written in Stet, and the plan is saved in your b
     stet prove --thorough             # proves the claims
     stet test --thorough --scripts    # needs Node 22.15 or later, and Chromium
 
-## Questions for the owner
-
-The brief is silent on these. The first can leave a family short of cash though they follow the plan.
-
-- **Should card readers be trusted?** Wherever cards are taken, no cash is set aside unless you tick that reader under "What if…". The alternative is to carry enough for the dearest one to fail.
-- **Should the plan outlast a browser that's killed?** That can lose the last minute's changes. Stet's `:unsent` storage would keep them, but everyone's saved plan would have to be moved there.
-- **Should typing outlast a reload?** An expense that hasn't been added, a walker's open form and an amount whose field you haven't left are lost, and so are the steps to undo.
-- **Should a plan that can't be read be offered as a download?** The page says that it's showing the example. The next change replaces the plan, whose text is then only in the browser's storage, under "trip.unread".
-
 ## Using it
 
 The page opens with an example family. The picture shows the trail above the cash in your pocket, and a click on it opens that day.
@@ -56,10 +47,11 @@ These are **only tested:**
 
 - The price list itself: the age bands, rates and fees, the size of each discount, what each place sells, which take cards or give club rates, and what a package covers.
 - That a press of a button changes the right person's pick or membership, and that "Use these picks every night" does make each night match.
-- That no two walkers share a name or an id. The form sees to that, and a saved plan isn't checked for it.
+- That the form lets no two walkers share a name or an id, and refuses a name that shows nothing.
+- That the notes on main dishes ask about just the nights of the walk, and which slips have the sentence about later bills.
 - That a change never overwrites another tab's, and that a saved plan reads back as it was.
 - The sum that explains each slip, each day's totals, the totals of cash spent, withdrawn and carried, and writing cents as euros.
-- All that the page draws and does. Page tests compare its figures with answers that were worked out by hand, and try its forms, Undo, two tabs at once, the keyboard's focus, a phone and the print styles. One follows the printed plan with a purse, on generated trips.
+- All that the page draws and does. Page tests compare its figures with answers that were worked out by hand, and try its forms, Undo, two tabs at once, the keyboard's focus, a click straight after typing, a phone and the print styles. One follows the printed plan with a purse, on generated trips.
 
 These are **checked at run time,** as they're entered or read from a saved plan: that an age or an amount is in range, and that the route goes from one village to a later one.
 
@@ -79,12 +71,22 @@ These are **checked at run time,** as they're entered or read from a saved plan:
 - An amount on Cash counts once you leave its field or press Enter. If you leave it by a click, it counts as the button comes up, so the page holds still under the pointer.
 - Listed prices and discounts are rounded to ten cents, and an amount that you type can be up to €100,000. If one is refused, the page says how to write it, and a field on Cash goes back to what it held.
 
+## Limits
+
+- **Card readers are trusted** unless you tick them under "What if…". No other cash is set aside for one that fails, since the reserve is for that.
+- **A browser that's killed** may lose its last changes.
+- **A reload** loses the steps to undo, and typing that hasn't been sent: an expense that hasn't been added, a walker's open form, or an amount whose field you haven't left.
+- **A plan that can't be read** isn't offered as a download. The page says that it's showing the example. The next change replaces the plan, whose text is then only in the browser's storage, under "trip.unread".
+- **A plan that was edited by hand** isn't checked for repeated names or ids.
+- **Names can still look alike** in other ways than by zero-width characters, such as with a Cyrillic "А" for a Latin "A", or another kind of space in the middle. If a saved plan has two names that now count as one, it opens, but neither walker's form can be saved until one is renamed.
+
 ## The code
 
 site/src/rules/ has the rules, with no vars or views, and its proofs/ has their longer lemmas. state.stet keeps the trip, navigation.stet the open screen, and views/ draws them. pointer.stet lets a field wait for the end of a press.
 
-The page uses Stet's look, tabs, dialogs, toasts, icons, avatars, extra/undo and extra/data_table. Three parts that might have fitted were left:
+The page uses Stet's look, tabs, dialogs, toasts, icons, avatars, extra/undo and extra/data_table. Four parts that might have fitted were left:
 
 - **extra/data_table** draws the meal comparison, the cash ledger and the price list, but not the picks or the bills. The picks are buttons that wrap to fit any family, and a bill is a receipt with withdrawals between its sections.
 - **The combobox's MultiSelect** could say who wants an item, but would hide each person's price until it was opened.
+- **Stet's own notice** of an entry that isn't valid has no example, and can come up under the pointer in the middle of a click. So a refused amount is explained under its field, and by a toast if you leave Cash.
 - **Tooltips** aren't used in the picture, whose markers take no focus and have SVG titles.
