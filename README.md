@@ -13,9 +13,9 @@ It's a web page with no server, written in Stet, and the plan is saved in your b
 The page opens with an example family. The picture shows the trail above the cash in your pocket, and a click on it opens that day.
 
 1. **Family:** say who's walking, and between which villages.
-2. **Days:** pick beds, meals, showers and cable cars for each person, and add expenses of your own.
+2. **Days:** choose how many nights to stay, pick beds, meals, showers and cable cars for each person, and add expenses of your own.
 3. **Club:** see each person's savings against their fee.
-4. **Cash:** set the reserve and your cards' limit, and try a broken machine or card reader.
+4. **Cash:** set the reserve and your cards' daily limit, and try a broken machine or card reader.
 5. **Bills:** print the withdrawals and the daily bills.
 
 **Prices** has the whole price list, and Undo takes back a change. The button at the foot of a day or a screen leads to the next, and takes the keyboard's focus to its top.
@@ -54,6 +54,23 @@ These are **only tested:**
 - All that the page draws and does. Page tests compare its figures with answers that were worked out by hand, and try its forms, Undo, two tabs at once, the keyboard's focus, a click straight after typing, a phone and the print styles. One follows the printed plan with a purse, on generated trips.
 
 These are **checked at run time,** as they're entered or read from a saved plan: that an age or an amount is in range, and that the route goes from one village to a later one.
+
+## Nights and rest days
+
+- You stay one, two or three nights at each hut or inn after the start, and one until you change it. At an inn where the walk ends you may choose none, and then pay only your own expenses there. Walking on past it makes that one night again, even if you shorten the walk afterward.
+- Each extra night adds a rest day, with its own number, date, tab and bill, and its own stretch of the picture. It offers what that place sells, and expenses of your own there.
+- Each night has its own picks, and is billed on its own day. A night that's added for the first time starts with the picks of the night before, and no expenses. A new walker gets the usual picks on every night, including those that were dropped.
+- Fewer nights drop the last ones. Their picks and their rest days' expenses are kept, unbilled, and come back with them. If that drops the day that's open, Days moves to the stay's last day.
+- A walk that starts at an inn's village counts only the expenses of the day that you would have arrived there.
+- The Club screen adds up a place's nights in one line. The note on main dishes names the day wherever you stay several nights.
+
+## Cash machines
+
+- The limit is daily. You can use a village's machine once on the day you arrive, on each rest day, and on the morning you walk on. The first village has only day 1, and the last has no morning after.
+- The machine comes before that day's bills in its village and beyond. A dairy on the way there is still paid first, from the cash that you carry.
+- Within a village you withdraw as early as you can, so a later day is used only when the days before it are at the limit, in whole €10 notes.
+- A village has one slip for the whole stay. If that takes several withdrawals, it gives their total, and each one's day and amount. The picture labels the total too.
+- A machine or a card reader that's ticked under "What if…" is down for the whole stay.
 
 ## Where the brief was silent
 
