@@ -2,6 +2,7 @@ import json
 import test_tabs { BrowserTab, css }
 import ./helpers { adas_trip, open_trip, totals }
 import ./rules/sample { sample_trip, usual_items }
+import ./rules/trail { arrival }
 
 with test_tabs
 
@@ -81,7 +82,7 @@ test "a form that met a newer plan keeps its entries, and a second press adds th
   if step == :add_walker {
     newer.add_walker("Oma", 70, usual_items)
   } else {
-    newer.add_extra(:gamsblick, "Map", 9_00)
+    newer.add_extra(arrival(:gamsblick), "Map", 9_00)
   }
 
   expect saved_trip(tab) == newer

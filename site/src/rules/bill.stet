@@ -1,63 +1,56 @@
-// What the family pays at one place.
+// What the family pays at one place, on one day.
 import ./money { Cents }
-import ./trail { Place }
+import ./trail { Halt, arrival }
 import ./trip { Extra, Trip }
 import ./walker { Charge, Walker, has_one_bed, has_one_tax, is_cheapest_bill, is_fair }
 
 pub data Share { name: Text, charges: List<Charge> }
 
-pub data Bill {
-  place: Place,
-  is_cash_only: Bool,
-  shares: List<Share> = [],
-  extras: List<Extra> = [],
+pub data Bill { halt: Halt, is_cash_only: Bool, shares: List<Share> = [], extras: List<Extra> = [] }
+
+pub spec fn charged_at(walkers: [Walker], halt: Halt) -> Int {
+  walkers.sum(walker => walker.cost_at(halt, walker.is_member()))
 }
 
-pub spec fn charged_at(walkers: [Walker], place: Place) -> Int {
-  walkers.sum(walker => walker.cost_at(place, walker.is_member()))
+pub spec fn extras_at(extras: [Extra], halt: Halt) -> Int {
+  extras.sum(extra => if extra.halt() == halt { extra.amount } else { 0 })
 }
 
-pub spec fn extras_at(extras: [Extra], place: Place) -> Int {
-  extras.sum(extra => if extra.place == place { extra.amount } else { 0 })
-}
-
-pub fn bill_at(trip: Trip, place: Place) -> Bill {
-  claim result.place == place and result.shares.size == trip.walkers.size
+pub fn bill_at(trip: Trip, halt: Halt) -> Bill {
+  claim result.halt == halt and result.shares.size == trip.walkers.size
 
   // Each person is charged by their own age and membership, whoever they're walking with.
   claim every i, walker in trip.walkers {
     result.shares[i].name == walker.name
-      and every charge in result.shares[i].charges { is_fair(charge, walker, place) }
+      and every charge in result.shares[i].charges { is_fair(charge, walker, halt.place) }
   }
 
-  claim every i, walker in trip.walkers {
-    is_cheapest_bill(result.shares[i].charges, walker, place)
-  }
+  claim every i, walker in trip.walkers { is_cheapest_bill(result.shares[i].charges, walker, halt) }
 
-  claim every share in result.shares { has_one_bed(share.charges, place) }
-  claim every share in result.shares { has_one_tax(share.charges, place) }
-  claim result.extras == trip.extras.filter(extra => extra.place == place)
-  claim sum_of(result) == charged_at(trip.walkers, place) + extras_at(trip.extras, place)
+  claim every share in result.shares { has_one_bed(share.charges, halt.place) }
+  claim every share in result.shares { has_one_tax(share.charges, halt.place) }
+  claim result.extras == trip.extras.filter(extra => extra.halt() == halt)
+  claim sum_of(result) == charged_at(trip.walkers, halt) + extras_at(trip.extras, halt)
 
   Bill {
-    place,
-    is_cash_only: trip.is_cash_only(place),
-    shares: trip.walkers.map(walker => Share { name: walker.name, charges: walker.charges(place) }),
-    extras: trip.extras.filter(extra => extra.place == place),
+    halt,
+    is_cash_only: trip.is_cash_only(halt.place),
+    shares: trip.walkers.map(walker => Share { name: walker.name, charges: walker.charges(halt) }),
+    extras: trip.extras.filter(extra => extra.halt() == halt),
   }
 }
 
 // Nobody sleeps or eats in the first village, so only the family's own expenses are paid there.
 pub fn bill_at_start(trip: Trip) -> Bill {
-  claim result.place == trip.section.start and result.shares.is_empty()
-  claim result.extras == trip.extras.filter(extra => extra.place == trip.section.start)
-  claim sum_of(result) == extras_at(trip.extras, trip.section.start)
+  claim result.halt == arrival(trip.section.start) and result.shares.is_empty()
+  claim result.extras == trip.extras.filter(extra => extra.halt() == arrival(trip.section.start))
+  claim sum_of(result) == extras_at(trip.extras, arrival(trip.section.start))
 
-  place = trip.section.start
+  halt = arrival(trip.section.start)
   Bill {
-    place,
-    is_cash_only: trip.is_cash_only(place),
-    extras: trip.extras.filter(extra => extra.place == place),
+    halt,
+    is_cash_only: trip.is_cash_only(halt.place),
+    extras: trip.extras.filter(extra => extra.halt() == halt),
   }
 }
 

@@ -7,7 +7,7 @@ fn described(line: Line) -> Text {
 test "a bill groups equal charges, and gives only the member a discount" {
   var trip = sample_trip()
   trip.walkers[0].membership = :member
-  bill = bill_at(trip, :gamsblick)
+  bill = bill_at(trip, arrival(:gamsblick))
   expect bill.lines().map(described) == [
     "Bunk Jonas 2940", "Bunk Mia 2210", "Bunk Anna 1470", "Bunk Felix 1470",
     "Half board Jonas 4400", "Full board Mia 5200",
@@ -21,18 +21,25 @@ test "a bill groups equal charges, and gives only the member a discount" {
 
 test "a place that takes cards needs cash only if its reader is broken" {
   var trip = sample_trip()
-  expect bill_at(trip, :sonnbahn).cash_due() == 0
+  expect bill_at(trip, arrival(:sonnbahn)).cash_due() == 0
   trip.broken_readers.add(:sonnbahn)
-  expect bill_at(trip, :sonnbahn).cash_due() == 24_00 + 24_00 + 18_00 + 12_00
+  expect bill_at(trip, arrival(:sonnbahn)).cash_due() == 24_00 + 24_00 + 18_00 + 12_00
 }
 
 test "an extra is on its own place's bill alone" {
   trip = Trip { extras: [Extra { id: 1, place: :seealm, title: "Cheese", amount: 17_25 }] }
-  expect bill_at(trip, :seealm).cash_due() == 17_25
-  expect bill_at(trip, :moosalm).total() == 0
+  expect bill_at(trip, arrival(:seealm)).cash_due() == 17_25
+  expect bill_at(trip, arrival(:moosalm)).total() == 0
 }
 
-test "the lines and the extras add up to the total" (trip: Trip, place: Place) {
-  bill = bill_at(trip, place)
+test "an extra is on its own day's bill alone" {
+  var trip = Trip {}
+  trip.add_extra(Halt { place: :steinkar, days_in: 1 }, "Guide", 80_00)
+  totals = [0, 1, 2].map(days_in => bill_at(trip, Halt { place: :steinkar, days_in }).total())
+  expect totals == [0, 80_00, 0]
+}
+
+test "the lines and the extras add up to the total" (trip: Trip, halt: Halt) {
+  bill = bill_at(trip, halt)
   expect bill.lines().sum(line => line.total()) + bill.extras.sum(it => it.amount) == bill.total()
 }

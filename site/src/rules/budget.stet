@@ -2,7 +2,7 @@
 import ./bill { Bill, bill_at, bill_at_start, charged_at, extras_at, sum_of }
 import ./cash { Stop }
 import ./money { Cents }
-import ./trail { Place }
+import ./trail { Halt, Place, arrival }
 import ./trip { Extra, Trip }
 import ./walker { Walker, part_of_total }
 
@@ -19,7 +19,7 @@ spec fn card_works(trip: Trip, place: Place) -> Bool {
 
 // What can't be paid by card. It's written apart from Bill.cash_due, which it checks.
 spec fn owed_in_cash(trip: Trip, bill: Bill) -> Int {
-  if card_works(trip, bill.place) { 0 } else { sum_of(bill) }
+  if card_works(trip, bill.halt.place) { 0 } else { sum_of(bill) }
 }
 
 // The most that can be withdrawn at a place. It's written apart from stop_for, which it checks.
@@ -30,7 +30,7 @@ spec fn limit_at(trip: Trip, place: Place) -> Int {
 
 // How the cash changes at a visit if the machine gives all the notes that it can.
 spec fn gain_at_best(trip: Trip, visit: Visit) -> Int {
-  limit_at(trip, visit.bill.place) / 10_00 * 10_00 - owed_in_cash(trip, visit.bill)
+  limit_at(trip, visit.bill.halt.place) / 10_00 * 10_00 - owed_in_cash(trip, visit.bill)
 }
 
 // With this much from home, some bill would eat into the reserve whatever was withdrawn.
@@ -49,20 +49,20 @@ spec fn is_all_needed(trip: Trip, cash_left: Int, ahead: [Visit]) -> Bool {
 
 pub fn budget_for(trip: Trip) -> Budget {
   spec visits = result.visits
-  spec places = trip.section.places()
+  spec halts = trip.section.priced_halts()
 
-  // No place's bill is left out.
-  claim visits.size == places.size + 1 and visits[0].bill == bill_at_start(trip)
-  claim every i, place in places { visits[i + 1].bill == bill_at(trip, place) }
+  // No halt's bill is left out.
+  claim visits.size == halts.size + 1 and visits[0].bill == bill_at_start(trip)
+  claim every i, halt in halts { visits[i + 1].bill == bill_at(trip, halt) }
 
   // A bill is marked as cash only exactly when a card wouldn't work there.
   claim every visit in visits {
-    visit.bill.is_cash_only != card_works(trip, visit.bill.place)
+    visit.bill.is_cash_only != card_works(trip, visit.bill.halt.place)
   }
 
   // Each withdrawal can really be made.
   claim every visit in visits {
-    visit.withdrawal % 10_00 == 0 and visit.withdrawal <= limit_at(trip, visit.bill.place)
+    visit.withdrawal % 10_00 == 0 and visit.withdrawal <= limit_at(trip, visit.bill.halt.place)
   }
 
   // The cash that's left is what there was, plus the withdrawal, less the bill.
@@ -75,7 +75,7 @@ pub fn budget_for(trip: Trip) -> Budget {
 
   // If any cash is fetched, less than €10 comes home on top of the reserve.
   claim (result.from_home == 0 and every visit in visits { visit.withdrawal == 0 })
-    or visits[places.size].cash_left < trip.wallet.reserve + 10_00
+    or visits[halts.size].cash_left < trip.wallet.reserve + 10_00
 
   // Cash is brought from home only as far as the working machines can't supply it in time.
   claim result.from_home == 0 or is_too_little(trip, visits, result.from_home - 10_00)
@@ -131,14 +131,14 @@ pub fn budget_for(trip: Trip) -> Budget {
 
 // Wherever the family is, from the first village to the last, their own expenses there are on the
 // bill. Unless a card works, they have the cash for those on top of the reserve.
-pub proof fn every_expense_is_paid(trip: Trip, place: Place) {
-  require trip.section.start.km <= place.km <= trip.section.finish.km
-  claim any visit in budget_for(trip).visits { visit.bill.place == place }
+pub proof fn every_expense_is_paid(trip: Trip, halt: Halt) {
+  require trip.section.start.km <= halt.place.km <= trip.section.finish.km and halt.days_in == 0
+  claim any visit in budget_for(trip).visits { visit.bill.halt == halt }
   claim every visit in budget_for(trip).visits {
-    if visit.bill.place == place {
+    if visit.bill.halt == halt {
       spare = visit.cash_left + owed_in_cash(trip, visit.bill) - trip.wallet.reserve
-      visit.bill.extras == trip.extras.filter(extra => extra.place == place)
-        and (card_works(trip, place) or spare >= extras_at(trip.extras, place))
+      visit.bill.extras == trip.extras.filter(extra => extra.halt() == halt)
+        and (card_works(trip, halt.place) or spare >= extras_at(trip.extras, halt))
     }
   }
 
@@ -146,20 +146,20 @@ pub proof fn every_expense_is_paid(trip: Trip, place: Place) {
     sum_of(visit.bill) >= visit.bill.extras.sum(extra => extra.amount)
   }
 
-  prove trip.extras.filter(extra => extra.place == place).sum(extra => extra.amount)
-    == extras_at(trip.extras, place)
+  prove trip.extras.filter(extra => extra.halt() == halt).sum(extra => extra.amount)
+    == extras_at(trip.extras, halt)
 }
 
 fn bills_for(trip: Trip) -> List<Bill> {
-  claim result.size == trip.section.places().size + 1 and result[0] == bill_at_start(trip)
-  claim every i, place in trip.section.places() { result[i + 1] == bill_at(trip, place) }
-  claim every bill in result { bill.is_cash_only == trip.is_cash_only(bill.place) }
+  claim result.size == trip.section.priced_halts().size + 1 and result[0] == bill_at_start(trip)
+  claim every i, halt in trip.section.priced_halts() { result[i + 1] == bill_at(trip, halt) }
+  claim every bill in result { bill.is_cash_only == trip.is_cash_only(bill.halt.place) }
 
-  [bill_at_start(trip)] + trip.section.places().map(place => bill_at(trip, place))
+  [bill_at_start(trip)] + trip.section.priced_halts().map(halt => bill_at(trip, halt))
 }
 
 fn stop_for(trip: Trip, bill: Bill) -> Stop {
-  limit = if trip.can_withdraw(bill.place) { trip.wallet.limit } else { 0 }
+  limit = if trip.can_withdraw(bill.halt.place) { trip.wallet.limit } else { 0 }
   Stop { limit, due: bill.cash_due() }
 }
 
@@ -174,26 +174,26 @@ pub fn Budget.most_carried(self) -> Int {
   @visits.map(visit => visit.cash_before_paying()).max() else 0
 }
 
-pub spec fn extras_along(extras: [Extra], places: [Place]) -> Int {
-  extras.sum(extra => if places.has(extra.place) { extra.amount } else { 0 })
+pub spec fn extras_along(extras: [Extra], halts: [Halt]) -> Int {
+  extras.sum(extra => if halts.has(extra.halt()) { extra.amount } else { 0 })
 }
 
 // Every bill, in cash or by card, and the fees of those who are joining.
 pub fn total_cost(trip: Trip) -> Int {
-  spec walked = trip.section.places()
+  spec walked = trip.section.priced_halts()
   claim result
     == trip.walkers.sum(walker => part_of_total(walker, walked))
-      + extras_along(trip.extras, trip.section.places_from_start())
+      + extras_along(trip.extras, trip.section.places_from_start().map(arrival))
 
-  (places, from_start) = (trip.section.places(), trip.section.places_from_start())
-  extras = trip.extras.filter(extra => from_start.has(extra.place))
-  trip.walkers.sum(walker => walker.cost_with_fee(places)) + extras.sum(extra => extra.amount)
+  (halts, from_start) = (trip.section.priced_halts(), trip.section.places_from_start().map(arrival))
+  extras = trip.extras.filter(extra => from_start.has(extra.halt()))
+  trip.walkers.sum(walker => walker.cost_with_fee(halts)) + extras.sum(extra => extra.amount)
 }
 
-// The total is added up by person, and the bills by place.
+// The total is added up by person, and the bills by halt.
 pub proof fn total_is_bills_and_fees(trip: Trip) {
   spec visits = budget_for(trip).visits
   claim total_cost(trip) == visits.sum(visit => sum_of(visit.bill)) + trip.fees()
 
-  bills_add_up(trip, visits, trip.section.places())
+  bills_add_up(trip, visits, trip.section.priced_halts())
 }

@@ -14,7 +14,7 @@ fn lone_trip() -> Trip {
 
 fn withdrawals(trip: Trip) -> List<(Place, Int)> {
   made = budget_for(trip).visits.filter(visit => visit.withdrawal > 0)
-  made.map(visit => (visit.bill.place, Int(visit.withdrawal)))
+  made.map(visit => (visit.bill.halt.place, Int(visit.withdrawal)))
 }
 
 test "each village's withdrawal lasts until the next village" {

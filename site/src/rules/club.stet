@@ -1,7 +1,7 @@
 // Whether joining the club would pay for itself on this walk.
 import ./money { Cents, euros }
 import ./prices { band_for }
-import ./trail { Place }
+import ./trail { Halt }
 import ./trip { Trip }
 import ./walker { Membership, Walker }
 
@@ -14,15 +14,15 @@ pub type Advice {
 
 // Adding up a member's discounts would overstate this. A guest may take half board where a member
 // has the cheaper stew, so each side is priced with its own best deal.
-pub fn saving_at(walker: Walker, place: Place) -> Int {
-  walker.cost_at(place, false) - walker.cost_at(place, true)
+pub fn saving_at(walker: Walker, halt: Halt) -> Int {
+  walker.cost_at(halt, false) - walker.cost_at(halt, true)
 }
 
-pub fn advise(walker: Walker, places: [Place]) -> Advice {
-  claim result.savings == walker.cost(places, false) - walker.cost(places, true)
+pub fn advise(walker: Walker, halts: [Halt]) -> Advice {
+  claim result.savings == walker.cost(halts, false) - walker.cost(halts, true)
   claim result.fee == walker.band().fee
 
-  savings = places.sum(place => saving_at(walker, place))
+  savings = halts.sum(halt => saving_at(walker, halt))
   fee = walker.band().fee
   Advice { savings, fee, is_recommended: savings > fee }
 }
@@ -37,19 +37,19 @@ pub fn verdict(walker: Walker, advice: Advice) -> Text {
   "Don't join: {euros(advice.fee - advice.savings)} short"
 }
 
-spec fn savings_exceed_fee(walker: Walker, places: [Place]) -> Bool {
-  as_guest = places.sum(place => walker.cost_at(place, false))
-  as_member = places.sum(place => walker.cost_at(place, true))
+spec fn savings_exceed_fee(walker: Walker, halts: [Halt]) -> Bool {
+  as_guest = halts.sum(halt => walker.cost_at(halt, false))
+  as_member = halts.sum(halt => walker.cost_at(halt, true))
   as_guest - as_member > band_for(walker.age).fee
 }
 
 // What a walker who takes the advice would be. Nobody who's already a member is asked to leave.
-pub fn advised_membership(walker: Walker, places: [Place]) -> Membership {
+pub fn advised_membership(walker: Walker, halts: [Halt]) -> Membership {
   claim (result == :member) == (walker.membership == :member)
-  claim result == :member or (result == :joining) == savings_exceed_fee(walker, places)
+  claim result == :member or (result == :joining) == savings_exceed_fee(walker, halts)
 
   if walker.membership == :member { return :member }
-  if advise(walker, places).is_recommended { :joining } else { :guest }
+  if advise(walker, halts).is_recommended { :joining } else { :guest }
 }
 
 // The same walker, who may have chosen differently about joining. A member stays a member.
@@ -58,24 +58,24 @@ pub spec fn could_be(before: Walker, after: Walker) -> Bool {
     and (after.membership == :member) == (before.membership == :member)
 }
 
-pub spec fn is_advised(before: Walker, after: Walker, places: [Place]) -> Bool {
-  should_join = before.membership != :member and savings_exceed_fee(before, places)
+pub spec fn is_advised(before: Walker, after: Walker, halts: [Halt]) -> Bool {
+  should_join = before.membership != :member and savings_exceed_fee(before, halts)
   could_be(before, after) and (after.membership == :joining) == should_join
 }
 
 // Only memberships have changed, and each goes by the part of the trail that's walked.
 spec fn takes_advice(before: Trip, after: Trip) -> Bool {
-  places = before.section.places()
+  halts = before.section.priced_halts()
   identical(after, Trip { ..before, walkers: after.walkers })
     and after.walkers.size == before.walkers.size
-    and every i, walker in before.walkers { is_advised(walker, after.walkers[i], places) }
+    and every i, walker in before.walkers { is_advised(walker, after.walkers[i], halts) }
 }
 
 pub fn follow_advice(edit trip: Trip) {
   claim takes_advice(old trip, trip)
 
-  places = trip.section.places()
-  for edit walker in trip.walkers { walker.membership = advised_membership(walker, places) }
+  halts = trip.section.priced_halts()
+  for edit walker in trip.walkers { walker.membership = advised_membership(walker, halts) }
 }
 
 // What the Club screen's heading and button describe.

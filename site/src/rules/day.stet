@@ -6,7 +6,9 @@ import ./trip { Trip }
 pub data Day { visits: List<Visit> }
 
 pub fn day_in(budget: Budget, section: Section, number: Int) -> Day {
-  Day { visits: budget.visits.filter(visit => section.walking_day(visit.bill.place) == number) }
+  Day {
+    visits: budget.visits.filter(visit => section.walking_day(visit.bill.halt.place) == number),
+  }
 }
 
 // Each bill and withdrawal is printed on the day that its place is reached, and on no other.
@@ -15,7 +17,7 @@ pub proof fn each_visit_has_one_day(trip: Trip, number: Int) {
   spec printed = day_in(budget, trip.section, number).visits
   claim every visit in printed { budget.visits.has(visit) }
   claim every visit in budget.visits {
-    (start, place) = (trip.section.start, visit.bill.place)
+    (start, place) = (trip.section.start, visit.bill.halt.place)
     reached_on = if place == start { 1 } else { place.day - start.day }
     1 <= reached_on <= trip.section.day_count() and printed.has(visit) == (number == reached_on)
   }
@@ -24,7 +26,9 @@ pub proof fn each_visit_has_one_day(trip: Trip, number: Int) {
 // A day's withdrawals and bills are printed once each, in walking order.
 pub proof fn days_are_in_walking_order(trip: Trip, number: Int) {
   spec printed = day_in(budget_for(trip), trip.section, number).visits
-  claim every i in 1..printed.size { printed[i - 1].bill.place.km < printed[i].bill.place.km }
+  claim every i in 1..printed.size {
+    printed[i - 1].bill.halt.place.km < printed[i].bill.halt.place.km
+  }
 
   visits_are_in_walking_order(trip)
   day_keeps_order(budget_for(trip), trip.section, number)
@@ -32,7 +36,9 @@ pub proof fn days_are_in_walking_order(trip: Trip, number: Int) {
 
 spec fn is_in_order(visits: [Visit]) -> Bool {
   every later in 0..visits.size {
-    every earlier in 0..later { visits[earlier].bill.place.km < visits[later].bill.place.km }
+    every earlier in 0..later {
+      visits[earlier].bill.halt.place.km < visits[later].bill.halt.place.km
+    }
   }
 }
 

@@ -2,7 +2,7 @@
 import ./bill { bill_at }
 import ./budget { total_cost }
 import ./club { advise, as_advised, could_be, is_advised }
-import ./trail { Place }
+import ./trail { Halt }
 import ./trip { Trip }
 import ./walker { Walker, part_of_total }
 
@@ -17,17 +17,17 @@ spec fn one_joins(before: Trip, after: Trip, who: Int) -> Bool {
     }))
 }
 
-pub proof fn nobody_else_is_affected(before: Trip, after: Trip, who: Int, place: Place) {
+pub proof fn nobody_else_is_affected(before: Trip, after: Trip, who: Int, halt: Halt) {
   require one_joins(before, after, who)
   claim every other in 0..before.walkers.size {
-    other == who or bill_at(after, place).shares[other] == bill_at(before, place).shares[other]
+    other == who or bill_at(after, halt).shares[other] == bill_at(before, halt).shares[other]
   }
 }
 
 pub proof fn advice_is_right(before: Trip, after: Trip, who: Int) {
   require one_joins(before, after, who)
 
-  spec advice = advise(before.walkers[who], before.section.places())
+  spec advice = advise(before.walkers[who], before.section.priced_halts())
   claim total_cost(before) - total_cost(after) == advice.savings - advice.fee
   claim advice.is_recommended == (total_cost(after) < total_cost(before))
 }
@@ -45,24 +45,24 @@ pub proof fn no_choice_beats_the_advice(trip: Trip, other: Trip) {
   claim total_cost(as_advised(trip)) <= total_cost(other)
 
   spec advised = as_advised(trip)
-  spec places = trip.section.places()
+  spec halts = trip.section.priced_halts()
   prove every i, walker in advised.walkers {
-    part_of_total(walker, places) <= part_of_total(other.walkers[i], places)
+    part_of_total(walker, halts) <= part_of_total(other.walkers[i], halts)
   } by {
-    advice_is_best_for_one(trip.walkers[i], walker, other.walkers[i], places)
+    advice_is_best_for_one(trip.walkers[i], walker, other.walkers[i], halts)
   }
 }
 
-proof fn advice_is_best_for_one(walker: Walker, advised: Walker, other: Walker, places: [Place]) {
-  require is_advised(walker, advised, places) and could_be(walker, other)
-  claim part_of_total(advised, places) <= part_of_total(other, places)
+proof fn advice_is_best_for_one(walker: Walker, advised: Walker, other: Walker, halts: [Halt]) {
+  require is_advised(walker, advised, halts) and could_be(walker, other)
+  claim part_of_total(advised, halts) <= part_of_total(other, halts)
 
-  part_with_membership(walker, advised, places)
-  part_with_membership(walker, other, places)  // So both go by the same walker's costs.
+  part_with_membership(walker, advised, halts)
+  part_with_membership(walker, other, halts)  // So both go by the same walker's costs.
 }
 
-proof fn part_with_membership(walker: Walker, changed: Walker, places: [Place]) {
+proof fn part_with_membership(walker: Walker, changed: Walker, halts: [Halt]) {
   require identical(changed, Walker { ..walker, membership: changed.membership })
-  claim part_of_total(changed, places)
-    == places.sum(place => walker.cost_at(place, changed.is_member())) + changed.fee_due()
+  claim part_of_total(changed, halts)
+    == halts.sum(halt => walker.cost_at(halt, changed.is_member())) + changed.fee_due()
 }

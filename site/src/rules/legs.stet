@@ -17,7 +17,7 @@ pub data Leg {
 }
 
 spec fn starts_with(leg: Leg, visit: Visit) -> Bool {
-  leg.village == visit.bill.place and leg.withdrawal == visit.withdrawal
+  leg.village == visit.bill.halt.place and leg.withdrawal == visit.withdrawal
 }
 
 spec fn shows_withdrawals(legs: [Leg], visits: [Visit]) -> Bool {
@@ -35,17 +35,19 @@ spec fn shows_withdrawals(legs: [Leg], visits: [Visit]) -> Bool {
 spec fn is_sensible(visit: Visit, finish: Place?) -> Bool {
   bill = visit.bill
   visit.withdrawal == 0
-    or (bill.place.is_village()
-      and (bill.place != finish or (bill.is_cash_only and sum_of(bill) > 0)))
+    or (bill.halt.place.is_village()
+      and (bill.halt.place != finish or (bill.is_cash_only and sum_of(bill) > 0)))
 }
 
 pub fn legs_of(budget: Budget) -> List<Leg> {
-  claim if every visit in budget.visits { is_sensible(visit, budget.visits.last()?.bill.place) } {
+  claim if every visit in budget.visits {
+    is_sensible(visit, budget.visits.last()?.bill.halt.place)
+  } {
     shows_withdrawals(result, budget.visits)
   }
 
   // The village at the finish matters only if something there is paid in cash.
-  finish = budget.visits.last()?.bill.place
+  finish = budget.visits.last()?.bill.halt.place
   cut_at_villages(budget.visits).filter(leg => leg.village != finish or leg.bills > 0)
 }
 
@@ -59,17 +61,17 @@ fn cut_at_villages(visits: [Visit]) -> List<Leg> {
   }
 
   claim every visit in visits {
-    if visit.bill.place.is_village() {
+    if visit.bill.halt.place.is_village() {
       any leg in result { starts_with(leg, visit) and leg.bills >= due_at(visit) }
     }
   }
 
   claim result.sum(leg => leg.withdrawal)
-    == visits.sum(visit => if visit.bill.place.is_village() { visit.withdrawal } else { 0 })
+    == visits.sum(visit => if visit.bill.halt.place.is_village() { visit.withdrawal } else { 0 })
 
   var legs = List<Leg>()
   for visit in visits {
-    place = visit.bill.place
+    place = visit.bill.halt.place
     if place.is_village() {
       if edit legs.last() is some(previous) { previous.until = place }
       on_arrival = visit.cash_before_paying() - visit.withdrawal

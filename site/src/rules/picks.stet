@@ -1,10 +1,14 @@
 // What one walker has chosen along the trail.
 import json { Json }
 import ./prices { Item, Slot, sells }
-import ./trail { Place, Section }
+import ./trail { Halt, Place, Section, arrival }
 
-// Keeping one item for each slot makes two main dishes, or two beds, impossible.
-pub type Picks { chosen: Map<(Place, Slot), Item> = Map() }
+// Keeping one item for each slot makes two main dishes, or two beds, impossible. `chosen` is for
+// the day that a place is reached, which is all that a plan from before rest days has.
+pub type Picks {
+  chosen: Map<(Place, Slot), Item> = Map(),
+  on_rest_days: Map<(Halt, Slot), Item> = Map(),
+}
 
 pub Picks is Json
 
@@ -15,83 +19,96 @@ pub fn Picks.new() -> Picks { Picks {} }
 pub fn Picks.everywhere(items: [Item]) -> Picks {
   var picks = Picks()
   for place in Place.all {
-    for item in items { picks.set(place, item, true) }
+    for item in items { picks.set(arrival(place), item, true) }
   }
 
   picks
 }
 
-fn Picks.has_chosen(self, place: Place, item: Item) -> Bool {
-  sells(place, item) and @chosen.get((place, item.slot)) == item
+fn Picks.choice(self, halt: Halt, slot: Slot) -> Item? {
+  if halt.days_in == 0 { @chosen.get((halt.place, slot)) } else { @on_rest_days.get((halt, slot)) }
+}
+
+fn Picks.choose(edit self, halt: Halt, slot: Slot, choice: Item?) {
+  match (halt.days_in, choice) {
+    (0, some(item)) => @chosen[(halt.place, slot)] = item
+    (0, none) => _ = @chosen.swap_remove((halt.place, slot))
+    (_, some(item)) => @on_rest_days[(halt, slot)] = item
+    (_, none) => _ = @on_rest_days.swap_remove((halt, slot))
+  }
+}
+
+fn Picks.has_chosen(self, halt: Halt, item: Item) -> Bool {
+  sells(halt.place, item) and @choice(halt, item.slot) == item
 }
 
 // Nobody picks a package. They pick dishes, and meals.stet finds the best way to pay for them.
-pub fn Picks.wants(self, place: Place, item: Item) -> Bool {
+pub fn Picks.wants(self, halt: Halt, item: Item) -> Bool {
   match item {
     :half_board | :full_board => false
-    :visitor_tax => sells(place, item)
-    :bunk => sells(place, item) and not @has_chosen(place, :room)
-    else => @has_chosen(place, item)
+    :visitor_tax => sells(halt.place, item)
+    :bunk => sells(halt.place, item) and not @has_chosen(halt, :room)
+    else => @has_chosen(halt, item)
   }
 }
 
-pub fn Picks.at(self, place: Place) -> List<Item> {
+pub fn Picks.at(self, halt: Halt) -> List<Item> {
   claim every item: Item {
-    result.count(listed => listed == item) == (if @wants(place, item) { 1 } else { 0 })
+    result.count(listed => listed == item) == (if @wants(halt, item) { 1 } else { 0 })
   }
 
-  Item.all.filter(item => @wants(place, item))
+  Item.all.filter(item => @wants(halt, item))
 }
 
-pub fn Picks.set(edit self, place: Place, item: Item, is_wanted: Bool) {
+pub fn Picks.set(edit self, halt: Halt, item: Item, is_wanted: Bool) {
   // What's on the menu can be picked, and all of it but the bunk can be turned down.
-  spec is_on_menu = sells(place, item) and item.slot is not :board | :tax
-  claim if is_on_menu and (is_wanted or item != :bunk) { @wants(place, item) == is_wanted }
+  spec is_on_menu = sells(halt.place, item) and item.slot is not :board | :tax
+  claim if is_on_menu and (is_wanted or item != :bunk) { @wants(halt, item) == is_wanted }
 
-  // Nothing changes at another place, or in another slot.
-  claim every anywhere: Place {
+  // Nothing changes at another place, on another day, or in another slot.
+  claim every anywhere: Halt {
     every other: Item {
-      (anywhere == place and other.slot == item.slot)
+      (anywhere == halt and other.slot == item.slot)
         or @wants(anywhere, other) == (old self).wants(anywhere, other)
     }
   }
 
-  if not sells(place, item) { return }
+  if not sells(halt.place, item) { return }
   if is_wanted {
-    @chosen[(place, item.slot)] = item
-  } else if @has_chosen(place, item) {
-    _ = @chosen.swap_remove((place, item.slot))
+    @choose(halt, item.slot, item)
+  } else if @has_chosen(halt, item) {
+    @choose(halt, item.slot, none)
   }
 }
 
-pub proof fn everyone_has_one_bed(picks: Picks, place: Place) {
-  claim if place.has_beds() { picks.wants(place, :bunk) != picks.wants(place, :room) }
+pub proof fn everyone_has_one_bed(picks: Picks, halt: Halt) {
+  claim if halt.place.has_beds() { picks.wants(halt, :bunk) != picks.wants(halt, :room) }
 }
 
-pub proof fn picks_can_be_served(picks: Picks, place: Place, item: Item, other: Item) {
-  require picks.wants(place, item)
-  claim sells(place, item)
-  claim if picks.wants(place, other) and other.slot == item.slot { other == item }
+pub proof fn picks_can_be_served(picks: Picks, halt: Halt, item: Item, other: Item) {
+  require picks.wants(halt, item)
+  claim sells(halt.place, item)
+  claim if picks.wants(halt, other) and other.slot == item.slot { other == item }
 }
 
 // At the model, the walker turned this item down, or chose another in its place. A bunk is no
 // choice where there are no rooms.
-spec fn is_passed_over(picks: Picks, model: Place, item: Item) -> Bool {
+spec fn is_passed_over(picks: Picks, model: Halt, item: Item) -> Bool {
   not picks.wants(model, item)
-    and (sells(model, item) or any other: Item {
+    and (sells(model.place, item) or any other: Item {
       other != :bunk and other.slot == item.slot and picks.wants(model, other)
     })
 }
 
 // Only the nights of this walk have changed. A pick has gone only if it was passed over at the
 // model, and has come only if it was wanted there.
-spec fn keeps_the_rest(before: Picks, after: Picks, model: Place, section: Section) -> Bool {
-  every place: Place {
-    is_night = place.has_beds() and section.start.km < place.km <= section.finish.km
+spec fn keeps_the_rest(before: Picks, after: Picks, model: Halt, section: Section) -> Bool {
+  every halt: Halt {
+    is_night = section.nights().has(halt)
     every item: Item {
-      after.wants(place, item) == before.wants(place, item)
+      after.wants(halt, item) == before.wants(halt, item)
         or (is_night
-          and if before.wants(place, item) {
+          and if before.wants(halt, item) {
             is_passed_over(before, model, item)
           } else {
             before.wants(model, item)
@@ -103,27 +120,28 @@ spec fn keeps_the_rest(before: Picks, after: Picks, model: Place, section: Secti
 // Repeats one night's picks at every other night of the walk. It goes only by the items that both
 // places sell, so a hut with no showers or no rooms doesn't cancel the rest, and where a dish is
 // off the menu, whatever was picked there stays.
-pub fn Picks.repeat_nightly(edit self, model: Place, section: Section) {
+pub fn Picks.repeat_nightly(edit self, model: Halt, section: Section) {
   claim keeps_the_rest(old self, self, model, section)
 
   before = copy self
-  for place in section.places().filter(it => it.has_beds()) {
+  for halt in section.nights() {
     invariant keeps_the_rest(before, self, model, section)
 
-    unavailable = before.at(model).filter(item => not sells(place, item)).map(item => item.slot)
-    for item in Item.all.filter(it => is_choice(model, it) and not unavailable.has(it.slot)) {
-      @follow(before, model, place, item)
+    unavailable =
+      before.at(model).filter(item => not sells(halt.place, item)).map(item => item.slot)
+    for item in Item.all.filter(it => is_choice(model.place, it) and not unavailable.has(it.slot)) {
+      @follow(before, model, halt, item)
     }
   }
 }
 
-fn Picks.follow(edit self, before: Picks, model: Place, place: Place, item: Item) {
-  require is_choice(model, item)
-  claim every anywhere: Place {
+fn Picks.follow(edit self, before: Picks, model: Halt, halt: Halt, item: Item) {
+  require is_choice(model.place, item)
+  claim every anywhere: Halt {
     every other: Item {
       is_wanted = @wants(anywhere, other)
       is_wanted == (old self).wants(anywhere, other)
-        or (anywhere == place
+        or (anywhere == halt
           and if is_wanted {
             before.wants(model, other)
           } else {
@@ -132,7 +150,7 @@ fn Picks.follow(edit self, before: Picks, model: Place, place: Place, item: Item
     }
   }
 
-  @set(place, item, before.wants(model, item))
+  @set(halt, item, before.wants(model, item))
 }
 
 // A bunk is what's left when a room is turned down, so it's never repeated by itself.

@@ -1,56 +1,69 @@
 import ./trail { whole_trail }
 
 test "a night always has a bed and the tax" {
-  expect Picks().at(:eissee) == [:bunk, :visitor_tax]
-  expect Picks().at(:seealm).is_empty()
+  expect Picks().at(arrival(:eissee)) == [:bunk, :visitor_tax]
+  expect Picks().at(arrival(:seealm)).is_empty()
 }
 
 test "an item replaces the other in its slot, at that place alone" {
   var picks = Picks.everywhere([:stew])
-  picks.set(:eissee, :goulash, true)
-  picks.set(:eissee, :room, true)
-  expect picks.at(:eissee) == [:room, :goulash, :visitor_tax]
-  expect picks.at(:gamsblick) == [:bunk, :stew, :visitor_tax]
+  picks.set(arrival(:eissee), :goulash, true)
+  picks.set(arrival(:eissee), :room, true)
+  expect picks.at(arrival(:eissee)) == [:room, :goulash, :visitor_tax]
+  expect picks.at(arrival(:gamsblick)) == [:bunk, :stew, :visitor_tax]
 }
 
 test "turning down one dish leaves the one that was chosen" {
   var picks = Picks.everywhere([:stew])
-  picks.set(:eissee, :goulash, false)
-  expect picks.wants(:eissee, :stew)
-  picks.set(:eissee, :stew, false)
-  expect not picks.wants(:eissee, :stew)
+  picks.set(arrival(:eissee), :goulash, false)
+  expect picks.wants(arrival(:eissee), :stew)
+  picks.set(arrival(:eissee), :stew, false)
+  expect not picks.wants(arrival(:eissee), :stew)
 }
 
 test "what a place doesn't sell can't be picked there" {
   picks = Picks.everywhere([:room, :shower, :spaetzle, :stew])
-  expect picks.at(:steinkar) == [:bunk, :stew, :visitor_tax]
-  expect picks.at(:adlerhorst) == [:room, :spaetzle, :shower, :visitor_tax]
+  expect picks.at(arrival(:steinkar)) == [:bunk, :stew, :visitor_tax]
+  expect picks.at(arrival(:adlerhorst)) == [:room, :spaetzle, :shower, :visitor_tax]
 }
 
 test "repeating a night leaves alone what one of the two places doesn't sell" {
   var picks = Picks.everywhere([:soup, :goulash, :shower])
-  picks.set(:steinkar, :stew, true)
-  picks.set(:steinkar, :soup, false)
-  picks.repeat_nightly(:steinkar, whole_trail)
-  expect picks.at(:eissee) == [:bunk, :stew, :shower, :visitor_tax]
-  expect picks.at(:adlerhorst) == [:bunk, :goulash, :shower, :visitor_tax]
+  picks.set(arrival(:steinkar), :stew, true)
+  picks.set(arrival(:steinkar), :soup, false)
+  picks.repeat_nightly(arrival(:steinkar), whole_trail)
+  expect picks.at(arrival(:eissee)) == [:bunk, :stew, :shower, :visitor_tax]
+  expect picks.at(arrival(:adlerhorst)) == [:bunk, :goulash, :shower, :visitor_tax]
+}
+
+test "each night at a place has its own picks" {
+  var picks = Picks.everywhere([:stew])
+  (second, third) = (Halt { place: :eissee, days_in: 1 }, Halt { place: :eissee, days_in: 2 })
+  picks.set(second, :goulash, true)
+  picks.set(third, :room, true)
+  expect picks.at(arrival(:eissee)) == [:bunk, :stew, :visitor_tax]
+  expect picks.at(second) == [:bunk, :goulash, :visitor_tax]
+  expect picks.at(third) == [:room, :visitor_tax]
 }
 
 test "after a night is repeated, each night matches it in all that both places offer" (
   everywhere: List<Item>,
-  here_and_there: List<(Place, Item)>,
+  here_and_there: List<(Halt, Item)>,
   section: Section,
 ) {
   var before = Picks.everywhere(everywhere)
-  for (place, item) in here_and_there { before.set(place, item, true) }
-  nights = section.places().filter(place => place.has_beds())
+  for (halt, item) in here_and_there { before.set(halt, item, true) }
+  nights = section.nights()
   for model in nights {
     var after = copy before
     after.repeat_nightly(model, section)
     for night in nights {
-      for item in Item.all.filter(it => sells(model, it) and sells(night, it)) {
+      for item in Item.all.filter(it => sells(model.place, it) and sells(night.place, it)) {
         picked = before.at(model).first_where(it => it.slot == item.slot) else item
-        if not sells(night, picked) or (item == :bunk and not sells(model, :room)) { continue }
+        if not sells(night.place, picked) or (item == :bunk and not sells(model.place, :room)) {
+          continue
+        }
+
         expect after.wants(night, item) == before.wants(model, item)
       }
     }

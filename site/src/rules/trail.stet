@@ -42,6 +42,16 @@ pub fn Place.has_beds(self) -> Bool { @kind is :hut | :village }
 
 pub const villages: List<Place> = Place.all.filter(place => place.is_village())
 
+// The days since a place was reached. A stay of three nights ends on the third morning after.
+pub type DaysIn = Int where 0 <= it <= 3
+
+// One day at one place. Picks, expenses and bills each belong to a halt.
+pub data Halt { place: Place, days_in: DaysIn }
+
+pub Halt is Json
+
+pub fn arrival(place: Place) -> Halt { Halt { place, days_in: 0 } }
+
 // The part of the trail that's walked, from one village to a later one.
 pub data Section { start: Place, finish: Place }
   where start.is_village() and finish.is_village() and Int(start) < Int(finish)
@@ -68,6 +78,11 @@ pub fn Section.places_from_start(self) -> List<Place> {
 
   [@start] + @places()
 }
+
+// The halts where something on the price list can be bought.
+pub fn Section.priced_halts(self) -> List<Halt> { @places().map(arrival) }
+
+pub fn Section.nights(self) -> List<Halt> { @priced_halts().filter(halt => halt.place.has_beds()) }
 
 pub fn Section.day_count(self) -> Int { @day_of(@finish) }
 

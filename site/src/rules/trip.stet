@@ -5,14 +5,16 @@ import unicode
 import ./money { Amount }
 import ./picks { Picks }
 import ./prices { Age, Item }
-import ./trail { Place, Section, whole_trail }
+import ./trail { DaysIn, Halt, Place, Section, whole_trail }
 import ./walker { Walker }
 
 // `limit` is the most that the family's cards can take from one machine.
 pub data Wallet { in_pocket: Amount = 0, reserve: Amount = 150_00, limit: Amount = 1000_00 }
 
 // An expense that isn't on the price list.
-pub data Extra { key id: Int, place: Place, title: Text, amount: Amount }
+pub data Extra { key id: Int, place: Place, days_in: DaysIn = 0, title: Text, amount: Amount }
+
+pub fn Extra.halt(self) -> Halt { Halt { place: @place, days_in: @days_in } }
 
 pub data Trip {
   walkers: List<Walker> = [],
@@ -68,7 +70,7 @@ pub fn Trip.change_walker(edit self, id: Int, change: fn(edit Walker)) {
   if edit @walkers.first_where(walker => walker.id == id) is some(walker) { change(edit walker) }
 }
 
-pub fn Trip.add_extra(edit self, place: Place, title: Str, amount: Amount) {
+pub fn Trip.add_extra(edit self, halt: Halt, title: Str, amount: Amount) {
   id = (@extras.map(extra => extra.id).max() else 0) + 1
-  @extras.push(Extra { id, place, title, amount })
+  @extras.push(Extra { id, place: halt.place, days_in: halt.days_in, title, amount })
 }

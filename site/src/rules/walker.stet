@@ -4,7 +4,7 @@ import ./meals { Deal, Order, covers }
 import ./money { Cents }
 import ./picks { Picks }
 import ./prices { Age, Band, Item, Rate, band_for, guest_price, is_eligible, price }
-import ./trail { Place }
+import ./trail { Halt, Place }
 
 part proofs/walker
 
@@ -32,73 +32,73 @@ pub fn Walker.fee_due(self) -> Cents {
 
 pub fn Walker.rate(self) -> Rate { Rate { band: @band(), is_member: @is_member() } }
 
-pub fn Walker.order(self, place: Place, is_member: Bool) -> Order {
-  Order { place, wanted: @picks.at(place), rate: Rate { band: @band(), is_member } }
+pub fn Walker.order(self, halt: Halt, is_member: Bool) -> Order {
+  Order { place: halt.place, wanted: @picks.at(halt), rate: Rate { band: @band(), is_member } }
 }
 
 // Under a deal, a walker pays for its package, and for each of their picks that it leaves out.
 // This and the next two go by the picks, and not by the Order, which they check.
-spec fn is_billed(picks: Picks, place: Place, deal: Deal, item: Item) -> Bool {
-  item == deal.package or (picks.wants(place, item) and not covers(deal, item.slot))
+spec fn is_billed(picks: Picks, halt: Halt, deal: Deal, item: Item) -> Bool {
+  item == deal.package or (picks.wants(halt, item) and not covers(deal, item.slot))
 }
 
-spec fn cost_under(picks: Picks, place: Place, rate: Rate, deal: Deal) -> Int {
-  picked = Item.all.filter(item => picks.wants(place, item))
+spec fn cost_under(picks: Picks, halt: Halt, rate: Rate, deal: Deal) -> Int {
+  picked = Item.all.filter(item => picks.wants(halt, item))
   left_out = picked.filter(item => not covers(deal, item.slot))
-  for_package = if deal.package is some(package) { price(place, package, rate) } else { 0 }
-  for_package + left_out.sum(item => price(place, item, rate))
+  for_package = if deal.package is some(package) { price(halt.place, package, rate) } else { 0 }
+  for_package + left_out.sum(item => price(halt.place, item, rate))
 }
 
 // No deal on offer costs less, and a package has to save something.
-spec fn is_cheapest(picks: Picks, place: Place, rate: Rate, deal: Deal) -> Bool {
-  cost = cost_under(picks, place, rate, deal)
-  deal.is_offered(place)
-    and (deal == :separate or cost < cost_under(picks, place, rate, :separate))
+spec fn is_cheapest(picks: Picks, halt: Halt, rate: Rate, deal: Deal) -> Bool {
+  cost = cost_under(picks, halt, rate, deal)
+  deal.is_offered(halt.place)
+    and (deal == :separate or cost < cost_under(picks, halt, rate, :separate))
     and every other: Deal {
-      if other.is_offered(place) { cost <= cost_under(picks, place, rate, other) }
+      if other.is_offered(halt.place) { cost <= cost_under(picks, halt, rate, other) }
     }
 }
 
-// What the walker would pay at a place, as a member or as a guest, with the best deal for each.
-pub fn Walker.cost_at(self, place: Place, is_member: Bool) -> Int {
+// What the walker would pay at a halt, as a member or as a guest, with the best deal for each.
+pub fn Walker.cost_at(self, halt: Halt, is_member: Bool) -> Int {
   spec rate = Rate { band: band_for(@age), is_member }
   claim never panics
   claim any best: Deal {
-    is_cheapest(@picks, place, rate, best) and result == cost_under(@picks, place, rate, best)
+    is_cheapest(@picks, halt, rate, best) and result == cost_under(@picks, halt, rate, best)
   }
 
-  order = @order(place, is_member)
+  order = @order(halt, is_member)
   deal = order.best_deal()
-  proof best_deal_is_cheapest(@picks, order)
-  proof order_costs_its_picks(@picks, order, deal)
+  proof best_deal_is_cheapest(@picks, halt, order)
+  proof order_costs_its_picks(@picks, halt, order, deal)
   order.cost(deal)
 }
 
 // This holds even where the two take different deals.
-pub proof fn member_never_pays_more(walker: Walker, place: Place) {
-  claim walker.cost_at(place, true) <= walker.cost_at(place, false)
+pub proof fn member_never_pays_more(walker: Walker, halt: Halt) {
+  claim walker.cost_at(halt, true) <= walker.cost_at(halt, false)
 
   prove every deal: Deal {
-    is_no_dearer_for_members(walker.picks, place, walker.band(), deal)
+    is_no_dearer_for_members(walker.picks, halt, walker.band(), deal)
   } by {
-    discounts_add_up(walker.picks, place, walker.band(), deal)
+    discounts_add_up(walker.picks, halt, walker.band(), deal)
   }
 }
 
-pub fn Walker.cost(self, places: [Place], is_member: Bool) -> Int {
-  places.sum(place => @cost_at(place, is_member))
+pub fn Walker.cost(self, halts: [Halt], is_member: Bool) -> Int {
+  halts.sum(halt => @cost_at(halt, is_member))
 }
 
 // A walker's part of the walk's total. Proofs add up this version, which can't overflow.
-pub spec fn part_of_total(walker: Walker, places: [Place]) -> Int {
+pub spec fn part_of_total(walker: Walker, halts: [Halt]) -> Int {
   fee = if walker.membership == :joining { band_for(walker.age).fee } else { 0 }
-  places.sum(place => walker.cost_at(place, walker.is_member())) + fee
+  halts.sum(halt => walker.cost_at(halt, walker.is_member())) + fee
 }
 
-pub fn Walker.cost_with_fee(self, places: [Place]) -> Int {
-  claim result == part_of_total(self, places)
+pub fn Walker.cost_with_fee(self, halts: [Halt]) -> Int {
+  claim result == part_of_total(self, halts)
 
-  @cost(places, @is_member()) + @fee_due()
+  @cost(halts, @is_member()) + @fee_due()
 }
 
 // A charge is the guest's price for the walker's age, less a discount. There's a discount exactly
@@ -114,12 +114,12 @@ spec fn times_charged(charges: [Charge], item: Item) -> Int {
 }
 
 // There's one charge for each thing that the cheapest deal bills, and none for anything else.
-pub spec fn is_cheapest_bill(charges: [Charge], walker: Walker, place: Place) -> Bool {
+pub spec fn is_cheapest_bill(charges: [Charge], walker: Walker, halt: Halt) -> Bool {
   rate = Rate { band: band_for(walker.age), is_member: walker.membership != :guest }
   any deal: Deal {
-    is_cheapest(walker.picks, place, rate, deal) and every item: Item {
+    is_cheapest(walker.picks, halt, rate, deal) and every item: Item {
       times_charged(charges, item)
-        == (if is_billed(walker.picks, place, deal, item) { 1 } else { 0 })
+        == (if is_billed(walker.picks, halt, deal, item) { 1 } else { 0 })
     }
   }
 }
@@ -135,24 +135,24 @@ pub spec fn has_one_tax(charges: [Charge], place: Place) -> Bool {
   times_charged(charges, :visitor_tax) == (if place.kind is :hut | :village { 1 } else { 0 })
 }
 
-pub fn Walker.charges(self, place: Place) -> List<Charge> {
-  claim is_cheapest_bill(result, self, place)
-  claim has_one_bed(result, place)
-  claim has_one_tax(result, place)
-  claim every charge in result { is_fair(charge, self, place) }
-  claim result.sum(charge => charge.amount) == @cost_at(place, @is_member())
+pub fn Walker.charges(self, halt: Halt) -> List<Charge> {
+  claim is_cheapest_bill(result, self, halt)
+  claim has_one_bed(result, halt.place)
+  claim has_one_tax(result, halt.place)
+  claim every charge in result { is_fair(charge, self, halt.place) }
+  claim result.sum(charge => charge.amount) == @cost_at(halt, @is_member())
 
-  order = @order(place, @is_member())
+  order = @order(halt, @is_member())
   deal = order.best_deal()
-  charges = charges_for(order.billed(deal), place, order.rate)
-  proof best_deal_is_cheapest(@picks, order)
+  charges = charges_for(order.billed(deal), halt.place, order.rate)
+  proof best_deal_is_cheapest(@picks, halt, order)
   prove every item: Item {
-    times_charged(charges, item) == (if is_billed(@picks, place, deal, item) { 1 } else { 0 })
+    times_charged(charges, item) == (if is_billed(@picks, halt, deal, item) { 1 } else { 0 })
   } by {
-    order_bills_its_picks(@picks, order, deal, item)
+    order_bills_its_picks(@picks, halt, order, deal, item)
   }
 
-  proof cheapest_bill_has_one_bed(charges, self, place)
+  proof cheapest_bill_has_one_bed(charges, self, halt)
   charges
 }
 

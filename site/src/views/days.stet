@@ -1,6 +1,7 @@
 // One day at a time, with what can be picked along the way.
 import widgets/tabs
 import ../navigation
+import ../rules/trail { arrival }
 import ../state
 import ./extras { Extras }
 import ./labels { day_label }
@@ -30,8 +31,8 @@ pub view Days() {
   <tabs.Panel id="days" class="with-aside">
     <div class="stack">
       for place in @section.places_on(@day) {
-        <Menu place={place}/>
-        if place.has_beds() { <Packages place={place}/> }
+        <Menu halt={arrival(place)}/>
+        if place.has_beds() { <Packages halt={arrival(place)}/> }
       }
       <Extras key={@section.end_of(@day)} places={@passed}/>
     </div>

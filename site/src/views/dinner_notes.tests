@@ -1,7 +1,7 @@
 import test_tabs { BrowserTab, css, open_tab }
 import ../helpers { adas_trip, open_trip, totals }
 import ../rules/prices { Age, Item }
-import ../rules/trail { Place, Section }
+import ../rules/trail { Place, Section, arrival }
 import ../rules/trip { Trip }
 
 with test_tabs
@@ -66,7 +66,7 @@ test "one note covers the whole walk, and names each night once" {
   trip.section.start = :obertann
   trip.add_walker("Ben", 6, [:soup, :stew])
   trip.add_walker("Cleo", 5, [])
-  trip.walkers[0].picks.set(:steinkar, :goulash, true)
+  trip.walkers[0].picks.set(arrival(:steinkar), :goulash, true)
   tab = open_trip(trip)
   tab.click("Cash")
   expect notes(tab) == [
@@ -95,7 +95,7 @@ test "whatever is picked, Cash names just those of six or more who have no main 
     age: Age = if diner.is_under_six { 5 } else { 6 + i * 30 }
     trip.add_walker("Walker {i}", age, diner.usually)
     for (place, item, is_wanted) in diner.changes {
-      trip.walkers[i].picks.set(place, item, is_wanted)
+      trip.walkers[i].picks.set(arrival(place), item, is_wanted)
     }
   }
 
@@ -106,7 +106,7 @@ test "whatever is picked, Cash names just those of six or more who have no main 
   for place in Place.all {
     is_night = place.has_beds() and section.start.km < place.km <= section.finish.km
     for walker in trip.walkers {
-      has_main = walker.picks.at(place).any(item => item is :stew | :spaetzle | :goulash)
+      has_main = walker.picks.at(arrival(place)).any(item => item is :stew | :spaetzle | :goulash)
       expect is_named(shown, walker.name, place) == (is_night and walker.age >= 6 and not has_main)
     }
   }

@@ -3,7 +3,7 @@ import icons { Icon }
 import unicode
 import ../pointer
 import ../rules/money { TypedEuros, euros }
-import ../rules/trail { Place, whole_trail }
+import ../rules/trail { Place, arrival, whole_trail }
 import ../rules/trip { looks_blank }
 import ../state
 import ./amounts { Refusal }
@@ -37,7 +37,7 @@ pub view Extras(places: List<Place>) {
 
   fn add() {
     typed = @drafts[@day].amount else return
-    is_saved = state.change(trip => trip.add_extra(@place, @title, typed.units))
+    is_saved = state.change(trip => trip.add_extra(arrival(@place), @title, typed.units))
     if not is_saved { return }
     @drafts[@day] = Draft { place: @place }
     @added_count += 1

@@ -54,7 +54,7 @@ view WalkerRow(walker: Walker) {
       <strong>{walker.name}</strong>
       <small>"Age {walker.age}, {walker.band().label.lower_ascii()} rate"</small>
     </div>
-    <span class="number">{euros(walker.cost_with_fee(state.trip.section.places()))}</span>
+    <span class="number">{euros(walker.cost_with_fee(state.trip.section.priced_halts()))}</span>
     <button class="ghost icon" aria-label="Edit {walker.name}" on.click={@is_editing = true}>
       <Icon name={icons.pencil}/>
     </button>
@@ -116,8 +116,8 @@ view WalkerForm(walker: read Walker?, on.close) {
 }
 
 view Route(section: Section) {
-  live nights = section.places().filter(place => place.has_beds())
-  live cash_nights = @nights.count(place => state.trip.is_cash_only(place))
+  live nights = section.nights()
+  live cash_nights = @nights.count(night => state.trip.is_cash_only(night.place))
 
   <section class="card stack">
     <h2>"Which part of the trail?"</h2>

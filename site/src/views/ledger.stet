@@ -11,8 +11,8 @@ Movement is fields.Fields
 
 fn movement(section: Section, visit: Visit) -> Movement {
   Movement {
-    day: section.walking_day(visit.bill.place),
-    place: visit.bill.place.title,
+    day: section.walking_day(visit.bill.halt.place),
+    place: visit.bill.halt.place.title,
     withdrawn: if visit.withdrawal > 0 { "+{euros(visit.withdrawal)}" } else { "" },
     paid: if visit.bill.cash_due() > 0 { euros(-visit.bill.cash_due()) } else { "" },
     left: euros(visit.cash_left),

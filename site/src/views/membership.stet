@@ -47,8 +47,8 @@ pub view Club() {
 }
 
 view WalkerCard(walker: Walker) {
-  live places = state.trip.section.places()
-  live advice = advise(walker, @places)
+  live halts = state.trip.section.priced_halts()
+  live advice = advise(walker, @halts)
 
   fn choose(membership: Membership) {
     state.change(trip => trip.change_walker(walker.id, it => it.membership = membership))
@@ -60,8 +60,8 @@ view WalkerCard(walker: Walker) {
     <Bar label="Savings" amount={@advice.savings} advice={@advice}/>
     <Bar label="{walker.band().label} fee" amount={@advice.fee} advice={@advice} is_fee={true}/>
     <ul class="savings">
-      for place in @places {
-        saving = saving_at(walker, place)
+      for place in state.trip.section.places() {
+        saving = @halts.filter(halt => halt.place == place).sum(halt => saving_at(walker, halt))
         if saving > 0 { <li>"{place.title} " <span>{euros(saving)}</span></li> }
       }
     </ul>

@@ -1,6 +1,6 @@
 import test_tabs { css }
 import ../helpers { adas_trip, open_trip, totals }
-import ../rules/trail { Section }
+import ../rules/trail { Section, arrival }
 import ../rules/trip { Trip }
 
 with test_tabs
@@ -29,8 +29,8 @@ test "a walk that only breaks even isn't a reason to join" {
   // The bunks save 63.70, the Sonnbahn 4.80, and these two stews 3.20 and 3.30.
   var trip = Trip {}
   trip.add_walker("Eva", 40, [:cable_car])
-  trip.walkers[0].picks.set(:gamsblick, :stew, true)
-  trip.walkers[0].picks.set(:dreiseen, :stew, true)
+  trip.walkers[0].picks.set(arrival(:gamsblick), :stew, true)
+  trip.walkers[0].picks.set(arrival(:dreiseen), :stew, true)
   tab = open_trip(trip)
   tab.click("Club")
   expect tab.texts(css(".savings span")) == ["€4.80", "€17.90", "€16.10", "€17.50", "€18.70"]

@@ -61,7 +61,7 @@ pub fn cash_y(budget: Budget, cents: Int) -> Int {
 pub fn cash_steps(section: Section, budget: Budget) -> List<Point> {
   var points = List<Point>(), y = cash_bottom
   for visit in budget.visits {
-    x = x_at(section, visit.bill.place.km)
+    x = x_at(section, visit.bill.halt.place.km)
     points.push(Point { x, y })
     points.push(Point { x, y: cash_y(budget, visit.cash_before_paying()) })
     y = cash_y(budget, visit.cash_left)

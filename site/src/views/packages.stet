@@ -3,7 +3,7 @@ import fields
 import extra/data_table
 import ../rules/meals { Deal }
 import ../rules/money { euros }
-import ../rules/trail { Place }
+import ../rules/trail { Halt, Place }
 import ../rules/walker { Walker }
 import ../state
 
@@ -20,8 +20,8 @@ data Comparison {
 
 Comparison is fields.Fields
 
-fn compare(walker: Walker, place: Place) -> Comparison {
-  order = walker.order(place, walker.is_member())
+fn compare(walker: Walker, halt: Halt) -> Comparison {
+  order = walker.order(halt, walker.is_member())
   (meals, best) = (order.meals(), order.best_deal())
   Comparison {
     id: walker.id,
@@ -41,9 +41,9 @@ fn columns_at(place: Place) -> List<data_table.Column> {
     + [data_table.column("saved", "A package saves", sortable: false)]
 }
 
-pub view Packages(place: Place) {
-  live rows = state.trip.walkers.map(walker => compare(walker, place))
-  live columns = columns_at(place)
+pub view Packages(halt: Halt) {
+  live rows = state.trip.walkers.map(walker => compare(walker, halt))
+  live columns = columns_at(halt.place)
   live table = data_table.table(@rows, row => "{row.id}", @columns, is_paged: false)
 
   <section class="card stack packages">
@@ -51,11 +51,11 @@ pub view Packages(place: Place) {
       <h2>"A package, or separate dishes?"</h2>
       <p>
         "Half board is soup, a main dish, strudel and breakfast. "
-        if Deal.full_board.is_offered(place) { "Full board adds a packed lunch. " }
+        if Deal.full_board.is_offered(halt.place) { "Full board adds a packed lunch. " }
         "Each price is for all the meals that the walker picked here, and the bill uses the cheapest."
       </p>
     </hgroup>
-    <data_table.Table table={@table} label="Meal deals at {place.title}">
+    <data_table.Table table={@table} label="Meal deals at {halt.place.title}">
       view cell(row, field) {
         match field {
           "separate" => <Cost amount={row.separate} is_best={row.best == :separate}/>

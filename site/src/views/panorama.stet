@@ -111,10 +111,10 @@ view CashChart(section: Section, budget: Budget, reserve: Int) {
     width={@right - @left}
     height={cash_bottom - @reserve_top}
   />
-  for visit in budget.visits if visit.withdrawal > 0 key visit.bill.place {
+  for visit in budget.visits if visit.withdrawal > 0 key visit.bill.halt.place {
     <text
       class="withdrawal"
-      x={x_at(section, visit.bill.place.km)}
+      x={x_at(section, visit.bill.halt.place.km)}
       y={cash_y(budget, visit.cash_before_paying()) - 6}
     >
       "+{short_euros(visit.withdrawal)}"

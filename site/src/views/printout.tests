@@ -3,7 +3,7 @@ import ../helpers { adas_trip, open_trip, totals }
 import ../rules/money { Amount, euros }
 import ../rules/prices { Age, Item }
 import ../rules/sample { sample_trip }
-import ../rules/trail { Place, Section }
+import ../rules/trail { Place, Section, arrival }
 import ../rules/trip { Trip, Wallet }
 import ../rules/walker { Membership }
 
@@ -112,7 +112,7 @@ test "following any printed plan pays its bills, and keeps the reserve" (
         trip.add_walker("Walker {i}", age, items)
         trip.walkers[trip.walkers.size - 1].membership = membership
       }
-      :extra(place, amount) => trip.add_extra(place, "Map", amount)
+      :extra(place, amount) => trip.add_extra(arrival(place), "Map", amount)
       :broken_machine(place) => trip.broken_machines.add(place)
       :broken_reader(place) => trip.broken_readers.add(place)
     }
@@ -134,7 +134,7 @@ test "the example family can follow its plan to a cash-only inn, when things go 
 test "a printed plan pays an expense at every place, wherever the walk starts" {
   var trip = adas_trip()
   trip.section.start = each(Place.sankt_orth, :obertann, :mariabrunn)
-  for place in Place.all { trip.add_extra(place, "Map", 20_00 + place.km) }
+  for place in Place.all { trip.add_extra(arrival(place), "Map", 20_00 + place.km) }
   trip.broken_readers.add(:obertann)
   follow_printout(trip)
 }

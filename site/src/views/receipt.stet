@@ -17,9 +17,9 @@ pub view Receipt(number: Int) {
     if number == 1 and state.budget.from_home > 0 {
       <Fetch text="Bring from home" amount={state.budget.from_home}/>
     }
-    for visit in @today.visits key visit.bill.place {
+    for visit in @today.visits key visit.bill.halt.place {
       if visit.withdrawal > 0 {
-        <Fetch text="Withdraw in {visit.bill.place.title}" amount={visit.withdrawal}/>
+        <Fetch text="Withdraw in {visit.bill.halt.place.title}" amount={visit.withdrawal}/>
       }
       <PlaceBill bill={visit.bill}/>
     }
@@ -44,7 +44,7 @@ view PlaceBill(bill: Bill) {
   if @lines.is_empty() and bill.extras.is_empty() { return }
   <section>
     <h3 class="entry">
-      <span>"{bill.place.title} " <Payment is_cash_only={bill.is_cash_only}/></span>
+      <span>"{bill.halt.place.title} " <Payment is_cash_only={bill.is_cash_only}/></span>
       " "
       <span class="amount">{euros(bill.total())}</span>
     </h3>

@@ -8,7 +8,7 @@ import ./slips { Slips }
 
 pub view Withdrawals() {
   <div class="with-aside">
-    <div class="stack"><Slips/><DinnerNote places={state.trip.section.places()}/><Ledger/></div>
+    <div class="stack"><Slips/><DinnerNote halts={state.trip.section.nights()}/><Ledger/></div>
     <div class="stack"><WalletFields/><Mishaps/></div>
   </div>
 }

@@ -1,5 +1,6 @@
 import test_tabs { BrowserTab, css, open_tab, wait }
 import ../helpers { adas_trip, open_trip, totals }
+import ../rules/trail { arrival }
 
 with test_tabs
 
@@ -104,7 +105,7 @@ test "the ledger has room for every place on the trail" {
   var trip = adas_trip()
   for place in trip.section.places() {
     trip.broken_readers.add(place)
-    trip.add_extra(place, "Postcard", 1_00)
+    trip.add_extra(arrival(place), "Postcard", 1_00)
   }
 
   tab = open_trip(trip)

@@ -3,7 +3,7 @@ part of budget
 proof fn stops_stand_for_visits(trip: Trip, stops: [Stop], visits: [Visit], from_home: Int) {
   require stops.size == visits.size
   require every i, visit in visits {
-    stops[i].limit == limit_at(trip, visit.bill.place)
+    stops[i].limit == limit_at(trip, visit.bill.halt.place)
       and stops[i].due == owed_in_cash(trip, visit.bill)
   }
 
@@ -12,68 +12,68 @@ proof fn stops_stand_for_visits(trip: Trip, stops: [Stop], visits: [Visit], from
   }
 }
 
-proof fn walkers_add_up_by_place(walkers: [Walker], places: [Place]) {
-  claim walkers.sum(walker => part_of_total(walker, places))
-    == places.sum(place => charged_at(walkers, place)) + walkers.sum(walker => walker.fee_due())
+proof fn walkers_add_up_by_place(walkers: [Walker], halts: [Halt]) {
+  claim walkers.sum(walker => part_of_total(walker, halts))
+    == halts.sum(halt => charged_at(walkers, halt)) + walkers.sum(walker => walker.fee_due())
 
   sum_by_rows_or_columns(
     walkers,
-    places,
-    (walker, place) => walker.cost_at(place, walker.is_member()),
-    walker => part_of_total(walker, places) - walker.fee_due(),
-    place => charged_at(walkers, place),
+    halts,
+    (walker, halt) => walker.cost_at(halt, walker.is_member()),
+    walker => part_of_total(walker, halts) - walker.fee_due(),
+    halt => charged_at(walkers, halt),
   )
 }
 
-proof fn extras_add_up_by_place(extras: [Extra], places: [Place]) {
-  require every place: Place { places.count(other => other == place) <= 1 }
-  claim extras_along(extras, places) == places.sum(place => extras_at(extras, place))
+proof fn extras_add_up_by_place(extras: [Extra], halts: [Halt]) {
+  require every halt: Halt { halts.count(other => other == halt) <= 1 }
+  claim extras_along(extras, halts) == halts.sum(halt => extras_at(extras, halt))
 
   prove every extra in extras {
-    places.sum(place => if extra.place == place { extra.amount } else { 0 })
-      == (if places.has(extra.place) { extra.amount } else { 0 })
+    halts.sum(halt => if extra.halt() == halt { extra.amount } else { 0 })
+      == (if halts.has(extra.halt()) { extra.amount } else { 0 })
   } by {
-    extra_is_billed_once(extra, places)
+    extra_is_billed_once(extra, halts)
   }
 
   sum_by_rows_or_columns(
     extras,
-    places,
-    (extra, place) => if extra.place == place { extra.amount } else { 0 },
-    extra => if places.has(extra.place) { extra.amount } else { 0 },
-    place => extras_at(extras, place),
+    halts,
+    (extra, halt) => if extra.halt() == halt { extra.amount } else { 0 },
+    extra => if halts.has(extra.halt()) { extra.amount } else { 0 },
+    halt => extras_at(extras, halt),
   )
 }
 
-proof fn extra_is_billed_once(extra: Extra, places: [Place]) {
-  require places.count(other => other == extra.place) <= 1
-  claim places.sum(place => if extra.place == place { extra.amount } else { 0 })
-    == (if places.has(extra.place) { extra.amount } else { 0 })
+proof fn extra_is_billed_once(extra: Extra, halts: [Halt]) {
+  require halts.count(other => other == extra.halt()) <= 1
+  claim halts.sum(halt => if extra.halt() == halt { extra.amount } else { 0 })
+    == (if halts.has(extra.halt()) { extra.amount } else { 0 })
 
-  if places.size > 0 { extra_is_billed_once(extra, places[1..]) }
+  if halts.size > 0 { extra_is_billed_once(extra, halts[1..]) }
 }
 
-proof fn bills_add_up(trip: Trip, visits: [Visit], places: [Place]) {
-  spec from_start = [trip.section.start] + places
+proof fn bills_add_up(trip: Trip, visits: [Visit], halts: [Halt]) {
+  spec from_start = [arrival(trip.section.start)] + halts
 
-  require every place: Place { from_start.count(other => other == place) <= 1 }
-  require visits.size == places.size + 1
-  require sum_of(visits[0].bill) == extras_at(trip.extras, trip.section.start)
-  require every i, place in places {
-    sum_of(visits[i + 1].bill) == charged_at(trip.walkers, place) + extras_at(trip.extras, place)
+  require every halt: Halt { from_start.count(other => other == halt) <= 1 }
+  require visits.size == halts.size + 1
+  require sum_of(visits[0].bill) == extras_at(trip.extras, arrival(trip.section.start))
+  require every i, halt in halts {
+    sum_of(visits[i + 1].bill) == charged_at(trip.walkers, halt) + extras_at(trip.extras, halt)
   }
 
   claim visits.sum(visit => sum_of(visit.bill)) + trip.walkers.sum(walker => walker.fee_due())
-    == trip.walkers.sum(walker => part_of_total(walker, places))
+    == trip.walkers.sum(walker => part_of_total(walker, halts))
       + extras_along(trip.extras, from_start)
 
   sums_are_equal(
-    places,
-    place => charged_at(trip.walkers, place) + extras_at(trip.extras, place),
+    halts,
+    halt => charged_at(trip.walkers, halt) + extras_at(trip.extras, halt),
     visits[1..],
     visit => sum_of(visit.bill),
   )
-  walkers_add_up_by_place(trip.walkers, places)
+  walkers_add_up_by_place(trip.walkers, halts)
   extras_add_up_by_place(trip.extras, from_start)
 }
 

@@ -2,7 +2,7 @@ part of legs
 
 proof fn withdrawals_are_sensible(trip: Trip) {
   claim if budget_for(trip) returns budget {
-    every visit in budget.visits { is_sensible(visit, budget.visits.last()?.bill.place) }
+    every visit in budget.visits { is_sensible(visit, budget.visits.last()?.bill.halt.place) }
   }
 
   if budget_for(trip) returns budget {

@@ -1,8 +1,9 @@
 part of walker
 
-proof fn order_costs_its_picks(picks: Picks, order: Order, deal: Deal) {
-  require order.wanted == Item.all.filter(item => picks.wants(order.place, item))
-  claim order.cost(deal) == cost_under(picks, order.place, order.rate, deal)
+proof fn order_costs_its_picks(picks: Picks, halt: Halt, order: Order, deal: Deal) {
+  require order.place == halt.place
+    and order.wanted == Item.all.filter(item => picks.wants(halt, item))
+  claim order.cost(deal) == cost_under(picks, halt, order.rate, deal)
 
   cost_is_package_and_rest(order, deal)
 }
@@ -13,44 +14,45 @@ proof fn cost_is_package_and_rest(order: Order, deal: Deal) {
     == (if deal.package is some(package) { price(order.place, package, order.rate) } else { 0 })
 }
 
-proof fn best_deal_is_cheapest(picks: Picks, order: Order) {
-  require order.wanted == Item.all.filter(item => picks.wants(order.place, item))
-  claim is_cheapest(picks, order.place, order.rate, order.best_deal())
+proof fn best_deal_is_cheapest(picks: Picks, halt: Halt, order: Order) {
+  require order.place == halt.place
+    and order.wanted == Item.all.filter(item => picks.wants(halt, item))
+  claim is_cheapest(picks, halt, order.rate, order.best_deal())
 
   // best_deal compares the order's costs, and those are the picks' costs.
   prove every deal: Deal {
-    order.cost(deal) == cost_under(picks, order.place, order.rate, deal)
+    order.cost(deal) == cost_under(picks, halt, order.rate, deal)
   } by {
-    order_costs_its_picks(picks, order, deal)
+    order_costs_its_picks(picks, halt, order, deal)
   }
 }
 
-proof fn order_bills_its_picks(picks: Picks, order: Order, deal: Deal, item: Item) {
-  require order.wanted == picks.at(order.place)
+proof fn order_bills_its_picks(picks: Picks, halt: Halt, order: Order, deal: Deal, item: Item) {
+  require order.place == halt.place and order.wanted == picks.at(halt)
   claim order.billed(deal).count(billed => billed == item)
-    == (if is_billed(picks, order.place, deal, item) { 1 } else { 0 })
+    == (if is_billed(picks, halt, deal, item) { 1 } else { 0 })
 }
 
-proof fn cheapest_bill_has_one_bed(charges: [Charge], walker: Walker, place: Place) {
-  require is_cheapest_bill(charges, walker, place)
-  claim has_one_bed(charges, place)
+proof fn cheapest_bill_has_one_bed(charges: [Charge], walker: Walker, halt: Halt) {
+  require is_cheapest_bill(charges, walker, halt)
+  claim has_one_bed(charges, halt.place)
 
   prove charges.count(charge => charge.item is :bunk | :room)
     == times_charged(charges, :bunk) + times_charged(charges, :room)
 }
 
-spec fn is_no_dearer_for_members(picks: Picks, place: Place, band: Band, deal: Deal) -> Bool {
-  cost_under(picks, place, Rate { band, is_member: true }, deal)
-    <= cost_under(picks, place, Rate { band, is_member: false }, deal)
+spec fn is_no_dearer_for_members(picks: Picks, halt: Halt, band: Band, deal: Deal) -> Bool {
+  cost_under(picks, halt, Rate { band, is_member: true }, deal)
+    <= cost_under(picks, halt, Rate { band, is_member: false }, deal)
 }
 
-proof fn discounts_add_up(picks: Picks, place: Place, band: Band, deal: Deal) {
-  claim is_no_dearer_for_members(picks, place, band, deal)
+proof fn discounts_add_up(picks: Picks, halt: Halt, band: Band, deal: Deal) {
+  claim is_no_dearer_for_members(picks, halt, band, deal)
 
-  spec picked = Item.all.filter(item => picks.wants(place, item))
+  spec picked = Item.all.filter(item => picks.wants(halt, item))
   sum_le(
     picked.filter(item => not covers(deal, item.slot)),
-    item => price(place, item, Rate { band, is_member: true }),
-    item => price(place, item, Rate { band, is_member: false }),
+    item => price(halt.place, item, Rate { band, is_member: true }),
+    item => price(halt.place, item, Rate { band, is_member: false }),
   )
 }
