@@ -1,6 +1,6 @@
 // What the family pays at one place, on one day.
 import ./money { Cents }
-import ./trail { Halt, arrival }
+import ./trail { Halt }
 import ./trip { Extra, Trip }
 import ./walker { Charge, Walker, has_one_bed, has_one_tax, is_cheapest_bill, is_fair }
 
@@ -40,13 +40,19 @@ pub fn bill_at(trip: Trip, halt: Halt) -> Bill {
   }
 }
 
-// Nobody sleeps or eats in the first village, so only the family's own expenses are paid there.
-pub fn bill_at_start(trip: Trip) -> Bill {
-  claim result.halt == arrival(trip.section.start) and result.shares.is_empty()
-  claim result.extras == trip.extras.filter(extra => extra.halt() == arrival(trip.section.start))
-  claim sum_of(result) == extras_at(trip.extras, arrival(trip.section.start))
+// Nobody sleeps or eats in the first village, or at a last inn with no night, so only the family's
+// own expenses are paid there.
+pub fn bill_on_walk(trip: Trip, halt: Halt) -> Bill {
+  claim result.halt == halt
+  claim if trip.section.is_priced(halt) {
+    result == bill_at(trip, halt)
+  } else {
+    result.shares.is_empty()
+  }
 
-  halt = arrival(trip.section.start)
+  claim result.extras == trip.extras.filter(extra => extra.halt() == halt)
+
+  if trip.section.is_priced(halt) { return bill_at(trip, halt) }
   Bill {
     halt,
     is_cash_only: trip.is_cash_only(halt.place),

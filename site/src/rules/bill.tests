@@ -1,4 +1,5 @@
 import ./sample { sample_trip }
+import ./trail { arrival }
 
 fn described(line: Line) -> Text {
   "{line.charge.item.title} {line.names.join("+")} {line.total()}"

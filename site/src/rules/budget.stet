@@ -1,8 +1,8 @@
 // The whole walk's bills, each with the withdrawal that comes before it.
-import ./bill { Bill, bill_at, bill_at_start, charged_at, extras_at, sum_of }
+import ./bill { Bill, bill_on_walk, charged_at, extras_at, sum_of }
 import ./cash { Stop }
 import ./money { Cents }
-import ./trail { Halt, Place, arrival }
+import ./trail { Halt, Place, Section }
 import ./trip { Extra, Trip }
 import ./walker { Walker, part_of_total }
 
@@ -49,11 +49,11 @@ spec fn is_all_needed(trip: Trip, cash_left: Int, ahead: [Visit]) -> Bool {
 
 pub fn budget_for(trip: Trip) -> Budget {
   spec visits = result.visits
-  spec halts = trip.section.priced_halts()
+  spec halts = trip.section.halts()
 
   // No halt's bill is left out.
-  claim visits.size == halts.size + 1 and visits[0].bill == bill_at_start(trip)
-  claim every i, halt in halts { visits[i + 1].bill == bill_at(trip, halt) }
+  claim visits.size == halts.size
+  claim every i, halt in halts { visits[i].bill == bill_on_walk(trip, halt) }
 
   // A bill is marked as cash only exactly when a card wouldn't work there.
   claim every visit in visits {
@@ -75,7 +75,7 @@ pub fn budget_for(trip: Trip) -> Budget {
 
   // If any cash is fetched, less than €10 comes home on top of the reserve.
   claim (result.from_home == 0 and every visit in visits { visit.withdrawal == 0 })
-    or visits[halts.size].cash_left < trip.wallet.reserve + 10_00
+    or visits[halts.size - 1].cash_left < trip.wallet.reserve + 10_00
 
   // Cash is brought from home only as far as the working machines can't supply it in time.
   claim result.from_home == 0 or is_too_little(trip, visits, result.from_home - 10_00)
@@ -132,7 +132,7 @@ pub fn budget_for(trip: Trip) -> Budget {
 // Wherever the family is, from the first village to the last, their own expenses there are on the
 // bill. Unless a card works, they have the cash for those on top of the reserve.
 pub proof fn every_expense_is_paid(trip: Trip, halt: Halt) {
-  require trip.section.start.km <= halt.place.km <= trip.section.finish.km and halt.days_in == 0
+  require trip.section.is_billed(halt)
   claim any visit in budget_for(trip).visits { visit.bill.halt == halt }
   claim every visit in budget_for(trip).visits {
     if visit.bill.halt == halt {
@@ -151,11 +151,11 @@ pub proof fn every_expense_is_paid(trip: Trip, halt: Halt) {
 }
 
 fn bills_for(trip: Trip) -> List<Bill> {
-  claim result.size == trip.section.priced_halts().size + 1 and result[0] == bill_at_start(trip)
-  claim every i, halt in trip.section.priced_halts() { result[i + 1] == bill_at(trip, halt) }
+  claim result.size == trip.section.halts().size
+  claim every i, halt in trip.section.halts() { result[i] == bill_on_walk(trip, halt) }
   claim every bill in result { bill.is_cash_only == trip.is_cash_only(bill.halt.place) }
 
-  [bill_at_start(trip)] + trip.section.priced_halts().map(halt => bill_at(trip, halt))
+  trip.section.halts().map(halt => bill_on_walk(trip, halt))
 }
 
 fn stop_for(trip: Trip, bill: Bill) -> Stop {
@@ -174,8 +174,8 @@ pub fn Budget.most_carried(self) -> Int {
   @visits.map(visit => visit.cash_before_paying()).max() else 0
 }
 
-pub spec fn extras_along(extras: [Extra], halts: [Halt]) -> Int {
-  extras.sum(extra => if halts.has(extra.halt()) { extra.amount } else { 0 })
+pub spec fn extras_along(extras: [Extra], section: Section) -> Int {
+  extras.sum(extra => if section.is_billed(extra.halt()) { extra.amount } else { 0 })
 }
 
 // Every bill, in cash or by card, and the fees of those who are joining.
@@ -183,10 +183,10 @@ pub fn total_cost(trip: Trip) -> Int {
   spec walked = trip.section.priced_halts()
   claim result
     == trip.walkers.sum(walker => part_of_total(walker, walked))
-      + extras_along(trip.extras, trip.section.places_from_start().map(arrival))
+      + extras_along(trip.extras, trip.section)
 
-  (halts, from_start) = (trip.section.priced_halts(), trip.section.places_from_start().map(arrival))
-  extras = trip.extras.filter(extra => from_start.has(extra.halt()))
+  halts = trip.section.priced_halts()
+  extras = trip.extras.filter(extra => trip.section.is_billed(extra.halt()))
   trip.walkers.sum(walker => walker.cost_with_fee(halts)) + extras.sum(extra => extra.amount)
 }
 
@@ -195,5 +195,5 @@ pub proof fn total_is_bills_and_fees(trip: Trip) {
   spec visits = budget_for(trip).visits
   claim total_cost(trip) == visits.sum(visit => sum_of(visit.bill)) + trip.fees()
 
-  bills_add_up(trip, visits, trip.section.priced_halts())
+  bills_add_up(trip, visits, trip.section.halts())
 }

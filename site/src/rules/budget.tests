@@ -1,5 +1,5 @@
 import ./picks { Picks }
-import ./trail { Place, Section }
+import ./trail { Halt, Place, Section }
 import ./trip { Wallet }
 import ./walker { Walker }
 
@@ -43,4 +43,14 @@ test "with nobody walking, only the reserve is withdrawn" {
 
 test "the total is the sum of the bills and the fees" (trip: Trip) {
   expect total_cost(trip) == budget_for(trip).visits.sum(visit => visit.bill.total()) + trip.fees()
+}
+
+test "each night is billed once, and a dropped rest day's expenses aren't" {
+  var trip = lone_trip()
+  trip.set_nights(:steinkar, 3)
+  trip.add_extra(Halt { place: :steinkar, days_in: 2 }, "Guide", 80_00)
+  expect total_cost(trip) == 228_90 + 2 * 37_50 + 80_00
+  trip.set_nights(:steinkar, 2)
+  expect total_cost(trip) == 228_90 + 37_50
+  expect budget_for(trip).cash_spent() == 163_70 + 37_50
 }

@@ -6,29 +6,24 @@ import ./trip { Trip }
 pub data Day { visits: List<Visit> }
 
 pub fn day_in(budget: Budget, section: Section, number: Int) -> Day {
-  Day {
-    visits: budget.visits.filter(visit => section.walking_day(visit.bill.halt.place) == number),
-  }
+  Day { visits: budget.visits.filter(visit => section.day_of(visit.bill.halt) == number) }
 }
 
-// Each bill and withdrawal is printed on the day that its place is reached, and on no other.
+// Each bill and withdrawal is printed on its own day, and on no other.
 pub proof fn each_visit_has_one_day(trip: Trip, number: Int) {
   spec budget = budget_for(trip)
   spec printed = day_in(budget, trip.section, number).visits
   claim every visit in printed { budget.visits.has(visit) }
   claim every visit in budget.visits {
-    (start, place) = (trip.section.start, visit.bill.halt.place)
-    reached_on = if place == start { 1 } else { place.day - start.day }
-    1 <= reached_on <= trip.section.day_count() and printed.has(visit) == (number == reached_on)
+    day = trip.section.day_of(visit.bill.halt)
+    1 <= day <= trip.section.day_count() and printed.has(visit) == (number == day)
   }
 }
 
 // A day's withdrawals and bills are printed once each, in walking order.
 pub proof fn days_are_in_walking_order(trip: Trip, number: Int) {
   spec printed = day_in(budget_for(trip), trip.section, number).visits
-  claim every i in 1..printed.size {
-    printed[i - 1].bill.halt.place.km < printed[i].bill.halt.place.km
-  }
+  claim every i in 1..printed.size { printed[i - 1].bill.halt.is_before(printed[i].bill.halt) }
 
   visits_are_in_walking_order(trip)
   day_keeps_order(budget_for(trip), trip.section, number)
@@ -36,9 +31,7 @@ pub proof fn days_are_in_walking_order(trip: Trip, number: Int) {
 
 spec fn is_in_order(visits: [Visit]) -> Bool {
   every later in 0..visits.size {
-    every earlier in 0..later {
-      visits[earlier].bill.halt.place.km < visits[later].bill.halt.place.km
-    }
+    every earlier in 0..later { visits[earlier].bill.halt.is_before(visits[later].bill.halt) }
   }
 }
 

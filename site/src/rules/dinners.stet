@@ -37,9 +37,9 @@ pub fn dinner_gaps(walkers: [Walker], halts: [Halt]) -> List<Gap> {
     }
   }
 
-  var places_for = Map<List<Text>, List<Halt>>()
+  var nights_for = Map<List<Text>, List<Halt>>()
   for at, halt in halts {
-    invariant every listed, nights in places_for {
+    invariant every listed, nights in nights_for {
       every night in nights {
         halts[..at].has(night) and listed == names_without_main(walkers, night)
       }
@@ -47,12 +47,12 @@ pub fn dinner_gaps(walkers: [Walker], halts: [Halt]) -> List<Gap> {
 
     invariant every night in halts[..at] {
       listed = names_without_main(walkers, night)
-      listed.is_empty() or (places_for.get(listed) is some(nights) and nights.has(night))
+      listed.is_empty() or (nights_for.get(listed) is some(nights) and nights.has(night))
     }
 
     names = names_without_main(walkers, halt)
-    if not names.is_empty() { places_for.get_or_insert(names, []).push(halt) }
+    if not names.is_empty() { nights_for.get_or_insert(names, []).push(halt) }
   }
 
-  places_for.map((names, nights) => Gap { names, halts: nights })
+  nights_for.map((names, nights) => Gap { names, halts: nights })
 }

@@ -15,11 +15,12 @@ pub Picks is Json
 // Nothing but what can't be turned down, which is a bunk and the visitor's tax.
 pub fn Picks.new() -> Picks { Picks {} }
 
-// The same items wherever they're sold. Of two that share a slot, the later is preferred.
-pub fn Picks.everywhere(items: [Item]) -> Picks {
+// The same items wherever they're sold, on arrival and on these rest days. Of two that share a
+// slot, the later is preferred.
+pub fn Picks.everywhere(items: [Item], rest_days: [Halt] = []) -> Picks {
   var picks = Picks()
-  for place in Place.all {
-    for item in items { picks.set(arrival(place), item, true) }
+  for halt in Place.all.map(arrival) + rest_days {
+    for item in items { picks.set(halt, item, true) }
   }
 
   picks
@@ -81,6 +82,13 @@ pub fn Picks.set(edit self, halt: Halt, item: Item, is_wanted: Bool) {
   }
 }
 
+pub fn Picks.copy_night_before(edit self, halt: Halt) {
+  require halt.days_in > 0
+
+  before = Halt { ..halt, days_in: halt.days_in - 1 }
+  for slot in Slot.all { @choose(halt, slot, @choice(before, slot)) }
+}
+
 pub proof fn everyone_has_one_bed(picks: Picks, halt: Halt) {
   claim if halt.place.has_beds() { picks.wants(halt, :bunk) != picks.wants(halt, :room) }
 }
@@ -104,7 +112,7 @@ spec fn is_passed_over(picks: Picks, model: Halt, item: Item) -> Bool {
 // model, and has come only if it was wanted there.
 spec fn keeps_the_rest(before: Picks, after: Picks, model: Halt, section: Section) -> Bool {
   every halt: Halt {
-    is_night = section.nights().has(halt)
+    is_night = section.is_night(halt)
     every item: Item {
       after.wants(halt, item) == before.wants(halt, item)
         or (is_night

@@ -42,8 +42,10 @@ pub fn Place.has_beds(self) -> Bool { @kind is :hut | :village }
 
 pub const villages: List<Place> = Place.all.filter(place => place.is_village())
 
-// The days since a place was reached. A stay of three nights ends on the third morning after.
-pub type DaysIn = Int where 0 <= it <= 3
+pub const max_nights = 3
+
+// The days since a place was reached, up to the morning after the longest stay.
+pub type DaysIn = Int where 0 <= it <= max_nights
 
 // One day at one place. Picks, expenses and bills each belong to a halt.
 pub data Halt { place: Place, days_in: DaysIn }
@@ -52,8 +54,15 @@ pub Halt is Json
 
 pub fn arrival(place: Place) -> Halt { Halt { place, days_in: 0 } }
 
-// The part of the trail that's walked, from one village to a later one.
-pub data Section { start: Place, finish: Place }
+pub fn Halt.is_before(self, other: Halt) -> Bool {
+  @place.km < other.place.km or (@place == other.place and @days_in < other.days_in)
+}
+
+pub type Nights = Int where 0 <= it <= max_nights
+
+// The part of the trail that's walked, from one village to a later one, and how long each stay is.
+// `chosen_nights` also remembers the places that a shorter walk leaves out.
+pub data Section { start: Place, finish: Place, chosen_nights: Map<Place, Nights> = Map() }
   where start.is_village() and finish.is_village() and Int(start) < Int(finish)
 
 pub Section is Json
@@ -79,26 +88,70 @@ pub fn Section.places_from_start(self) -> List<Place> {
   [@start] + @places()
 }
 
-// The halts where something on the price list can be bought.
-pub fn Section.priced_halts(self) -> List<Halt> { @places().map(arrival) }
-
-pub fn Section.nights(self) -> List<Halt> { @priced_halts().filter(halt => halt.place.has_beds()) }
-
-pub fn Section.day_count(self) -> Int { @day_of(@finish) }
-
-pub fn Section.day_of(self, place: Place) -> Int { place.day - @start.day }
-
-// The same, except that the village at the start belongs to the first day.
-pub fn Section.walking_day(self, place: Place) -> Int { max(1, @day_of(place)) }
-
-pub fn Section.places_on(self, day: Int) -> List<Place> {
-  @places().filter(place => @day_of(place) == day)
+// It's one night until the family chooses otherwise, and can be none only where the walk ends.
+pub fn Section.nights_at(self, place: Place) -> Nights {
+  if not place.has_beds() or not (Int(@start) < Int(place) <= Int(@finish)) { return 0 }
+  chosen = @chosen_nights.get(place) else 1
+  if chosen == 0 and place != @finish { 1 } else { chosen }
 }
 
-// Where a day's walk ends. Day 0 ends where the first day begins.
-pub fn Section.end_of(self, day: Int) -> Place { @places_on(day).last() else @start }
+pub fn Section.rest_days_at(self, place: Place) -> DaysIn { max(0, @nights_at(place) - 1) }
+
+// The day that a place is reached, or a rest day there. The family's own expenses count on those.
+pub fn Section.is_billed(self, halt: Halt) -> Bool {
+  Int(@start) <= Int(halt.place) <= Int(@finish) and halt.days_in <= @rest_days_at(halt.place)
+}
+
+pub fn Section.is_night(self, halt: Halt) -> Bool { halt.days_in < @nights_at(halt.place) }
+
+// Whether the price list applies. A hut or an inn sells only to those who stay the night.
+pub fn Section.is_priced(self, halt: Halt) -> Bool {
+  if halt.place.has_beds() { @is_night(halt) } else { halt.place != @start and @is_billed(halt) }
+}
+
+// Each day at each place, in the order that they come.
+pub fn Section.halts(self) -> List<Halt> {
+  var halts = List<Halt>()
+  for place in @places_from_start() {
+    for days_in in 0..=@rest_days_at(place) { halts.push(Halt { place, days_in }) }
+  }
+
+  halts
+}
+
+pub fn Section.priced_halts(self) -> List<Halt> { @halts().filter(halt => @is_priced(halt)) }
+
+pub fn Section.nights(self) -> List<Halt> { @halts().filter(halt => @is_night(halt)) }
+
+// Each rest day moves the later days on. The village at the start belongs to the first day.
+pub fn Section.day_of(self, halt: Halt) -> Int {
+  rested =
+    Place.all.sum(place => if Int(place) < Int(halt.place) { @rest_days_at(place) } else { 0 })
+  max(1, halt.place.day - @start.day + rested + halt.days_in)
+}
+
+pub fn Section.day_count(self) -> Int {
+  @day_of(Halt { place: @finish, days_in: @rest_days_at(@finish) })
+}
+
+pub fn Section.halts_on(self, day: Int) -> List<Halt> {
+  @halts().filter(halt => @day_of(halt) == day)
+}
+
+// Where a day ends. Day 0 ends where the first day begins.
+pub fn Section.end_of(self, day: Int) -> Halt { @halts_on(day).last() else arrival(@start) }
+
+pub fn Section.is_rest_day(self, day: Int) -> Bool { @end_of(day).days_in > 0 }
 
 // If the finish would no longer be ahead, the walk goes on to the end of the trail.
 pub fn Section.starting_at(self, start: Place) -> Section {
-  Section { start, finish: if Int(start) < Int(@finish) { @finish } else { whole_trail.finish } }
+  finish = if Int(start) < Int(@finish) { @finish } else { whole_trail.finish }
+  Section { ..@ending_at(finish), start }
+}
+
+// Walking on past an inn where no night was chosen makes that one night again.
+pub fn Section.ending_at(self, finish: Place) -> Section {
+  var section = Section { ..self, finish }
+  section.chosen_nights.retain((place, nights) => nights > 0 or Int(place) >= Int(finish))
+  section
 }

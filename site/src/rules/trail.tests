@@ -8,16 +8,18 @@ test "the places are in walking order" {
 
 test "every day but the last ends at its only beds" {
   for day in 1..whole_trail.day_count() {
-    expect whole_trail.places_on(day).filter(place => place.has_beds()) == [whole_trail.end_of(day)]
+    expect whole_trail.halts_on(day).filter(halt => halt.place.has_beds())
+      == [whole_trail.end_of(day)]
   }
 }
 
 test "a section counts its days from its own start" {
   section = Section { start: :obertann, finish: :mariabrunn }
   expect section.day_count() == 3
-  expect section.places_on(1) == [:tannbahn, :hochalm, :adlerhorst]
-  expect section.end_of(0) == :obertann
-  expect section.end_of(3) == :mariabrunn
+  expect section.halts_on(1).map(halt => halt.place)
+    == [:obertann, :tannbahn, :hochalm, :adlerhorst]
+  expect section.end_of(0) == arrival(:obertann)
+  expect section.end_of(3) == arrival(:mariabrunn)
   expect not section.places().has(:obertann)
 }
 
@@ -27,4 +29,40 @@ test "the cards, the machines and the club's rates are where they belong" {
   expect villages == [:sankt_orth, :obertann, :mariabrunn, :bad_auen]
   expect Place.all.filter(place => place.is_club)
     == [:sonnbahn, :gamsblick, :eissee, :steinkar, :dreiseen]
+}
+
+fn days_of(section: Section) -> List<Text> {
+  List.filled_by(section.day_count(), i => {
+    end = section.end_of(i + 1).place.name
+    if section.is_rest_day(i + 1) { "rest at {end}" } else { "to {end}" }
+  })
+}
+
+test "each extra night adds a rest day, but not where the walk starts or doesn't reach" {
+  var section = Section { start: :obertann, finish: :mariabrunn }
+  for place in [Place.eissee, :obertann, :adlerhorst, :dreiseen] {
+    section.chosen_nights[place] = 3
+  }
+
+  section.chosen_nights[:mariabrunn] = 2
+  expect days_of(section) == [
+    "to adlerhorst", "rest at adlerhorst", "rest at adlerhorst",
+    "to steinkar", "to mariabrunn", "rest at mariabrunn",
+  ]
+  expect section.nights().size == 6
+}
+
+test "walking on past an inn with no night gives it one, however the walk is lengthened" {
+  var section = Section { start: :sankt_orth, finish: :obertann }
+  section.chosen_nights[:obertann] = 0
+  expect section.nights_at(:obertann) == 0 and section.day_count() == 3
+  longer = each(section.ending_at(:mariabrunn), section.starting_at(:obertann))
+  expect longer.starting_at(:sankt_orth).ending_at(:obertann).nights_at(:obertann) == 1
+}
+
+test "a walk that's shortened and put back ends as it did, with no night" {
+  var section = Section { start: :sankt_orth, finish: :mariabrunn }
+  section.chosen_nights[:mariabrunn] = 0
+  expect section.ending_at(:obertann).ending_at(:mariabrunn).nights_at(:mariabrunn) == 0
+  expect section.starting_at(:obertann).nights_at(:mariabrunn) == 0
 }

@@ -5,7 +5,7 @@ import unicode
 import ./money { Amount }
 import ./picks { Picks }
 import ./prices { Age, Item }
-import ./trail { DaysIn, Halt, Place, Section, whole_trail }
+import ./trail { DaysIn, Halt, Nights, Place, Section, whole_trail }
 import ./walker { Walker }
 
 // `limit` is the most that the family's cards can take from one machine.
@@ -16,9 +16,12 @@ pub data Extra { key id: Int, place: Place, days_in: DaysIn = 0, title: Text, am
 
 pub fn Extra.halt(self) -> Halt { Halt { place: @place, days_in: @days_in } }
 
+// `planned_rest_days` has every rest day that was ever added, so that one which is dropped comes
+// back with its own picks.
 pub data Trip {
   walkers: List<Walker> = [],
   section: Section = whole_trail,
+  planned_rest_days: List<Halt> = [],
   first_day: time.Date? = none,
   extras: List<Extra> = [],
   wallet: Wallet = Wallet {},
@@ -63,11 +66,27 @@ pub fn Trip.is_name_taken(self, name: Str, except_id: Int?) -> Bool {
 
 pub fn Trip.add_walker(edit self, name: Str, age: Age, items: [Item]) {
   id = (@walkers.map(walker => walker.id).max() else 0) + 1
-  @walkers.push(Walker { id, name, age, picks: Picks.everywhere(items) })
+  @walkers.push(Walker {
+    id,
+    name,
+    age,
+    picks: Picks.everywhere(items, rest_days: @planned_rest_days),
+  })
 }
 
 pub fn Trip.change_walker(edit self, id: Int, change: fn(edit Walker)) {
   if edit @walkers.first_where(walker => walker.id == id) is some(walker) { change(edit walker) }
+}
+
+// A night that's added for the first time starts with the picks of the night before it.
+pub fn Trip.set_nights(edit self, place: Place, nights: Nights) {
+  @section.chosen_nights[place] = nights
+  for days_in in 1..nights {
+    halt = Halt { place, days_in }
+    if @planned_rest_days.has(halt) { continue }
+    @planned_rest_days.push(halt)
+    for edit walker in @walkers { walker.picks.copy_night_before(halt) }
+  }
 }
 
 pub fn Trip.add_extra(edit self, halt: Halt, title: Str, amount: Amount) {

@@ -1,7 +1,6 @@
 // One day at a time, with what can be picked along the way.
 import widgets/tabs
 import ../navigation
-import ../rules/trail { arrival }
 import ../state
 import ./extras { Extras }
 import ./labels { day_label }
@@ -12,7 +11,7 @@ import ./receipt { Receipt }
 pub view Days() {
   live section = state.trip.section
   live day = navigation.day
-  live passed = @section.places_from_start().filter(place => @section.walking_day(place) == @day)
+  live passed = @section.halts_on(@day)
 
   <tabs.Tabs
     id="days"
@@ -25,16 +24,16 @@ pub view Days() {
     view label(number) {
       <strong>{day_label(state.trip, number)}</strong>
       " "
-      <small>{@section.end_of(number).title}</small>
+      <small>{@section.end_of(number).place.title}</small>
     }
   </tabs.Tabs>
   <tabs.Panel id="days" class="with-aside">
     <div class="stack">
-      for place in @section.places_on(@day) {
-        <Menu halt={arrival(place)}/>
-        if place.has_beds() { <Packages halt={arrival(place)}/> }
+      for halt in @passed if halt.place != @section.start key halt.place {
+        <Menu halt={halt}/>
+        if @section.is_night(halt) { <Packages halt={halt}/> }
       }
-      <Extras key={@section.end_of(@day)} places={@passed}/>
+      <Extras key={@section.end_of(@day)} halts={@passed}/>
     </div>
     <aside><Receipt number={@day}/></aside>
   </tabs.Panel>

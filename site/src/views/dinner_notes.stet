@@ -1,11 +1,17 @@
 // Says who has no main dish, and where.
 import locale
 import ../rules/dinners { Gap, dinner_gaps }
-import ../rules/trail { Halt }
+import ../rules/trail { Halt, Section }
 import ../state
 
-fn who_and_where(gap: Gap) -> Text {
-  "for {locale.list(gap.names)} at {locale.list(gap.halts.map(halt => halt.place.title))}"
+fn which_night(section: Section, night: Halt) -> Text {
+  if section.nights_at(night.place) == 1 { return night.place.title }
+  "{night.place.title} on day {section.day_of(night)}"
+}
+
+fn who_and_where(section: Section, gap: Gap) -> Text {
+  nights = gap.halts.map(night => which_night(section, night))
+  "for {locale.list(gap.names)} at {locale.list(nights)}"
 }
 
 pub view DinnerNote(halts: List<Halt>) {
@@ -13,7 +19,7 @@ pub view DinnerNote(halts: List<Halt>) {
 
   if @gaps.is_empty() { return }
   <p class="alert warning dinner-note" role="note">
-    "No main dish is picked {@gaps.map(gap => who_and_where(gap)).join("; ")}. "
+    "No main dish is picked {@gaps.map(gap => who_and_where(state.trip.section, gap)).join("; ")}. "
     "The plan has no money for what isn't picked."
   </p>
 }

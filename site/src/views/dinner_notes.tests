@@ -1,7 +1,7 @@
 import test_tabs { BrowserTab, css, open_tab }
 import ../helpers { adas_trip, open_trip, totals }
 import ../rules/prices { Age, Item }
-import ../rules/trail { Place, Section, arrival }
+import ../rules/trail { Halt, Place, Section, arrival }
 import ../rules/trip { Trip }
 
 with test_tabs
@@ -75,14 +75,12 @@ test "one note covers the whole walk, and names each night once" {
   ]
 }
 
-// Whether a note on the screen puts this name and this place in one clause.
-fn is_named(shown: [Text], name: Str, place: Place) -> Bool {
-  shown.any(
-    note => note.split(';').list().any(it => it.contains(name) and it.contains(place.title))
-  )
+// Whether a note on the screen puts this name and this night in one clause.
+fn is_named(shown: [Text], name: Str, night: Str) -> Bool {
+  shown.any(note => note.split(';').list().any(it => it.contains(name) and it.contains(night)))
 }
 
-data Diner { is_under_six: Bool, usually: List<Item>, changes: List<(Place, Item, Bool)> }
+data Diner { is_under_six: Bool, usually: List<Item>, changes: List<(Halt, Item, Bool)> }
 type Diners = List<Diner> where 1 <= it.size <= 3
 
 test "whatever is picked, Cash names just those of six or more who have no main dish" (
@@ -91,11 +89,12 @@ test "whatever is picked, Cash names just those of six or more who have no main 
 ) {
   set_time_limit(120s)
   var trip = Trip { section }
+  for place, nights in section.chosen_nights { trip.set_nights(place, nights) }
   for i, diner in diners {
     age: Age = if diner.is_under_six { 5 } else { 6 + i * 30 }
     trip.add_walker("Walker {i}", age, diner.usually)
-    for (place, item, is_wanted) in diner.changes {
-      trip.walkers[i].picks.set(arrival(place), item, is_wanted)
+    for (halt, item, is_wanted) in diner.changes {
+      trip.walkers[i].picks.set(halt, item, is_wanted)
     }
   }
 
@@ -104,10 +103,21 @@ test "whatever is picked, Cash names just those of six or more who have no main 
   shown = notes(tab)
   expect shown.size <= 1
   for place in Place.all {
-    is_night = place.has_beds() and section.start.km < place.km <= section.finish.km
-    for walker in trip.walkers {
-      has_main = walker.picks.at(arrival(place)).any(item => item is :stew | :spaetzle | :goulash)
-      expect is_named(shown, walker.name, place) == (is_night and walker.age >= 6 and not has_main)
+    count = section.nights_at(place)
+    expect count > 0 or not is_named(shown, "Walker", place.title)
+    expect count > 1 or not is_named(shown, "Walker", "{place.title} on day")
+    for days_in in 0..count {
+      night = Halt { place, days_in }
+      label = if count > 1 {
+        "{place.title} on day {section.day_of(night)}"
+      } else {
+        "{place.title}"
+      }
+
+      for walker in trip.walkers {
+        has_main = walker.picks.at(night).any(item => item is :stew | :spaetzle | :goulash)
+        expect is_named(shown, walker.name, label) == (walker.age >= 6 and not has_main)
+      }
     }
   }
 }
@@ -118,7 +128,11 @@ test "each day's note is at its night, and the last day has none" {
   tab.click("Days")
   for day, night in Place.all.filter(place => place.has_beds()) {
     expect notes(tab).size == 1
-    expect is_named(tab.texts(css(`[aria-label="` + night.title + `"] .dinner-note`)), "Ada", night)
+    expect is_named(
+      tab.texts(css(`[aria-label="` + night.title + `"] .dinner-note`)),
+      "Ada",
+      night.title,
+    )
     tab.click("On to day {day + 2}")
   }
 

@@ -3,27 +3,24 @@ import icons { Icon }
 import unicode
 import ../pointer
 import ../rules/money { TypedEuros, euros }
-import ../rules/trail { Place, arrival, whole_trail }
+import ../rules/trail { Halt, Place, max_nights }
 import ../rules/trip { looks_blank }
 import ../state
 import ./amounts { Refusal }
 
 data Draft { title: Text = "", amount: TypedEuros? = none, place: Place }
 
-// There's one for each day of the whole trail. They're kept here so that they outlast the view.
-var drafts =
-  List.filled_by(whole_trail.day_count() + 1, day => Draft { place: whole_trail.end_of(day) })
+// There's one for each halt that a day could end at. They're kept here so that they outlast the
+// view, and stay with their day when its number changes.
+var drafts = Place.all.flat_map(place => List.filled(max_nights, Draft { place }))
 
-pub view Extras(places: List<Place>) {
-  live day = places.last()?.day else panic("every day ends somewhere")
+pub view Extras(halts: List<Halt>) {
+  live end = halts.last() else panic("every day ends somewhere")
+  live day = Int(@end.place) * max_nights + @end.days_in
   live title: Text = unicode.trim(@drafts[@day].title)
 
   // A draft may name the village that the walk used to start from, which this day no longer offers.
-  live place = if places.has(@drafts[@day].place) {
-    @drafts[@day].place
-  } else {
-    whole_trail.end_of(@day)
-  }
+  live halt = halts.first_where(it => it.place == @drafts[@day].place) else @end
 
   // A new key gives a fresh field, which the browser doesn't yet mark as wrongly left empty.
   var added_count = 0
@@ -37,9 +34,9 @@ pub view Extras(places: List<Place>) {
 
   fn add() {
     typed = @drafts[@day].amount else return
-    is_saved = state.change(trip => trip.add_extra(arrival(@place), @title, typed.units))
+    is_saved = state.change(trip => trip.add_extra(@halt, @title, typed.units))
     if not is_saved { return }
-    @drafts[@day] = Draft { place: @place }
+    @drafts[@day] = Draft { place: @halt.place }
     @added_count += 1
     Window.focus("extra-title")
   }
@@ -56,7 +53,7 @@ pub view Extras(places: List<Place>) {
       </p>
     </hgroup>
     <ul class="list">
-      for extra in state.trip.extras if places.has(extra.place) {
+      for extra in state.trip.extras if halts.has(extra.halt()) {
         <li>
           <div>{extra.title} <small>{extra.place.title}</small></div>
           <span class="number">{euros(extra.amount)}</span>
@@ -72,8 +69,10 @@ pub view Extras(places: List<Place>) {
       </label>
       <label>
         "Where"
-        <select value={@place} on.change={@drafts[@day].place = value}>
-          for choice in places { <option value={choice.name}>{choice.title}</option> }
+        <select value={@halt.place} on.change={@drafts[@day].place = value}>
+          for choice in halts.map(it => it.place) {
+            <option value={choice.name}>{choice.title}</option>
+          }
         </select>
       </label>
       <label>

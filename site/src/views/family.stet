@@ -134,7 +134,10 @@ view Route(section: Section) {
     </label>
     <label>
       "To"
-      <select value={section.finish} on.change={state.change(trip => trip.section.finish = value)}>
+      <select
+        value={section.finish}
+        on.change={state.change(trip => trip.section = trip.section.ending_at(value))}
+      >
         for village in villages if Int(village) > Int(section.start) {
           <option value={village.name}>{village.title}</option>
         }

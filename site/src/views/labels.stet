@@ -17,5 +17,6 @@ pub fn day_label(trip: Trip, day: Int) -> Text {
 }
 
 pub fn day_route(trip: Trip, day: Int) -> Text {
-  "{trip.section.end_of(day - 1).title} → {trip.section.end_of(day).title}"
+  (from, to) = (trip.section.end_of(day - 1).place, trip.section.end_of(day).place)
+  if trip.section.is_rest_day(day) { "Rest day · {to.title}" } else { "{from.title} → {to.title}" }
 }

@@ -11,7 +11,7 @@ Movement is fields.Fields
 
 fn movement(section: Section, visit: Visit) -> Movement {
   Movement {
-    day: section.walking_day(visit.bill.halt.place),
+    day: section.day_of(visit.bill.halt),
     place: visit.bill.halt.place.title,
     withdrawn: if visit.withdrawal > 0 { "+{euros(visit.withdrawal)}" } else { "" },
     paid: if visit.bill.cash_due() > 0 { euros(-visit.bill.cash_due()) } else { "" },

@@ -2,7 +2,7 @@
 import ../navigation
 import ../rules/budget { Budget }
 import ../rules/money { short_euros }
-import ../rules/trail { Place, Section }
+import ../rules/trail { Place, Section, arrival }
 import ../state
 import ./outline { Summit, cash_bottom, cash_y, ground_bottom, svg_points, x_at, y_at }
 
@@ -65,7 +65,7 @@ view Marker(place: Place) {
   <g
     class="marker"
     role="presentation"
-    on.click={navigation.show_day(state.trip.section.walking_day(place))}
+    on.click={navigation.show_day(state.trip.section.day_of(arrival(place)))}
     class.cash-only={state.trip.is_cash_only(place)}
     transform="translate({x_at(state.trip.section, place.km)} {y_at(place.meters)})"
   >
@@ -82,8 +82,8 @@ view Marker(place: Place) {
 }
 
 view DayLabel(section: Section, day: Int) {
-  live left = x_at(section, section.end_of(day - 1).km)
-  live right = x_at(section, section.end_of(day).km)
+  live left = x_at(section, section.end_of(day - 1).place.km)
+  live right = x_at(section, section.end_of(day).place.km)
 
   <g
     class="day"

@@ -12,7 +12,7 @@ proof fn stops_stand_for_visits(trip: Trip, stops: [Stop], visits: [Visit], from
   }
 }
 
-proof fn walkers_add_up_by_place(walkers: [Walker], halts: [Halt]) {
+proof fn walkers_add_up_by_halt(walkers: [Walker], halts: [Halt]) {
   claim walkers.sum(walker => part_of_total(walker, halts))
     == halts.sum(halt => charged_at(walkers, halt)) + walkers.sum(walker => walker.fee_due())
 
@@ -25,9 +25,10 @@ proof fn walkers_add_up_by_place(walkers: [Walker], halts: [Halt]) {
   )
 }
 
-proof fn extras_add_up_by_place(extras: [Extra], halts: [Halt]) {
+proof fn extras_add_up_by_halt(extras: [Extra], section: Section, halts: [Halt]) {
   require every halt: Halt { halts.count(other => other == halt) <= 1 }
-  claim extras_along(extras, halts) == halts.sum(halt => extras_at(extras, halt))
+  require every halt: Halt { halts.has(halt) == section.is_billed(halt) }
+  claim extras_along(extras, section) == halts.sum(halt => extras_at(extras, halt))
 
   prove every extra in extras {
     halts.sum(halt => if extra.halt() == halt { extra.amount } else { 0 })
@@ -54,27 +55,29 @@ proof fn extra_is_billed_once(extra: Extra, halts: [Halt]) {
 }
 
 proof fn bills_add_up(trip: Trip, visits: [Visit], halts: [Halt]) {
-  spec from_start = [arrival(trip.section.start)] + halts
+  spec priced = halts.filter(halt => trip.section.is_priced(halt))
+  spec billed = halts.filter(halt => trip.section.is_billed(halt))
 
-  require every halt: Halt { from_start.count(other => other == halt) <= 1 }
-  require visits.size == halts.size + 1
-  require sum_of(visits[0].bill) == extras_at(trip.extras, arrival(trip.section.start))
-  require every i, halt in halts {
-    sum_of(visits[i + 1].bill) == charged_at(trip.walkers, halt) + extras_at(trip.extras, halt)
+  require every halt: Halt { halts.count(other => other == halt) <= 1 }
+  require every halt: Halt {
+    if trip.section.is_billed(halt) { halts.has(halt) }
   }
 
-  claim visits.sum(visit => sum_of(visit.bill)) + trip.walkers.sum(walker => walker.fee_due())
-    == trip.walkers.sum(walker => part_of_total(walker, halts))
-      + extras_along(trip.extras, from_start)
+  require visits.size == halts.size
+  require every i, halt in halts { sum_of(visits[i].bill) == owed_at(trip, halt) }
 
-  sums_are_equal(
-    halts,
-    halt => charged_at(trip.walkers, halt) + extras_at(trip.extras, halt),
-    visits[1..],
-    visit => sum_of(visit.bill),
-  )
-  walkers_add_up_by_place(trip.walkers, halts)
-  extras_add_up_by_place(trip.extras, from_start)
+  claim visits.sum(visit => sum_of(visit.bill)) + trip.walkers.sum(walker => walker.fee_due())
+    == trip.walkers.sum(walker => part_of_total(walker, priced))
+      + extras_along(trip.extras, trip.section)
+
+  sums_are_equal(halts, halt => owed_at(trip, halt), visits, visit => sum_of(visit.bill))
+  walkers_add_up_by_halt(trip.walkers, priced)
+  extras_add_up_by_halt(trip.extras, trip.section, billed)
+}
+
+spec fn owed_at(trip: Trip, halt: Halt) -> Int {
+  charged = if trip.section.is_priced(halt) { charged_at(trip.walkers, halt) } else { 0 }
+  charged + (if trip.section.is_billed(halt) { extras_at(trip.extras, halt) } else { 0 })
 }
 
 proof fn sums_are_equal<A: Exact, B: Exact>(
