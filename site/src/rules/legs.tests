@@ -6,13 +6,15 @@ test "the legs hold every withdrawal and cash bill, and each starts where the la
 ) {
   budget = budget_for(trip)
   legs = legs_of(budget)
-  expect legs.sum(leg => leg.withdrawal) == budget.withdrawn()
+  expect legs.sum(leg => leg.withdrawn()) == budget.withdrawn()
   expect legs.sum(leg => leg.bills) == budget.cash_spent()
+
+  expect Set.of(legs.map(leg => leg.village)).size == legs.size
 
   var purse: Int = trip.wallet.in_pocket + budget.from_home
   for leg in legs {
     expect leg.on_arrival == purse
-    purse += leg.withdrawal - leg.bills
+    purse += leg.withdrawn() - leg.bills
     expect purse >= trip.wallet.reserve
   }
 }
@@ -25,7 +27,8 @@ test "a leg withdraws ahead only if, with a note less, no later machines could p
     if not leg.withdraws_ahead(reserve) { continue }
     var spare = leg.spare(reserve) - 10_00, falls_short = false
     for later in legs[i + 1..] {
-      if trip.can_withdraw(later.village) { spare += trip.wallet.limit / 10_00 * 10_00 }
+      days = trip.section.halts().count(halt => halt.place == later.village)
+      if trip.can_withdraw(later.village) { spare += days * (trip.wallet.limit / 10_00 * 10_00) }
       spare -= later.bills
       if spare < 0 { falls_short = true }
     }

@@ -151,7 +151,7 @@ pub fn Section.starting_at(self, start: Place) -> Section {
 
 // Walking on past an inn where no night was chosen makes that one night again.
 pub fn Section.ending_at(self, finish: Place) -> Section {
-  var section = Section { ..self, finish }
+  var section = Section { ..copy self, finish }
   section.chosen_nights.retain((place, nights) => nights > 0 or Int(place) >= Int(finish))
   section
 }

@@ -19,17 +19,20 @@ fn movement(section: Section, visit: Visit) -> Movement {
   }
 }
 
+// The longest walk has 34 rows. A table with no pages would draw only those that are in view.
+const one_page = data_table.Query { page_size: 50 }
+
 pub view Ledger() {
   live moved = state.budget.visits.filter(it => it.withdrawal > 0 or it.bill.cash_due() > 0)
   live rows = @moved.map(visit => movement(state.trip.section, visit))
   live columns = [
-    data_table.column("day", "Day", sortable: false, width: 48),
+    data_table.column("day", "Day", sortable: false),
     data_table.column("place", "Place", sortable: false),
     data_table.column("withdrawn", "Withdraw", sortable: false, numeric: true),
     data_table.column("paid", "Pay", sortable: false, numeric: true),
     data_table.column("left", "Cash left", sortable: false, numeric: true),
   ]
-  live table = data_table.table(@rows, row => row.place, @columns)
+  live table = data_table.table(@rows, row => "{row.day} {row.place}", @columns, query: one_page)
 
   <section class="card stack ledger">
     <hgroup>

@@ -111,7 +111,7 @@ view CashChart(section: Section, budget: Budget, reserve: Int) {
     width={@right - @left}
     height={cash_bottom - @reserve_top}
   />
-  for visit in budget.visits if visit.withdrawal > 0 key visit.bill.halt.place {
+  for visit in budget.visits if visit.withdrawal > 0 key visit.bill.halt {
     <text
       class="withdrawal"
       x={x_at(section, visit.bill.halt.place.km)}

@@ -77,7 +77,9 @@ fn follow_printout(trip: Trip) {
     }
   }
 
-  expect tab.texts(css(".instruction")).map(it => cents_in(it)).filter(it => it > 0) == withdrawals
+  on_slips = tab.texts(css(".slip:not(:has(.by-day)) .instruction, .by-day li"))
+  expect on_slips.map(it => cents_in(it)).filter(it => it > 0) == withdrawals
+  expect tab.texts(css(".instruction")).sum(it => cents_in(it)) == withdrawals.sum()
   expect tab.texts(css(".receipt section p")).sum(it => cents_in(it)) == billed
   expect tab.texts(css(".total .amount")).sum(it => cents_in(it)) == billed
   fees = tab.texts(css(".club-reminder")).join("").split(')').list().sum(it => cents_in(it))

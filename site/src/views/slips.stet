@@ -2,6 +2,7 @@
 import ../rules/legs { Leg, legs_of }
 import ../rules/money { euros, short_euros }
 import ../state
+import ./labels { day_label }
 
 pub view Slips() {
   if state.budget.from_home > 0 {
@@ -23,12 +24,23 @@ view Slip(leg: Leg, reserve: Int) {
     <p class="instruction">
       if not state.trip.can_withdraw(leg.village) {
         "Machine out of order"
-      } else if leg.withdrawal == 0 {
+      } else if leg.withdrawals.is_empty() {
         "Withdraw nothing"
       } else {
-        "Withdraw {short_euros(leg.withdrawal)}"
+        "Withdraw {short_euros(leg.withdrawn())}"
       }
     </p>
+    if leg.withdrawals.size > 1 {
+      <ul class="by-day">
+        for withdrawal in leg.withdrawals {
+          <li>
+            <span>{day_label(state.trip, state.trip.section.day_of(withdrawal.halt))}</span>
+            " "
+            <strong>{short_euros(withdrawal.amount)}</strong>
+          </li>
+        }
+      </ul>
+    }
     <dl>
       <dt>
         if leg.until is some(next) { "Cash bills before {next.title}" } else { "Cash bills here" }

@@ -1,4 +1,5 @@
 import ../rules/budget { total_cost }
+import ../rules/legs { legs_of }
 import ../rules/money { euros, short_euros }
 import ../state
 
@@ -6,7 +7,7 @@ import ../state
 pub view Totals() {
   live total = total_cost(state.trip)
   live fees = state.trip.fees()
-  live machines = state.budget.visits.count(visit => visit.withdrawal > 0)
+  live machines = legs_of(state.budget).count(leg => not leg.withdrawals.is_empty())
 
   <dl class="totals">
     <div>

@@ -1,6 +1,7 @@
 import test_tabs { BrowserTab, css, open_tab, wait }
 import ../helpers { adas_trip, open_trip, totals }
-import ../rules/trail { arrival }
+import ../rules/sample { sample_trip }
+import ../rules/trail { Place, arrival }
 
 with test_tabs
 
@@ -112,6 +113,42 @@ test "the ledger has room for every place on the trail" {
   tab.click("Cash")
   expect tab.count(css(".ledger tbody tr")) == 18
   expect tab.texts(css(".slip h3")).last() == "Bad Auen"
+}
+
+test "the ledger has room for every day of the longest walk" {
+  var trip = adas_trip()
+  for place in Place.all.filter(it => it.has_beds()) { trip.set_nights(place, 3) }
+  for halt in trip.section.halts() {
+    trip.broken_readers.add(halt.place)
+    trip.add_extra(halt, "Postcard", 1_00)
+  }
+
+  tab = open_trip(trip)
+  tab.click("Cash")
+  expect tab.count(css(".ledger tbody tr")) == 18 + 14
+  expect tab.texts(css(".ledger tbody tr:last-child td"))[..2] == ["22", "Bad Auen"]
+}
+
+test "on a phone, the ledger has room for the day, and for withdrawals of €1,000" {
+  var trip = sample_trip()
+  for place in Place.all.filter(it => it.has_beds()) { trip.set_nights(place, 3) }
+  tab = open_trip(trip)
+  tab.resize(360, 800)
+  tab.click("Cash")
+  card = tab.bounding_box(css(".ledger"))
+  expect tab.bounding_box(css(".ledger th:first-child")).width > 0.0
+  last_column = tab.bounding_box(css(".ledger th:last-child"))
+  expect last_column.x + last_column.width < card.x + card.width
+}
+
+test "a village has one slip, whose sum covers the whole stay" {
+  var trip = adas_trip()
+  trip.set_nights(:mariabrunn, 3)
+  tab = open_trip(trip)
+  tab.click("Cash")
+  expect instructions(tab) == ["Withdraw €80", "Withdraw €70", "Withdraw €120"]
+  expect tab.texts(css(".slip:last-child dd")) == ["€116.40", "€50.00", "€5.90", "−€52.30"]
+  expect tab.is_visible("in 3 villages")
 }
 
 test "the fields and the ticks show what the plan is based on" {
