@@ -41,7 +41,7 @@ pub fn bill_at(trip: Trip, halt: Halt) -> Bill {
 }
 
 // Nobody sleeps or eats in the first village, or at a last inn with no night, so only the family's
-// own expenses are paid there.
+// own expenses are paid there. Nothing is paid on the morning after a stay.
 pub fn bill_on_walk(trip: Trip, halt: Halt) -> Bill {
   claim result.halt == halt
   claim if trip.section.is_priced(halt) {
@@ -50,13 +50,14 @@ pub fn bill_on_walk(trip: Trip, halt: Halt) -> Bill {
     result.shares.is_empty()
   }
 
-  claim result.extras == trip.extras.filter(extra => extra.halt() == halt)
+  claim result.extras
+    == trip.extras.filter(extra => extra.halt() == halt and trip.section.is_billed(halt))
 
   if trip.section.is_priced(halt) { return bill_at(trip, halt) }
   Bill {
     halt,
     is_cash_only: trip.is_cash_only(halt.place),
-    extras: trip.extras.filter(extra => extra.halt() == halt),
+    extras: trip.extras.filter(extra => extra.halt() == halt and trip.section.is_billed(halt)),
   }
 }
 

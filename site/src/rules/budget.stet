@@ -22,29 +22,38 @@ spec fn owed_in_cash(trip: Trip, bill: Bill) -> Int {
   if card_works(trip, bill.halt.place) { 0 } else { sum_of(bill) }
 }
 
-// The most that can be withdrawn at a place. It's written apart from stop_for, which it checks.
+// The most that can be withdrawn at a place in a day. It's written apart from stop_for, which it
+// checks.
 spec fn limit_at(trip: Trip, place: Place) -> Int {
   has_machine = place.kind is :trailhead | :village and not trip.broken_machines.has(place)
   if has_machine { trip.wallet.limit } else { 0 }
 }
 
-// How the cash changes at a visit if the machine gives all the notes that it can.
-spec fn gain_at_best(trip: Trip, visit: Visit) -> Int {
-  limit_at(trip, visit.bill.halt.place) / 10_00 * 10_00 - owed_in_cash(trip, visit.bill)
+// How the cash changes at a visit if the machine gives all the notes that it can, or is `unused`.
+spec fn gain_at_best(trip: Trip, visit: Visit, unused: Place?) -> Int {
+  place = visit.bill.halt.place
+  most = if place == unused { 0 } else { limit_at(trip, place) / 10_00 * 10_00 }
+  most - owed_in_cash(trip, visit.bill)
 }
 
 // With this much from home, some bill would eat into the reserve whatever was withdrawn.
-spec fn is_too_little(trip: Trip, visits: [Visit], from_home: Int) -> Bool {
+spec fn is_too_little(trip: Trip, visits: [Visit], from_home: Int, unused: Place?) -> Bool {
   any count in 1..=visits.size {
-    gained = visits[..count].sum(visit => gain_at_best(trip, visit))
+    gained = visits[..count].sum(visit => gain_at_best(trip, visit, unused))
     trip.wallet.in_pocket + from_home + gained < trip.wallet.reserve
   }
 }
 
-// Leaving a place with €10 less than this would eat into the reserve, there or further on.
-spec fn is_all_needed(trip: Trip, cash_left: Int, ahead: [Visit]) -> Bool {
-  cash_left - 10_00 < trip.wallet.reserve
-    or is_too_little(trip, ahead, cash_left - 10_00 - trip.wallet.in_pocket)
+// With €10 less after this visit, a bill would eat into the reserve, there or further on, whatever
+// was withdrawn in later villages.
+spec fn is_all_needed(trip: Trip, visit: Visit, ahead: [Visit]) -> Bool {
+  visit.cash_left - 10_00 < trip.wallet.reserve
+    or is_too_little(
+      trip,
+      ahead,
+      visit.cash_left - 10_00 - trip.wallet.in_pocket,
+      visit.bill.halt.place,
+    )
 }
 
 pub fn budget_for(trip: Trip) -> Budget {
@@ -78,11 +87,11 @@ pub fn budget_for(trip: Trip) -> Budget {
     or visits[halts.size - 1].cash_left < trip.wallet.reserve + 10_00
 
   // Cash is brought from home only as far as the working machines can't supply it in time.
-  claim result.from_home == 0 or is_too_little(trip, visits, result.from_home - 10_00)
+  claim result.from_home == 0 or is_too_little(trip, visits, result.from_home - 10_00, none)
 
-  // No note is carried that a later machine could have given.
+  // No note is carried that a later village could have given.
   claim every i, visit in visits {
-    visit.withdrawal == 0 or is_all_needed(trip, visit.cash_left, visits[i + 1..])
+    visit.withdrawal == 0 or is_all_needed(trip, visit, visits[i + 1..])
   }
 
   bills = bills_for(trip)
@@ -114,15 +123,16 @@ pub fn budget_for(trip: Trip) -> Budget {
     every amount in plan.withdrawals { amount == 0 }
   }
 
-  proof stops_stand_for_visits(trip, stops, followed, plan.from_home - 10_00)
+  proof stops_stand_for_visits(trip, stops, followed, plan.from_home - 10_00, none)
   prove every i, visit in followed {
-    visit.withdrawal == 0 or is_all_needed(trip, visit.cash_left, followed[i + 1..])
+    visit.withdrawal == 0 or is_all_needed(trip, visit, followed[i + 1..])
   } by {
     stops_stand_for_visits(
       trip,
       stops[i + 1..],
       followed[i + 1..],
       visit.cash_left - 10_00 - trip.wallet.in_pocket,
+      visit.bill.halt.place,
     )
   }
 
@@ -160,7 +170,7 @@ fn bills_for(trip: Trip) -> List<Bill> {
 
 fn stop_for(trip: Trip, bill: Bill) -> Stop {
   limit = if trip.can_withdraw(bill.halt.place) { trip.wallet.limit } else { 0 }
-  Stop { limit, due: bill.cash_due() }
+  Stop { place: Int(bill.halt.place), limit, due: bill.cash_due() }
 }
 
 pub fn Budget.cash_spent(self) -> Int { @visits.sum(visit => visit.bill.cash_due()) }

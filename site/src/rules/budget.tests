@@ -54,3 +54,11 @@ test "each night is billed once, and a dropped rest day's expenses aren't" {
   expect total_cost(trip) == 228_90 + 37_50
   expect budget_for(trip).cash_spent() == 163_70 + 37_50
 }
+
+test "the morning after a stay doesn't bill the rest day that it took the place of" {
+  var trip = lone_trip()
+  trip.set_nights(:mariabrunn, 2)
+  trip.add_extra(Halt { place: :mariabrunn, days_in: 1 }, "Pool", 30_00)
+  trip.set_nights(:mariabrunn, 1)
+  expect budget_for(trip) == budget_for(lone_trip()) and total_cost(trip) == 228_90
+}

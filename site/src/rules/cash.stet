@@ -5,8 +5,9 @@ import ./money { Cents }
 pub const note = 1000
 
 // At each stop the family first uses the machine, and then pays what's `due` in cash. `limit` is
-// the most that they can withdraw there, which is 0 if there's no machine.
-pub data Stop { limit: Cents, due: Cents }
+// the most that they can withdraw there, which is 0 if there's no machine. The days of one stay are
+// stops with the same `place`.
+pub data Stop { place: Int, limit: Cents, due: Cents }
 
 // `from_home` is cash to get before setting out, for when the machines can't give enough.
 pub data Plan { from_home: Cents, withdrawals: List<Cents> }
@@ -20,16 +21,24 @@ pub spec fn can_pay_out(stop: Stop, amount: Int) -> Bool {
   amount <= stop.limit and amount % note == 0
 }
 
-// Some bill would eat into the reserve, even if every machine gave all the notes that it can.
-pub spec fn must_fall_short(at_start: Int, stops: [Stop], reserve: Int) -> Bool {
+// Some bill would eat into the reserve, even if every machine gave all the notes that it can, apart
+// from the one that's `unused`.
+pub spec fn must_fall_short(at_start: Int, stops: [Stop], reserve: Int, unused: Int?) -> Bool {
   any count in 1..=stops.size {
-    at_start + stops[..count].sum(stop => stop.limit / note * note - stop.due) < reserve
+    at_start + stops[..count].sum(stop => most_from(stop, unused) - stop.due) < reserve
   }
 }
 
-// Leaving a stop with one note less than this would eat into the reserve, there or further on.
-pub spec fn is_needed(left: Int, ahead: [Stop], reserve: Int) -> Bool {
-  left - note < reserve or must_fall_short(left - note, ahead, reserve)
+// Leaving a stop with one note less than this would eat into the reserve, there or further on,
+// whatever was withdrawn at other places.
+pub spec fn is_needed(left: Int, place: Int, ahead: [Stop], reserve: Int) -> Bool {
+  left - note < reserve or must_fall_short(left - note, ahead, reserve, place)
+}
+
+pub spec fn is_early(stops: [Stop], withdrawals: [Cents], i: Int) -> Bool {
+  stops[i].place != stops[i - 1].place
+    or withdrawals[i] == 0
+    or withdrawals[i - 1] + note > stops[i - 1].limit
 }
 
 pub fn plan(stops: [Stop], in_pocket: Cents, reserve: Cents) -> Plan {
@@ -47,33 +56,38 @@ pub fn plan(stops: [Stop], in_pocket: Cents, reserve: Cents) -> Plan {
     or cash_after(at_start, result.withdrawals, stops, stops.size) < reserve + note
 
   // With one note less from home, the cash would fall short whatever was withdrawn.
-  claim result.from_home == 0 or must_fall_short(at_start - note, stops, reserve)
+  claim result.from_home == 0 or must_fall_short(at_start - note, stops, reserve, none)
 
-  // No note is carried that a later machine could have given.
+  // No note is carried that a later place could have given.
   claim every i in 0..stops.size {
     left = cash_after(at_start, result.withdrawals, stops, i + 1)
-    result.withdrawals[i] == 0 or is_needed(left, stops[i + 1..], reserve)
+    result.withdrawals[i] == 0 or is_needed(left, stops[i].place, stops[i + 1..], reserve)
   }
 
-  from_home = top_up(in_pocket, least_needed(stops, reserve))
+  // A stay's later day is used only if the day before gave all that it could.
+  claim every i in 1..stops.size { is_early(stops, result.withdrawals, i) }
+
+  from_home = top_up(in_pocket, least_needed(stops, reserve, none))
   var cash: Int = in_pocket + from_home, withdrawals = List<Cents>()
   for i, stop in stops {
     invariant withdrawals.size == i
       and cash == cash_after(in_pocket + from_home, withdrawals, stops, i)
 
-    // Arriving with this much is what keeps the next withdrawal within its limit.
-    invariant cash >= least_needed(stops[i..], reserve)
+    // Arriving with this much is what lets the withdrawals ahead stay within their limits.
+    invariant cash >= least_needed(stops[i..], reserve, none)
     invariant from_home + withdrawals.sum() == 0
-      or cash < max(reserve, least_needed(stops[i..], reserve)) + note
+      or cash < reserve + stops[i..].sum(it => it.due) + note
     invariant every done in 0..i {
       left = cash_after(in_pocket + from_home, withdrawals, stops, done + 1)
-      withdrawals[done] == 0 or is_needed(left, stops[done + 1..], reserve)
+      withdrawals[done] == 0 or is_needed(left, stops[done].place, stops[done + 1..], reserve)
     }
 
     // This is why any less would be too little for the stops ahead.
-    proof less_falls_short(stops[i + 1..], reserve)
-    to_leave_with = max(reserve, least_needed(stops[i + 1..], reserve))
-    amount = top_up(cash, stop.due + to_leave_with)
+    proof less_falls_short(stops[i + 1..], reserve, stop.place)
+
+    // Not counting on this machine's later days is what makes the withdrawals early.
+    to_leave_with = max(reserve, least_needed(stops[i + 1..], reserve, stop.place))
+    amount = min(top_up(cash, stop.due + to_leave_with), most_from(stop, none))
     withdrawals.push(amount)
     cash += amount - stop.due
   }
@@ -81,20 +95,24 @@ pub fn plan(stops: [Stop], in_pocket: Cents, reserve: Cents) -> Plan {
   Plan { from_home, withdrawals }
 }
 
-// The least cash to arrive at these stops with, if every machine among them gives all that it can.
-// This is how a low limit, or a broken machine, raises the withdrawals that come before it.
-// It's negative if the first machine can give more than enough.
-fn least_needed(stops: [Stop], reserve: Cents) -> Int {
-  first = stops.first() else return 0
-  first.due + max(reserve, least_needed(stops[1..], reserve)) - first.limit / note * note
+fn most_from(stop: Stop, unused: Int?) -> Cents {
+  if stop.place == unused { 0 } else { stop.limit / note * note }
 }
 
-proof fn less_falls_short(stops: [Stop], reserve: Cents) {
-  claim if least_needed(stops, reserve) returns least {
-    stops.is_empty() or must_fall_short(least - 1, stops, reserve)
+// The least cash to arrive at these stops with, if every machine but the `unused` one gives all
+// that it can. This is how a low limit, or a broken machine, raises the withdrawals that come
+// before it. It's negative if the first machine can give more than enough.
+fn least_needed(stops: [Stop], reserve: Cents, unused: Int?) -> Int {
+  first = stops.first() else return 0
+  first.due + max(reserve, least_needed(stops[1..], reserve, unused)) - most_from(first, unused)
+}
+
+proof fn less_falls_short(stops: [Stop], reserve: Cents, unused: Int?) {
+  claim if least_needed(stops, reserve, unused) returns least {
+    stops.is_empty() or must_fall_short(least - 1, stops, reserve, unused)
   }
 
-  if stops.size > 0 { less_falls_short(stops[1..], reserve) }
+  if stops.size > 0 { less_falls_short(stops[1..], reserve, unused) }
 }
 
 // The fewest notes that bring the cash up to the target.

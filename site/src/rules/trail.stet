@@ -109,11 +109,19 @@ pub fn Section.is_priced(self, halt: Halt) -> Bool {
   if halt.place.has_beds() { @is_night(halt) } else { halt.place != @start and @is_billed(halt) }
 }
 
+// The morning that the family walks on from an inn. They owe nothing more, but can use its machine.
+pub fn Section.is_morning_after(self, halt: Halt) -> Bool {
+  halt.place.is_village() and halt.place != @finish and 0 < halt.days_in == @nights_at(halt.place)
+}
+
 // Each day at each place, in the order that they come.
 pub fn Section.halts(self) -> List<Halt> {
   var halts = List<Halt>()
   for place in @places_from_start() {
-    for days_in in 0..=@rest_days_at(place) { halts.push(Halt { place, days_in }) }
+    for days_in in 0..=max_nights {
+      halt = Halt { place, days_in }
+      if @is_billed(halt) or @is_morning_after(halt) { halts.push(halt) }
+    }
   }
 
   halts

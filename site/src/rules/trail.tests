@@ -8,7 +8,7 @@ test "the places are in walking order" {
 
 test "every day but the last ends at its only beds" {
   for day in 1..whole_trail.day_count() {
-    expect whole_trail.halts_on(day).filter(halt => halt.place.has_beds())
+    expect whole_trail.halts_on(day).filter(halt => whole_trail.is_night(halt))
       == [whole_trail.end_of(day)]
   }
 }
@@ -65,4 +65,15 @@ test "a walk that's shortened and put back ends as it did, with no night" {
   section.chosen_nights[:mariabrunn] = 0
   expect section.ending_at(:obertann).ending_at(:mariabrunn).nights_at(:mariabrunn) == 0
   expect section.starting_at(:obertann).nights_at(:mariabrunn) == 0
+}
+
+test "a village's machine is there on arrival, on rest days and on the morning after" {
+  var section = Section { start: :sankt_orth, finish: :mariabrunn }
+  (section.chosen_nights[:obertann], section.chosen_nights[:mariabrunn]) = (2, 2)
+  in_villages = section.halts().filter(halt => halt.place.is_village())
+  expect in_villages.map(halt => (halt.place, section.day_of(halt))) == [
+    (:sankt_orth, 1),
+    (:obertann, 3), (:obertann, 4), (:obertann, 5),
+    (:mariabrunn, 7), (:mariabrunn, 8),
+  ]
 }

@@ -8,7 +8,7 @@ import ./prices { Age, Item }
 import ./trail { DaysIn, Halt, Nights, Place, Section, whole_trail }
 import ./walker { Walker }
 
-// `limit` is the most that the family's cards can take from one machine.
+// `limit` is the most that the family's cards can take from a machine in one day.
 pub data Wallet { in_pocket: Amount = 0, reserve: Amount = 150_00, limit: Amount = 1000_00 }
 
 // An expense that isn't on the price list.

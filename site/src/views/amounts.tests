@@ -16,7 +16,7 @@ test "each field on Cash says how to write an amount that it refuses, and keeps 
   (label, kept) = each(
     ("Emergency reserve", "50"),
     ("Already in your pocket", "5"),
-    ("Your cards' limit at one machine", "1,000"),
+    ("Your cards' daily limit", "1,000"),
   )
   for text in ["250,00", "€200", "", "-1", "100000.01", "1.005"] {
     for key in ["tab", "enter"] {

@@ -29,11 +29,14 @@ view WalletFields() {
       on.change={state.change(trip => trip.wallet.in_pocket = value)}
     />
     <AmountField
-      label="Your cards' limit at one machine"
+      label="Your cards' daily limit"
       amount={@wallet.limit}
       on.change={state.change(trip => trip.wallet.limit = value)}
     />
-    <p class="muted">"Machines pay out in €10 notes, so each withdrawal is rounded up."</p>
+    <p class="muted">
+      "You can use a village's machine on each day that you're there, and on the morning you walk on. "
+      "Machines pay out in €10 notes, so each withdrawal is rounded up."
+    </p>
   </section>
 }
 

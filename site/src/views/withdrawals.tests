@@ -44,13 +44,14 @@ test "the reserve is withdrawn once, and cash in the pocket is used first" {
 test "a low limit means bringing cash from home, which every screen says" {
   tab = open_cash()
   expect tab.count(css(".from-home")) == 0
-  enter(tab, "Your cards' limit at one machine", "55")
-  expect instructions(tab) == ["Withdraw €50", "Withdraw €50", "Withdraw €50"]
-  expect tab.texts(css(".from-home strong")) == ["Bring €60 more from home."]
-  expect tab.is_visible("in 3 villages, and bring €60 more from home")
-  expect tab.has_text(css(".ledger"), "You set out with €65.00,")
+  enter(tab, "Your cards' daily limit", "55")
+  expect instructions(tab) == ["Withdraw €50", "Withdraw €70", "Withdraw €60"]
+  expect tab.texts(css(".by-day li")) == ["Day 3 €50", "Day 4 €20", "Day 6 €50", "Day 7 €10"]
+  expect tab.texts(css(".from-home strong")) == ["Bring €30 more from home."]
+  expect tab.is_visible("in 3 villages, and bring €30 more from home")
+  expect tab.has_text(css(".ledger"), "You set out with €35.00,")
   tab.click("Days")
-  expect tab.texts(css(".receipt .entry"))[0] == "Bring from home €60.00"
+  expect tab.texts(css(".receipt .entry"))[0] == "Bring from home €30.00"
 }
 
 test "a broken machine and a broken reader both raise the withdrawal before them" {
@@ -158,7 +159,7 @@ test "the fields and the ticks show what the plan is based on" {
   trip.broken_readers.add(:obertann)
   tab = open_trip(trip)
   tab.click("Cash")
-  fields = ["Emergency reserve", "Already in your pocket", "Your cards' limit at one machine"]
+  fields = ["Emergency reserve", "Already in your pocket", "Your cards' daily limit"]
   expect fields.map(label => tab.value("{label} (€)")) == ["50.00", "5.00", "400.00"]
   expect tab.texts(css("label:has(:checked)")) == ["In Mariabrunn", "At Obertann"]
 }
@@ -185,10 +186,10 @@ test "a click that comes straight after typing a limit ticks its box" {
   tab.resize(1280, 1080)
   tab.click("Cash")
   expect tab.bounding_box(css(".totals")).y > 0.0  // This needs a browser that has a layout.
-  tab.type("Your cards' limit at one machine (€)", "400")
+  tab.type("Your cards' daily limit (€)", "400")
   tab.click("In Obertann")
   expect tab.is_checked("In Obertann")
-  expect tab.texts(css(".from-home strong")) == ["Bring €870 more from home."]
+  expect tab.texts(css(".from-home strong")) == ["Bring €740 more from home."]
 }
 
 // In a real browser, a click fails the test if its target moves or is covered before the release.
@@ -206,9 +207,9 @@ test "whatever a typed amount does to the page, the click after it lands" {
   tab = open_cash_in_window(width, height)
 
   // The advice comes, changes, stays through two refusals, and goes. Then the ledger loses rows.
-  (limit, pocket) = ("Your cards' limit at one machine (€)", "Already in your pocket (€)")
+  (limit, pocket) = ("Your cards' daily limit (€)", "Already in your pocket (€)")
   steps = [
-    (limit, "400", 400.0, "Bring €470 more from home."),
+    (limit, "400", 400.0, "Bring €60 more from home."),
     (limit, "0", 0.0, "Bring €1,670 more from home."),
     (limit, "€200", 0.0, "Bring €1,670 more from home."),
     (pocket, "", 40.0, "Bring €1,670 more from home."),
@@ -229,10 +230,10 @@ test "a click that leaves the screen, or undoes, comes after the amount that was
   (width, height) = each((1280, 2000), (390, 800))
   tab = open_cash_in_window(width, height)
   for target in ["See the bills to print", "Bills"] {
-    tab.type("Your cards' limit at one machine (€)", "400")
+    tab.type("Your cards' daily limit (€)", "400")
     tab.click(target)
     expect tab.is_visible("Print the plan")
-    expect tab.texts(css(".from-home strong")) == ["Bring €470 more from home."]
+    expect tab.texts(css(".from-home strong")) == ["Bring €60 more from home."]
     tab.click("Cash")
     tab.type("Emergency reserve (€)", "900")
     tab.click("Undo")
@@ -256,7 +257,7 @@ test "word of a refused amount doesn't come between the pointer and the foot of 
 
 test "a click lands even if the amount's last key comes up during the press" {
   tab = open_cash_in_window(1280, 1400)
-  tab.type("Your cards' limit at one machine (€)", "40")
+  tab.type("Your cards' daily limit (€)", "40")
   tab.key_down("0")
   tab.hover("In Obertann")
   tab.pointer_down()
@@ -264,7 +265,7 @@ test "a click lands even if the amount's last key comes up during the press" {
   wait(200ms)
   tab.pointer_up()
   expect tab.is_checked("In Obertann")
-  expect tab.texts(css(".from-home strong")) == ["Bring €870 more from home."]
+  expect tab.texts(css(".from-home strong")) == ["Bring €740 more from home."]
 }
 
 fn slips_for_later(tab: BrowserTab) -> List<Text> { tab.texts(css(".slip:has(.for-later) h3")) }
@@ -274,8 +275,11 @@ test "a slip that withdraws for later bills says so, on paper too" {
   tab.click("Cash")
   expect slips_for_later(tab).is_empty()
   tab.click("In Mariabrunn")
-  expect instructions(tab) == ["Withdraw €670", "Withdraw €1,000", "Machine out of order"]
-  expect tab.texts(css(".slip dd:nth-of-type(3)"))[..2] == ["€217.10", "€533.20"]
+  expect instructions(tab) == ["Withdraw €460", "Withdraw €1,210", "Machine out of order"]
+  expect slips_for_later(tab) == ["Obertann"]
+  enter(tab, "Your cards' daily limit", "600")
+  expect instructions(tab) == ["Withdraw €470", "Withdraw €1,200", "Machine out of order"]
+  expect tab.texts(css(".slip dd:nth-of-type(3)"))[..2] == ["€17.10", "€533.20"]
   expect slips_for_later(tab) == ["St. Orth", "Obertann"]
   tab.click("Bills")
   tab.set_printing(true)
@@ -291,8 +295,9 @@ test "what's left of a full pocket isn't said to be for later bills" {
 }
 
 test "the sentence about later bills begins at €10 over" {
-  // Ada's bills after Obertann are 70.80, and its machine gives 70, so she brings 0.80 or more.
+  // Ada's bills after Obertann are 140.80, and its two days give 140, so she brings 0.80 or more.
   var trip = adas_trip()
+  trip.add_extra(arrival(:adlerhorst), "Guide", 70_00)
   trip.wallet.limit = 70_00
   tab = open_trip(trip)
   tab.click("Cash")
@@ -300,4 +305,34 @@ test "the sentence about later bills begins at €10 over" {
     enter(tab, "Already in your pocket", pocket)
     expect tab.texts(css(".slip dd"))[2] == over and slips_for_later(tab).size == slips
   }
+}
+
+test "at €400 a day, the morning's withdrawals leave only €60 to bring from home" {
+  tab = open_tab("/")
+  tab.click("Cash")
+  enter(tab, "Your cards' daily limit", "400")
+  expect tab.texts(css(".from-home strong")) == ["Bring €60 more from home."]
+  expect instructions(tab) == ["Withdraw €400", "Withdraw €680", "Withdraw €530"]
+  expect tab.texts(css(".by-day li")) == ["Day 3 €400", "Day 4 €280", "Day 6 €400", "Day 7 €130"]
+  expect slips_for_later(tab).is_empty() and tab.has_text(css(".totals"), "in 3 villages")
+  rows = tab.texts(css(".ledger td")).chunks(5).map(row => row[..3].join("|"))
+  expect rows.filter(row => row.contains("+")) == [
+    "1|St. Orth|+€400.00",
+    "3|Obertann|+€400.00", "4|Obertann|+€280.00",
+    "6|Mariabrunn|+€400.00", "7|Mariabrunn|+€130.00",
+  ]
+  tab.click("Bills")
+  tab.set_printing(true)
+  expect tab.texts(css(".by-day li")).size == 4
+  day_4 = tab.texts(css(`[aria-label="Bill for day 4"] .entry`))
+  expect day_4[0] == "Withdraw in Obertann €280.00" and day_4[1].starts_with("Tannbahn")
+  expect tab.texts(css(".left .amount"))[5] == "€312.10"
+}
+
+test "the morning's machine brings no menu or expenses of its village into the day" {
+  tab = open_trip(adas_trip())
+  tab.click("Days")
+  tab.click("Day 4 Adlerhorst")
+  expect tab.texts(css(".menu h2")) == ["Tannbahn", "Hochalm", "Adlerhorst"]
+  expect tab.texts(css(".extras option")) == ["Tannbahn", "Hochalm", "Adlerhorst"]
 }

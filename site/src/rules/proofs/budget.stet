@@ -1,14 +1,26 @@
 part of budget
 
-proof fn stops_stand_for_visits(trip: Trip, stops: [Stop], visits: [Visit], from_home: Int) {
+proof fn stops_stand_for_visits(
+  trip: Trip,
+  stops: [Stop],
+  visits: [Visit],
+  from_home: Int,
+  unused: Place?,
+) {
   require stops.size == visits.size
   require every i, visit in visits {
-    stops[i].limit == limit_at(trip, visit.bill.halt.place)
+    stops[i].place == Int(visit.bill.halt.place)
+      and stops[i].limit == limit_at(trip, visit.bill.halt.place)
       and stops[i].due == owed_in_cash(trip, visit.bill)
   }
 
-  claim if cash.must_fall_short(trip.wallet.in_pocket + from_home, stops, trip.wallet.reserve) {
-    is_too_little(trip, visits, from_home)
+  claim if cash.must_fall_short(
+    trip.wallet.in_pocket + from_home,
+    stops,
+    trip.wallet.reserve,
+    unused.map(place => Int(place)),
+  ) {
+    is_too_little(trip, visits, from_home, unused)
   }
 }
 
