@@ -22,7 +22,9 @@ pub fn show(chosen: Screen) {
   Window.scroll_into_view("top-of-screens")
 }
 
+pub fn choose_day(number: Int) { @chosen_day = number }
+
 pub fn show_day(number: Int) {
-  @chosen_day = number
+  choose_day(number)
   show(:days)
 }

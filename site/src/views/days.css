@@ -4,6 +4,7 @@
   display: grid;
   flex: 1 0 7rem;
   gap: 0;
+  align-content: start;
   height: auto;
   padding: 0.5rem;
   border: 1px solid var(--border);
@@ -19,6 +20,7 @@
 }
 
 .day-tabs small { color: inherit; font-weight: 400 }
+.day-tabs .rest { font-style: italic }
 
 /* The bill stays in sight while the picks beside it change. */
 @media screen and (min-width: 60rem) {

@@ -25,6 +25,7 @@ pub view Days() {
       <strong>{day_label(state.trip, number)}</strong>
       " "
       <small>{@section.end_of(number).place.title}</small>
+      if @section.is_rest_day(number) { " " <small class="rest">"Rest day"</small> }
     }
   </tabs.Tabs>
   <tabs.Panel id="days" class="with-aside">

@@ -3,14 +3,10 @@ import locale
 import ../rules/dinners { Gap, dinner_gaps }
 import ../rules/trail { Halt, Section }
 import ../state
-
-fn which_night(section: Section, night: Halt) -> Text {
-  if section.nights_at(night.place) == 1 { return night.place.title }
-  "{night.place.title} on day {section.day_of(night)}"
-}
+import ./labels { night_label }
 
 fn who_and_where(section: Section, gap: Gap) -> Text {
-  nights = gap.halts.map(night => which_night(section, night))
+  nights = gap.halts.map(night => night_label(section, night))
   "for {locale.list(gap.names)} at {locale.list(nights)}"
 }
 

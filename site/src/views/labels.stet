@@ -1,6 +1,7 @@
 // Small labels that several screens share.
 import icons { Icon }
 import locale
+import ../rules/trail { Halt, Section }
 import ../rules/trip { Trip }
 
 pub view Payment(is_cash_only: Bool) {
@@ -19,4 +20,10 @@ pub fn day_label(trip: Trip, day: Int) -> Text {
 pub fn day_route(trip: Trip, day: Int) -> Text {
   (from, to) = (trip.section.end_of(day - 1).place, trip.section.end_of(day).place)
   if trip.section.is_rest_day(day) { "Rest day · {to.title}" } else { "{from.title} → {to.title}" }
+}
+
+// The place, and the day too if there are several nights there.
+pub fn night_label(section: Section, night: Halt) -> Text {
+  if section.nights_at(night.place) == 1 { return night.place.title }
+  "{night.place.title} on day {section.day_of(night)}"
 }

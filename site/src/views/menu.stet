@@ -8,7 +8,8 @@ import ../rules/trail { Halt }
 import ../rules/walker { Walker }
 import ../state
 import ./dinner_notes { DinnerNote }
-import ./labels { Payment }
+import ./labels { Payment, night_label }
+import ./stay { Stay }
 
 table Heading | text: Str {
   ride        | "Ride, or walk for free"
@@ -36,7 +37,8 @@ fn repeat_nightly(halt: Halt) {
   })
 
   if is_saved {
-    toasts.show("Every night now matches {halt.place.title}, as far as the menus allow.")
+    model = night_label(state.trip.section, halt)
+    toasts.show("Every night now matches {model}, as far as the menus allow.")
   }
 }
 
@@ -52,14 +54,15 @@ pub view Menu(halt: Halt) {
         <Payment is_cash_only={state.trip.is_cash_only(halt.place)}/>
       </div>
     </header>
-    for heading in Heading.all {
+    if halt.place.has_beds() { <Stay halt={halt}/> }
+    for heading in Heading.all if state.trip.section.is_priced(halt) {
       items = Item.all.filter(item => sells(halt.place, item) and heading_for(item.slot) == heading)
       if items.is_empty() { continue }
       <h3>{heading.text}</h3>
       for item in items { <ItemRow halt={halt} item={item}/> }
       if heading == :dinner { <DinnerNote halts={[halt]}/> }
     }
-    if halt.place.has_beds() {
+    if state.trip.section.is_night(halt) {
       <button class="repeat" on.click={repeat_nightly(halt)}>
         <Icon name={icons.repeat}/>"Use these picks every night"
       </button>

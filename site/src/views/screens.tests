@@ -72,6 +72,12 @@ test "each button at the foot takes the keyboard to the top of what it opens, in
       for _ in 0..2 { tab.press("tab") }
     }
 
+    // The choice of nights comes before a hut's picks.
+    for nights in ["1 night", "2 nights", "3 nights"].filter(_ => place.has_beds()) {
+      tab.press("tab")
+      expect tab.is_focused("{nights} at {place.title}")
+    }
+
     tab.press("tab")
     expect tab.name_of(css(":focus")).ends_with(" for Ada at {place.title}")
   }
