@@ -22,6 +22,11 @@
 .day-tabs small { color: inherit; font-weight: 400 }
 .day-tabs .rest { font-style: italic }
 
+/* A mouse can't swipe, so a long walk's days go on to a second row. */
+@media (min-width: 64rem) {
+  .day-tabs { display: grid; grid-template-columns: repeat(auto-fit, minmax(7rem, 1fr)) }
+}
+
 /* The bill stays in sight while the picks beside it change. */
 @media screen and (min-width: 60rem) {
   aside { position: sticky; top: 3.75rem; max-height: calc(100dvh - 4.25rem); overflow-y: auto }

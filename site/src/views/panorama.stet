@@ -1,10 +1,11 @@
 // The picture at the top of the page: the walk from the side, above the cash that's carried on it.
 import ../navigation
 import ../rules/budget { Budget }
+import ../rules/legs { legs_of }
 import ../rules/money { short_euros }
 import ../rules/trail { Place, Section, arrival }
 import ../state
-import ./outline { Summit, cash_bottom, cash_y, ground_bottom, svg_points, x_at, y_at }
+import ./outline { Summit, cash_bottom, cash_y, ground_bottom, svg_points, x_at, x_at_end, y_at }
 
 const far_range = "0,215 0,120 70,78 118,104 190,42 246,88 300,60 372,112 452,58 500,84 548,48 620,96 700,36 768,78 838,50 900,96 968,54 1030,86 1110,46 1160,88 1200,70 1200,215"
 
@@ -82,8 +83,8 @@ view Marker(place: Place) {
 }
 
 view DayLabel(section: Section, day: Int) {
-  live left = x_at(section, section.end_of(day - 1).place.km)
-  live right = x_at(section, section.end_of(day).place.km)
+  live left = x_at_end(section, day - 1)
+  live right = x_at_end(section, day)
 
   <g
     class="day"
@@ -99,7 +100,7 @@ view DayLabel(section: Section, day: Int) {
 
 view CashChart(section: Section, budget: Budget, reserve: Int) {
   live left = x_at(section, section.start.km)
-  live right = x_at(section, section.finish.km)
+  live right = x_at_end(section, section.day_count())
   live reserve_top = cash_y(budget, reserve)
 
   <rect class="chart-paper" y={ground_bottom + 24} width={outline.width} height="120"/>
@@ -111,13 +112,8 @@ view CashChart(section: Section, budget: Budget, reserve: Int) {
     width={@right - @left}
     height={cash_bottom - @reserve_top}
   />
-  for visit in budget.visits if visit.withdrawal > 0 key visit.bill.halt {
-    <text
-      class="withdrawal"
-      x={x_at(section, visit.bill.halt.place.km)}
-      y={cash_y(budget, visit.cash_before_paying()) - 6}
-    >
-      "+{short_euros(visit.withdrawal)}"
-    </text>
+  for leg in legs_of(budget) if leg.withdrawn() > 0 {
+    at = outline.above_withdrawals(section, budget, leg.village)
+    <text class="withdrawal" x={at.x} y={at.y}>"+{short_euros(leg.withdrawn())}"</text>
   }
 }

@@ -1,5 +1,6 @@
 import test_tabs { BrowserTab, css, open_tab }
 import ../helpers { adas_trip, open_trip, totals }
+import ../rules/trail { Place }
 
 with test_tabs
 
@@ -217,4 +218,14 @@ test "starting at an inn keeps the day of arrival's expenses, and sets its rest 
   tab.type("From", "St. Orth")
   show_day(tab, 4)
   expect totals(tab)[0] == "€2,605.90" and tab.texts(css(".extras li div")) == ["Pool Obertann"]
+}
+
+test "a wide window shows every day of the longest walk" {
+  var trip = adas_trip()
+  for place in Place.all.filter(it => it.has_beds()) { trip.set_nights(place, 3) }
+  tab = open_trip(trip)
+  tab.resize(1280, 900)
+  tab.click("Days")
+  expect tab.count(css(".day-tabs [role=tab]")) == 22
+  expect not tab.overflows_horizontally(css(".day-tabs"))
 }
