@@ -16,7 +16,16 @@ test "a tab that slept through another's changes doesn't erase them" {
   expect tab.texts(css(".walkers strong")) == ["Ada", "Ben"]
 }
 
-type Step = remove_walker | add_walker | pick | add_extra | join | break_machine | undo | redo
+type Step =
+  | remove_walker
+  | add_walker
+  | pick
+  | stay
+  | add_extra
+  | join
+  | break_machine
+  | undo
+  | redo
 
 // Does all that comes before the press that changes the plan, and returns what to press.
 fn lead_up_to(tab: BrowserTab, step: Step) -> Text {
@@ -33,6 +42,10 @@ fn lead_up_to(tab: BrowserTab, step: Step) -> Text {
     :pick => {
       tab.click("Days")
       "Drink for Ada at Zirbenalm"
+    }
+    :stay => {
+      tab.click("Days")
+      "2 nights at Gamsblick Hut"
     }
     :add_extra => {
       tab.click("Days")
@@ -153,4 +166,26 @@ test "a plan that an earlier page saved still opens, with its first village's ex
   tab.reload()
   expect tab.texts(css(".walkers .number")) == ["€46.50", "€15.40"]
   expect totals(tab)[..3] == ["€151.90", "€151.90", "€200"]
+}
+
+test "a plan from before rest days opens with one night everywhere, and its limit as the daily one" {
+  tab = open_trip(adas_trip())
+  earlier = `{"walkers":[{"id":1,"name":"Ada","age":30,"membership":"guest",`
+    + `"picks":{"chosen":[[["steinkar","main"],"stew"]]}}],`
+    + `"section":{"start":"sankt_orth","finish":"bad_auen"},`
+    + `"extras":[{"id":1,"place":"steinkar","title":"Tip","amount":500}],`
+    + `"wallet":{"in_pocket":500,"reserve":5000,"limit":8000},`
+    + `"broken_machines":[],"broken_readers":[]}`
+  tab.store(:local, "trip", earlier)
+  tab.reload()
+  expect totals(tab)[0] == "€248.90" and tab.is_visible("1 walker, 8 days")
+  tab.click("Cash")
+  expect tab.value("Your cards' daily limit (€)") == "80.00"
+  expect tab.texts(css(".by-day li")) == ["Day 3 €80", "Day 4 €10"]
+
+  // A second night copies the stew, and not the tip.
+  tab.click("Days")
+  tab.click("Day 5 Steinkar Hut")
+  tab.click("2 nights at Steinkar Hut")
+  expect totals(tab)[0] == "€301.40"
 }

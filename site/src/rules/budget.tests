@@ -1,5 +1,7 @@
 import ./picks { Picks }
-import ./trail { Halt, Place, Section }
+import ./prices { Item }
+import ./sample { sample_trip }
+import ./trail { DaysIn, Halt, Place, Section }
 import ./trip { Wallet }
 import ./walker { Walker }
 
@@ -61,4 +63,121 @@ test "the morning after a stay doesn't bill the rest day that it took the place 
   trip.add_extra(Halt { place: :mariabrunn, days_in: 1 }, "Pool", 30_00)
   trip.set_nights(:mariabrunn, 1)
   expect budget_for(trip) == budget_for(lone_trip()) and total_cost(trip) == 228_90
+}
+
+// The rest is a slow model of the walk. It counts the days as they pass, and shares no rule about
+// nights, days or cash with the code. It takes a walker's cost at one halt as given.
+data Step { day: Int, place: Place, billed: Int, withdrawn: Int = 0 }
+
+fn spent_at(trip: Trip, place: Place, days_in: DaysIn, buys: Bool) -> Int {
+  own = trip.extras.filter(it => it.place == place and it.days_in == days_in).sum(it => it.amount)
+  if not buys { return own }
+  own + trip.walkers.sum(it => it.cost_at(Halt { place, days_in }, it.is_member()))
+}
+
+fn model_steps(trip: Trip, has_mornings: Bool) -> List<Step> {
+  (start, finish) = (trip.section.start, trip.section.finish)
+  var day = 1, steps = List<Step>()
+  steps.push(Step { day, place: start, billed: spent_at(trip, start, 0, false) })
+  for place in Place.all.filter(it => start.km < it.km <= finish.km) {
+    nights = max(trip.section.chosen_nights.get(place) else 1, if place == finish { 0 } else { 1 })
+    if not place.has_beds() or nights == 0 {
+      steps.push(Step { day, place, billed: spent_at(trip, place, 0, not place.has_beds()) })
+      continue
+    }
+
+    for night in 0..nights {
+      steps.push(Step { day, place, billed: spent_at(trip, place, night, true) })
+      day += 1
+    }
+
+    if has_mornings and place.kind == :village and place != finish {
+      steps.push(Step { day, place, billed: 0 })
+    }
+  }
+
+  steps
+}
+
+fn most_at(trip: Trip, place: Place) -> Int {
+  if trip.can_withdraw(place) { trip.wallet.limit - trip.wallet.limit % 10_00 } else { 0 }
+}
+
+// Whenever the purse runs short, one more note comes from the latest village that can still give
+// one, on its earliest day, or else from home. Returns what comes from home.
+fn model_withdrawals(trip: Trip, edit steps: List<Step>) -> Int {
+  var purse: Int = trip.wallet.in_pocket, from_home = 0
+  for now in 0..steps.size {
+    if trip.is_cash_only(steps[now].place) { purse -= steps[now].billed }
+    while purse < trip.wallet.reserve {
+      purse += 10_00
+      open = List
+        .filled_by(now + 1, i => i)
+        .filter(i => steps[i].withdrawn < most_at(trip, steps[i].place))
+      if open.min_by(i => (-steps[i].place.km, i)) is some(best) {
+        steps[best].withdrawn += 10_00
+      } else {
+        from_home += 10_00
+      }
+    }
+  }
+
+  from_home
+}
+
+fn as_steps(trip: Trip) -> List<Step> {
+  budget_for(trip).visits.map(visit => Step {
+    day: trip.section.day_of(visit.bill.halt),
+    place: visit.bill.halt.place,
+    billed: visit.bill.total(),
+    withdrawn: visit.withdrawal,
+  })
+}
+
+type Village = sankt_orth | obertann | mariabrunn | bad_auen
+type Change = pick(Halt, Item) | extra(Halt, u16) | broken_machine(Village) | broken_reader(Village)
+
+// The amounts are such that the example family often meets the limit, and often doesn't.
+fn changed_sample(section: Section, limit: u8, in_pocket: u16, changes: [Change]) -> Trip {
+  var trip = Trip { ..sample_trip(), section }
+  (trip.wallet.limit, trip.wallet.in_pocket) = (Int(limit) * 5_00, in_pocket)
+  for place, nights in section.chosen_nights { trip.set_nights(place, nights) }
+  for change in changes {
+    match change {
+      :pick(halt, item) => trip.walkers[0].picks.set(halt, item, true)
+      :extra(halt, amount) => trip.add_extra(halt, "Map", amount)
+      :broken_machine(village) => trip.broken_machines.add(trail.villages[Int(village)])
+      :broken_reader(village) => trip.broken_readers.add(trail.villages[Int(village)])
+    }
+  }
+
+  trip
+}
+
+test "the days, the bills and the withdrawals are the slow model's" (
+  section: Section,
+  limit: u8,
+  in_pocket: u16,
+  changes: List<Change>,
+) {
+  set_time_limit(120s)
+  trip = changed_sample(section, limit, in_pocket, changes)
+  var steps = model_steps(trip, true)
+  expect model_withdrawals(trip, edit steps) == budget_for(trip).from_home
+  expect as_steps(trip) == steps and steps.last()?.day == section.day_count()
+}
+
+test "with one night everywhere, the mornings change no withdrawal unless one was at the limit" (
+  section: Section,
+  limit: u8,
+  in_pocket: u16,
+  changes: List<Change>,
+) {
+  set_time_limit(120s)
+  trip = changed_sample(Section { ..section, chosen_nights: Map() }, limit, in_pocket, changes)
+  var before = model_steps(trip, false)
+  from_home = model_withdrawals(trip, edit before)
+  if before.any(step => 0 < step.withdrawn == most_at(trip, step.place)) { return }
+  expect budget_for(trip).from_home == from_home
+  expect as_steps(trip).filter(it => it.withdrawn > 0) == before.filter(it => it.withdrawn > 0)
 }

@@ -47,7 +47,9 @@ pub fn x_at_end(section: Section, day: Int) -> Int { x_of(section, section.end_o
 pub fn y_at(meters: Int) -> Int { ground_bottom - (meters - 480) / 14 }
 
 pub fn ground(section: Section) -> List<Point> {
-  places = section.halts().filter(it => section.is_billed(it)).map(it => (x_of(section, it), it.place.meters))
+  places = section.halts()
+    .filter(it => section.is_billed(it))
+    .map(it => (x_of(section, it), it.place.meters))
   summits = Summit.all.filter(it => section.start.km < it.km < section.finish.km)
   heights = places + summits.map(it => (x_at(section, it.km), it.meters))
   ridge = heights.sorted().map(((x, meters)) => Point { x, y: y_at(meters) })
@@ -96,7 +98,10 @@ pub fn cash_steps(section: Section, budget: Budget) -> List<Point> {
 pub fn above_withdrawals(section: Section, budget: Budget, village: Place) -> Point {
   made = budget.visits.filter(visit => visit.bill.halt.place == village and visit.withdrawal > 0)
   most = made.map(visit => visit.cash_before_paying()).max() else panic("nothing is withdrawn")
-  Point { x: made.sum(visit => x_of(section, visit.bill.halt)) / made.size, y: cash_y(budget, most) - 6 }
+  Point {
+    x: made.sum(visit => x_of(section, visit.bill.halt)) / made.size,
+    y: cash_y(budget, most) - 6,
+  }
 }
 
 pub fn svg_points(points: [Point]) -> Text { points.map(it => "{it.x},{it.y}").join(" ") }

@@ -3,7 +3,7 @@ import ../helpers { adas_trip, open_trip, totals }
 import ../rules/money { Amount, euros }
 import ../rules/prices { Age, Item }
 import ../rules/sample { sample_trip }
-import ../rules/trail { Place, Section, arrival }
+import ../rules/trail { Halt, Place, Section, arrival }
 import ../rules/trip { Trip, Wallet }
 import ../rules/walker { Membership }
 
@@ -58,14 +58,17 @@ fn follow_printout(trip: Trip) {
   tab = open_trip(trip)
   tab.click("Bills")
   var purse: Int = trip.wallet.in_pocket, billed = 0, paid = 0, withdrawals = List<Int>()
+  var withdrawn_today = 0
   for line in tab.texts(css(".fetch .entry, h3.entry, .left .entry")) {
     amount = cents_in(line)
     if line.starts_with("Cash left") {
-      expect amount == purse
+      expect amount == purse and withdrawn_today <= trip.wallet.limit
+      withdrawn_today = 0
     } else if line.starts_with("Bring from home") {
       purse += amount
     } else if line.starts_with("Withdraw in") {
       purse += amount
+      withdrawn_today += amount
       withdrawals.push(amount)
     } else {
       place = Place.all.first_where(it => line.starts_with(it.title)) else panic("no place: {line}")
@@ -88,14 +91,19 @@ fn follow_printout(trip: Trip) {
 
   // The purse pays only what's printed, so the family's own expenses all have to be.
   (start, finish) = (trip.section.start, trip.section.finish)
-  on_the_way = trip.extras.filter(extra => start.km <= extra.place.km <= finish.km)
+  on_the_way = trip.extras.filter(extra => {
+    is_stayed = extra.days_in == 0 or extra.days_in < trip.section.nights_at(extra.place)
+    start.km <= extra.place.km <= finish.km and is_stayed
+  })
+
   expect tab.texts(css(".receipt section p")).filter(line => line.starts_with("Map"))
-    == on_the_way.sorted_by(it => it.place.km).map(it => "Map {euros(it.amount)}")
+    == on_the_way.sorted_by(it => (it.place.km, it.days_in)).map(it => "Map {euros(it.amount)}")
 }
 
 type Choice =
   | walker(Age, Membership, List<Item>)
   | extra(Place, Amount)
+  | later_extra(Halt, Amount)
   | broken_machine(Place)
   | broken_reader(Place)
 
@@ -115,6 +123,7 @@ test "following any printed plan pays its bills, and keeps the reserve" (
         trip.walkers[trip.walkers.size - 1].membership = membership
       }
       :extra(place, amount) => trip.add_extra(arrival(place), "Map", amount)
+      :later_extra(halt, amount) => trip.add_extra(halt, "Map", amount)
       :broken_machine(place) => trip.broken_machines.add(place)
       :broken_reader(place) => trip.broken_readers.add(place)
     }
@@ -138,5 +147,19 @@ test "a printed plan pays an expense at every place, wherever the walk starts" {
   trip.section.start = each(Place.sankt_orth, :obertann, :mariabrunn)
   for place in Place.all { trip.add_extra(arrival(place), "Map", 20_00 + place.km) }
   trip.broken_readers.add(:obertann)
+  follow_printout(trip)
+}
+
+test "the longest walk's printed plan can be followed, with an expense on each day at each place" {
+  set_time_limit(120s)
+  var trip = sample_trip()
+  trip.wallet.limit = each(405_00, 1000_00)
+  for place in Place.all {
+    if place.has_beds() { trip.set_nights(place, 3) }
+    for days_in in 0..3 {
+      trip.add_extra(Halt { place, days_in }, "Map", 20_00 + days_in)
+    }
+  }
+
   follow_printout(trip)
 }
