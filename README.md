@@ -24,18 +24,20 @@ The page opens with an example family. The picture shows the trail above the cas
 
 These are **proved** for every family and every choice, in site/src/rules/.
 
-- **The cash lasts.** If you follow the plan, every cash-only bill from the first village to the last, both included, is paid, in walking order, and the reserve is whole after each. Withdrawals are in €10 notes, within your limit, and only at village machines that work. (budget.stet, cash.stet, trail.stet)
-- **Your own expenses all count.** Each one from the first village to the last is on its place's bill. The first village's bill has those and nothing else, so without one it adds nothing to any amount. (budget.stet, bill.stet)
-- **You fetch no more than you need.** If the plan fetches any cash, you finish with less than €10 over the reserve. If it says to bring cash from home, €10 less would be too little, whatever you withdrew. No note is withdrawn that a later machine could have given. (budget.stet)
+- **The cash lasts.** If you follow the plan, every cash-only bill from the first village to the last, both included, is paid on its day, in walking order, and the reserve is whole after each. Withdrawals are in €10 notes, only at village machines that work, and only on the days that you're there. No day's withdrawals exceed your daily limit. (budget.stet, cash.stet, trail.stet)
+- **Each night that you stay is billed once, by its own picks, and no other night is.** A new day begins after each night, so no two share a day. Each dairy and cable car on the way has one bill. (budget.stet, trail.stet)
+- **Your own expenses all count.** Each one from the first village to the last is on its place's bill for its day, unless that's a rest day that isn't taken, and then it's on none. The bill in the first village, or at a last inn with no night, has those and nothing else, so without one it adds nothing to any amount. (budget.stet, bill.stet)
+- **You fetch no more than you need.** If the plan fetches any cash, you finish with less than €10 over the reserve. If it says to bring cash from home, €10 less would be too little, whatever you withdrew. No note is withdrawn that a later village could have given in time. Within a village, a day is used only if the day before is at the limit. (budget.stet)
 - **A discount is the member's own.** A charge is below the guest's price for that age exactly when that person is a member, and it's for a bunk, a bed in a room, the climber's stew or a cable car, at a club place, and wasn't already free. A member never pays more at a place than they would as a guest, and one person's joining changes nobody else's charges. (prices.stet, walker.stet, bill.stet, joining.stet)
-- **Joining is recommended exactly when the savings exceed the fee,** for anyone who isn't a member yet. That's exactly when it lowers the walk's total, and when their verdict begins with "Join". Following the advice goes by the part of the trail that you walk, and changes only memberships. No other choice of who joins costs less. (club.stet, joining.stet)
+- **Joining is recommended exactly when the savings exceed the fee,** for anyone who isn't a member yet. That's exactly when it lowers the walk's total, and when their verdict begins with "Join". Following the advice goes by the part of the trail that you walk, with every night of it, and changes only memberships. No other choice of who joins costs less. (club.stet, joining.stet)
 - **Each person is billed for just what they picked and the tax, by the cheapest deal on offer.** Each pick is paid for once, by itself or in the package, and a package is used only if it saves something. The savings of membership compare the cheapest deals too. (meals.stet, walker.stet, bill.stet)
-- **Everyone is billed for exactly one bed and one visitor's tax** at each hut or inn after the start, and for none elsewhere. (walker.stet, bill.stet)
-- **A pick changes only its own choice,** such as the main dish, at that place alone. Nobody has two main dishes, or anything that the place doesn't sell. (picks.stet)
+- **Everyone is billed for exactly one bed and one visitor's tax** on each night of the walk, and for none elsewhere. (walker.stet, bill.stet, budget.stet)
+- **A pick changes only its own choice,** such as the main dish, at that place and on that day alone. Nobody has two main dishes, or anything that the place doesn't sell. (picks.stet)
+- **Changing the number of nights loses nothing.** It changes no expense, and no pick of a night that was ever planned. (trip.stet)
 - **"Use these picks every night" changes only the nights of your walk.** It adds only what you have on the night that's repeated, and removes only what you turned down or chose another dish for there. So a hut with no rooms or showers doesn't cancel the others'. (picks.stet)
-- **The list of missing main dishes is exact.** Of the places that it's asked about, it has a name at a hut or an inn exactly when somebody of that name, aged six or more, has no main dish there. (dinners.stet)
+- **The list of missing main dishes is exact.** Of the nights that it's asked about, it has a name exactly when somebody of that name, aged six or more, has no main dish that night. (dinners.stet)
 - **The walk's total equals the bills and the fees.** (budget.stet)
-- **The printout's lists lose nothing.** Each bill belongs to just the day that its place is reached, and a day's bills are in walking order. A bill's lines and extras add up to its total, and a name is on a line exactly when somebody of that name has that charge. Each withdrawal has a village's slip, each slip has the plan's amount, and the slips add up to the withdrawals. (day.stet, bill.stet, legs.stet)
+- **The printout's lists lose nothing.** Each bill and withdrawal belongs to just its own day, and a day's bills are in walking order. A bill's lines and extras add up to its total, and a name is on a line exactly when somebody of that name has that charge. The slips list the plan's withdrawals and no others, once each and in order, each under its own village. (day.stet, bill.stet, legs.stet)
 
 **The proofs stop** in three places:
 
@@ -47,13 +49,15 @@ These are **only tested:**
 
 - The price list itself: the age bands, rates and fees, the size of each discount, what each place sells, which take cards or give club rates, and what a package covers.
 - That a press of a button changes the right person's pick or membership, and that "Use these picks every night" does make each night match.
+- That a new night starts as a copy of the one before, that a new walker has the usual picks on every night, and that every way of walking on past an inn gives it a night.
+- That with one night everywhere the withdrawals are as they were before the limit was daily, unless one was at the limit. A slow model checks that, and the days, bills and withdrawals of generated trips.
 - That the form lets no two walkers share a name or an id, and refuses a name that shows nothing.
-- That the notes on main dishes ask about just the nights of the walk, and which slips have the sentence about later bills.
+- That the notes on main dishes ask about just the nights of the walk, that a village has only one slip, and which slips have the sentence about later bills.
 - That a change never overwrites another tab's, and that a saved plan reads back as it was.
-- The sum that explains each slip, each day's totals, the totals of cash spent, withdrawn and carried, and writing cents as euros.
+- Each slip's total and the sum that explains it, each day's totals, the totals of cash spent, withdrawn and carried, and writing cents as euros.
 - All that the page draws and does. Page tests compare its figures with answers that were worked out by hand, and try its forms, Undo, two tabs at once, the keyboard's focus, a click straight after typing, a phone and the print styles. One follows the printed plan with a purse, on generated trips.
 
-These are **checked at run time,** as they're entered or read from a saved plan: that an age or an amount is in range, and that the route goes from one village to a later one.
+These are **checked at run time,** as they're entered or read from a saved plan: that an age, an amount or a number of nights is in range, and that the route goes from one village to a later one.
 
 ## Nights and rest days
 
@@ -82,7 +86,7 @@ These are **checked at run time,** as they're entered or read from a saved plan:
 - Breakfast and a packed lunch go on the bill of the night before. No night is billed in the village that you start from, or in Bad Auen at the trail's end.
 - Your own expenses in the first village belong to day 1. They come first on its bill, after the withdrawal, and are paid as that village takes payment. One that you added at an inn's village still counts if the walk is changed to start there.
 - If somebody aged six or more has no main dish on a night of the walk, a note says who and where: at that place on Days, and once on Cash for the whole walk. It picks no dish and changes no amount, since some families cook for themselves.
-- Shortening the walk keeps the picks and expenses of the days that are left out, but doesn't bill them.
+- Shortening the walk keeps the nights, picks and expenses of the days that are left out, but doesn't bill them.
 - Case and zero-width characters don't count in deciding whether a name is taken, and a name or an expense's title that shows nothing is empty. What's accepted is saved as it was typed.
 - If another tab has saved a plan that this one hasn't heard of, a change here is turned down, and the page shows the newer plan and says why.
 - An amount on Cash counts once you leave its field or press Enter. If you leave it by a click, it counts as the button comes up, so the page holds still under the pointer.
@@ -94,12 +98,13 @@ These are **checked at run time,** as they're entered or read from a saved plan:
 - **A browser that's killed** may lose its last changes.
 - **A reload** loses the steps to undo, and typing that hasn't been sent: an expense that hasn't been added, a walker's open form, or an amount whose field you haven't left.
 - **A plan that can't be read** isn't offered as a download. The page says that it's showing the example. The next change replaces the plan, whose text is then only in the browser's storage, under "trip.unread".
+- **A tab that still runs the page from before rest days** shows one night everywhere, and a change there saves the plan without them. Their expenses then count on the day of arrival. Reload any such tab first.
 - **A plan that was edited by hand** isn't checked for repeated names or ids.
 - **Names can still look alike** in other ways than by zero-width characters, such as with a Cyrillic "А" for a Latin "A", or another kind of space in the middle. If a saved plan has two names that now count as one, it opens, but neither walker's form can be saved until one is renamed.
 
 ## The code
 
-site/src/rules/ has the rules, with no vars or views, and its proofs/ has their longer lemmas. state.stet keeps the trip, navigation.stet the open screen, and views/ draws them. pointer.stet lets a field wait for the end of a press.
+site/src/rules/ has the rules, with no vars or views, and its proofs/ has their longer lemmas. A *halt* there is one day at one place, and picks, expenses and bills each belong to one. state.stet keeps the trip, navigation.stet the open screen, and views/ draws them. pointer.stet lets a field wait for the end of a press.
 
 The page uses Stet's look, tabs, dialogs, toasts, icons, avatars, extra/undo and extra/data_table. Four parts that might have fitted were left:
 

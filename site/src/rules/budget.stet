@@ -1,5 +1,5 @@
 // The whole walk's bills, each with the withdrawal that comes before it.
-import ./bill { Bill, bill_on_walk, charged_at, extras_at, sum_of }
+import ./bill { Bill, bill_at, bill_on_walk, charged_at, extras_at, sum_of }
 import ./cash { Stop }
 import ./money { Cents }
 import ./trail { Halt, Place, Section }
@@ -10,7 +10,8 @@ part proofs/budget
 
 pub data Visit { bill: Bill, withdrawal: Cents, cash_left: Int }
 
-// The first visit is to the village that the walk starts from, where only extras are paid for.
+// The first visit is to the village that the walk starts from, where only extras are paid for. A
+// stay has a visit for each day, and in a village one for the morning after, whose bill is empty.
 pub data Budget { from_home: Cents, visits: List<Visit> }
 
 spec fn card_works(trip: Trip, place: Place) -> Bool {
@@ -56,13 +57,27 @@ spec fn is_all_needed(trip: Trip, visit: Visit, ahead: [Visit]) -> Bool {
     )
 }
 
+spec fn is_used_in_turn(trip: Trip, earlier: Visit, later: Visit) -> Bool {
+  earlier.bill.halt.place != later.bill.halt.place
+    or later.withdrawal == 0
+    or earlier.withdrawal + 10_00 > trip.wallet.limit
+}
+
+pub spec fn is_in_order(visits: [Visit]) -> Bool {
+  every later in 0..visits.size {
+    every earlier in 0..later { visits[earlier].bill.halt.is_before(visits[later].bill.halt) }
+  }
+}
+
 pub fn budget_for(trip: Trip) -> Budget {
   spec visits = result.visits
   spec halts = trip.section.halts()
 
-  // No halt's bill is left out.
+  // No bill is left out.
   claim visits.size == halts.size
   claim every i, halt in halts { visits[i].bill == bill_on_walk(trip, halt) }
+
+  claim is_in_order(visits)
 
   // A bill is marked as cash only exactly when a card wouldn't work there.
   claim every visit in visits {
@@ -93,6 +108,9 @@ pub fn budget_for(trip: Trip) -> Budget {
   claim every i, visit in visits {
     visit.withdrawal == 0 or is_all_needed(trip, visit, visits[i + 1..])
   }
+
+  // A village's later day is used only if the day before is at the limit.
+  claim every i in 1..visits.size { is_used_in_turn(trip, visits[i - 1], visits[i]) }
 
   bills = bills_for(trip)
   stops = bills.map(bill => stop_for(trip, bill))
@@ -139,10 +157,76 @@ pub fn budget_for(trip: Trip) -> Budget {
   Budget { from_home: plan.from_home, visits: followed }
 }
 
-// Wherever the family is, from the first village to the last, their own expenses there are on the
-// bill. Unless a card works, they have the cash for those on top of the reserve.
+// It's written apart from Section.nights_at, which it checks.
+spec fn is_stayed(section: Section, night: Halt) -> Bool {
+  chosen = section.chosen_nights.get(night.place) else 1
+  walks_on = night.place.km < section.finish.km
+  night.place.kind is :hut | :village
+    and section.start.km < night.place.km <= section.finish.km
+    and (night.days_in < chosen or (night.days_in == 0 and walks_on))
+}
+
+// The day that a place on the walk is reached, or a rest day there.
+spec fn is_spent(section: Section, halt: Halt) -> Bool {
+  is_reached = section.start.km <= halt.place.km <= section.finish.km
+  (is_reached and halt.days_in == 0) or is_stayed(section, halt)
+}
+
+// There's a visit on each of those days, and on the morning after any night in a village but the
+// last. Only the former have expenses, and a dairy or a cable car is billed once.
+pub proof fn visits_follow_the_walk(trip: Trip, halt: Halt) {
+  spec visits = budget_for(trip).visits
+  spec wakes_in_village = halt.place.kind == :village
+    and halt.place != trip.section.finish
+    and halt.days_in > 0
+    and is_stayed(trip.section, Halt { ..halt, days_in: halt.days_in - 1 })
+  claim visits.count(visit => visit.bill.halt == halt)
+    == (if is_spent(trip.section, halt) or wakes_in_village { 1 } else { 0 })
+  claim every visit in visits {
+    if visit.bill.halt == halt {
+      (is_spent(trip.section, halt) or visit.bill.extras.is_empty())
+        and (halt.place.kind is not :dairy | :lift or visit.bill == bill_at(trip, halt))
+    }
+  }
+
+  halt_has_one_visit(visits, halt)
+}
+
+// Each night that's stayed has one bill, which goes by its own picks, and no other night has any.
+pub proof fn each_night_is_billed_once(trip: Trip, night: Halt) {
+  spec visits = budget_for(trip).visits
+
+  require night.place.has_beds()
+
+  claim if is_stayed(trip.section, night) { visits.count(visit => visit.bill.halt == night) == 1 }
+  claim every visit in visits {
+    if visit.bill.halt == night {
+      if is_stayed(trip.section, night) {
+        visit.bill == bill_at(trip, night)
+      } else {
+        visit.bill.shares.is_empty()
+      }
+    }
+  }
+
+  halt_has_one_visit(visits, night)
+}
+
+pub proof fn no_day_exceeds_the_limit(trip: Trip, day: Int) {
+  spec visits = budget_for(trip).visits
+  claim visits.sum(visit => withdrawn_on(trip.section, visit, day)) <= trip.wallet.limit
+
+  withdrawals_keep_apart(trip.section, visits, trip.wallet.limit, day)
+}
+
+spec fn withdrawn_on(section: Section, visit: Visit, day: Int) -> Int {
+  if section.day_of(visit.bill.halt) == day { visit.withdrawal } else { 0 }
+}
+
+// Wherever the family is, from the first village to the last, their own expenses there are on that
+// day's bill. Unless a card works, they have the cash for those on top of the reserve.
 pub proof fn every_expense_is_paid(trip: Trip, halt: Halt) {
-  require trip.section.is_billed(halt)
+  require is_spent(trip.section, halt)
   claim any visit in budget_for(trip).visits { visit.bill.halt == halt }
   claim every visit in budget_for(trip).visits {
     if visit.bill.halt == halt {
@@ -200,7 +284,7 @@ pub fn total_cost(trip: Trip) -> Int {
   trip.walkers.sum(walker => walker.cost_with_fee(halts)) + extras.sum(extra => extra.amount)
 }
 
-// The total is added up by person, and the bills by halt.
+// The total is added up by person, and the bills by place and day.
 pub proof fn total_is_bills_and_fees(trip: Trip) {
   spec visits = budget_for(trip).visits
   claim total_cost(trip) == visits.sum(visit => sum_of(visit.bill)) + trip.fees()

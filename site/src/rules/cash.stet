@@ -25,8 +25,13 @@ pub spec fn can_pay_out(stop: Stop, amount: Int) -> Bool {
 // from the one that's `unused`.
 pub spec fn must_fall_short(at_start: Int, stops: [Stop], reserve: Int, unused: Int?) -> Bool {
   any count in 1..=stops.size {
-    at_start + stops[..count].sum(stop => most_from(stop, unused) - stop.due) < reserve
+    at_start + stops[..count].sum(stop => gain_at_best(stop, unused)) < reserve
   }
+}
+
+// It's written apart from most_from, which it checks.
+spec fn gain_at_best(stop: Stop, unused: Int?) -> Int {
+  (if stop.place == unused { 0 } else { stop.limit / note * note }) - stop.due
 }
 
 // Leaving a stop with one note less than this would eat into the reserve, there or further on,
@@ -67,6 +72,8 @@ pub fn plan(stops: [Stop], in_pocket: Cents, reserve: Cents) -> Plan {
   // A stay's later day is used only if the day before gave all that it could.
   claim every i in 1..stops.size { is_early(stops, result.withdrawals, i) }
 
+  proof needs_are_bounded(stops, reserve, 0)
+  proof less_falls_short(stops, reserve, none)
   from_home = top_up(in_pocket, least_needed(stops, reserve, none))
   var cash: Int = in_pocket + from_home, withdrawals = List<Cents>()
   for i, stop in stops {
@@ -74,13 +81,20 @@ pub fn plan(stops: [Stop], in_pocket: Cents, reserve: Cents) -> Plan {
       and cash == cash_after(in_pocket + from_home, withdrawals, stops, i)
 
     // Arriving with this much is what lets the withdrawals ahead stay within their limits.
-    invariant cash >= least_needed(stops[i..], reserve, none)
+    invariant cash >= exact_need(stops[i..], reserve, none)
     invariant from_home + withdrawals.sum() == 0
       or cash < reserve + stops[i..].sum(it => it.due) + note
     invariant every done in 0..i {
       left = cash_after(in_pocket + from_home, withdrawals, stops, done + 1)
       withdrawals[done] == 0 or is_needed(left, stops[done].place, stops[done + 1..], reserve)
     }
+
+    invariant every done in 1..i { is_early(stops, withdrawals, done) }
+    invariant i == 0
+      or withdrawals[i - 1] + note > stops[i - 1].limit
+      or cash >= max(reserve, exact_need(stops[i..], reserve, stops[i - 1].place))
+
+    proof needs_are_bounded(stops[i + 1..], reserve, stop.place)
 
     // This is why any less would be too little for the stops ahead.
     proof less_falls_short(stops[i + 1..], reserve, stop.place)
@@ -103,16 +117,31 @@ fn most_from(stop: Stop, unused: Int?) -> Cents {
 // that it can. This is how a low limit, or a broken machine, raises the withdrawals that come
 // before it. It's negative if the first machine can give more than enough.
 fn least_needed(stops: [Stop], reserve: Cents, unused: Int?) -> Int {
+  claim result == exact_need(stops, reserve, unused)
+
   first = stops.first() else return 0
   first.due + max(reserve, least_needed(stops[1..], reserve, unused)) - most_from(first, unused)
 }
 
+// Proofs use this version, which can't overflow.
+spec fn exact_need(stops: [Stop], reserve: Int, unused: Int?) -> Int {
+  first = stops.first() else return 0
+  first.due + max(reserve, exact_need(stops[1..], reserve, unused)) - most_from(first, unused)
+}
+
 proof fn less_falls_short(stops: [Stop], reserve: Cents, unused: Int?) {
-  claim if least_needed(stops, reserve, unused) returns least {
-    stops.is_empty() or must_fall_short(least - 1, stops, reserve, unused)
-  }
+  claim stops.is_empty()
+    or must_fall_short(exact_need(stops, reserve, unused) - 1, stops, reserve, unused)
 
   if stops.size > 0 { less_falls_short(stops[1..], reserve, unused) }
+}
+
+// Leaving a machine unused takes no less cash, and no more than the bills and the reserve.
+proof fn needs_are_bounded(stops: [Stop], reserve: Cents, unused: Int) {
+  claim exact_need(stops, reserve, none) <= exact_need(stops, reserve, unused)
+  claim exact_need(stops, reserve, unused) <= reserve + stops.sum(stop => stop.due)
+
+  if stops.size > 0 { needs_are_bounded(stops[1..], reserve, unused) }
 }
 
 // The fewest notes that bring the cash up to the target.

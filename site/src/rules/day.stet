@@ -1,5 +1,5 @@
 // One day's part of the budget.
-import ./budget { Budget, Visit, budget_for }
+import ./budget { Budget, Visit, budget_for, is_in_order }
 import ./trail { Section }
 import ./trip { Trip }
 
@@ -18,6 +18,12 @@ pub proof fn each_visit_has_one_day(trip: Trip, number: Int) {
     day = trip.section.day_of(visit.bill.halt)
     1 <= day <= trip.section.day_count() and printed.has(visit) == (number == day)
   }
+
+  prove every visit in budget.visits {
+    1 <= trip.section.day_of(visit.bill.halt) <= trip.section.day_count()
+  } by {
+    trail.day_is_on_the_walk(trip.section, visit.bill.halt)
+  }
 }
 
 // A day's withdrawals and bills are printed once each, in walking order.
@@ -25,17 +31,8 @@ pub proof fn days_are_in_walking_order(trip: Trip, number: Int) {
   spec printed = day_in(budget_for(trip), trip.section, number).visits
   claim every i in 1..printed.size { printed[i - 1].bill.halt.is_before(printed[i].bill.halt) }
 
-  visits_are_in_walking_order(trip)
   day_keeps_order(budget_for(trip), trip.section, number)
 }
-
-spec fn is_in_order(visits: [Visit]) -> Bool {
-  every later in 0..visits.size {
-    every earlier in 0..later { visits[earlier].bill.halt.is_before(visits[later].bill.halt) }
-  }
-}
-
-proof fn visits_are_in_walking_order(trip: Trip) { claim is_in_order(budget_for(trip).visits) }
 
 proof fn day_keeps_order(budget: Budget, section: Section, number: Int) {
   require is_in_order(budget.visits)

@@ -4,6 +4,8 @@ import ./cash { note }
 import ./trail { Halt, Place }
 import ./trip { Trip }
 
+part proofs/legs
+
 pub data Withdrawal { key halt: Halt, amount: Int }
 
 // A leg's bills begin with those of the whole stay in its own village, and stop short of those of
@@ -22,33 +24,59 @@ fn withdrawal_at(visit: Visit) -> Withdrawal {
   Withdrawal { halt: visit.bill.halt, amount: visit.withdrawal }
 }
 
+spec fn listed(legs: [Leg]) -> [Withdrawal] { legs.flat_map(leg => leg.withdrawals) }
+
 // Each withdrawal is listed once, in its turn, and under its own village.
 spec fn shows_withdrawals(legs: [Leg], visits: [Visit]) -> Bool {
   made = visits.filter(visit => visit.withdrawal > 0).map(withdrawal_at)
-  legs.flat_map(leg => leg.withdrawals) == made and every leg in legs {
+  listed(legs) == made and every leg in legs {
     every withdrawal in leg.withdrawals { withdrawal.halt.place == leg.village }
   }
 }
 
+spec fn withdraws_in_villages(visits: [Visit]) -> Bool {
+  every visit in visits { visit.withdrawal == 0 or visit.bill.halt.place.is_village() }
+}
+
 pub fn legs_of(budget: Budget) -> List<Leg> {
-  // The village at the finish matters only if cash changes hands there.
+  claim if withdraws_in_villages(budget.visits) { shows_withdrawals(result, budget.visits) }
+
   finish = budget.visits.last()?.bill.halt.place
-  cut_at_villages(budget.visits)
-    .filter(leg => leg.village != finish or leg.bills > 0 or not leg.withdrawals.is_empty())
+  legs = cut_at_villages(budget.visits)
+  proof filter_flat_map(legs, leg => leg.matters(finish), leg => leg.withdrawals)
+  legs.filter(leg => leg.matters(finish))
+}
+
+// The village at the finish matters only if cash changes hands there.
+fn Leg.matters(self, finish: Place?) -> Bool {
+  @village != finish or @bills > 0 or not @withdrawals.is_empty()
 }
 
 fn cut_at_villages(visits: [Visit]) -> List<Leg> {
+  claim if withdraws_in_villages(visits) { shows_withdrawals(result, visits) }
+
   var legs = List<Leg>()
-  for visit in visits {
+  for at, visit in visits {
+    invariant if withdraws_in_villages(visits) { shows_withdrawals(legs, visits[..at]) }
+
+    spec before = legs
     place = visit.bill.halt.place
     if place.is_village() and legs.last()?.village != place {
       if edit legs.last() is some(previous) { previous.until = place }
+      proof last_leg_grows(before, legs, [])
       legs.push(Leg { village: place, on_arrival: visit.cash_before_paying() - visit.withdrawal })
     }
 
+    spec opened = legs
+    prove listed(opened) == listed(before)
     edit leg = legs[legs.size - 1]
     leg.bills += visit.bill.cash_due()
     if visit.withdrawal > 0 { leg.withdrawals.push(withdrawal_at(visit)) }
+    proof last_leg_grows(
+      opened,
+      legs,
+      if visit.withdrawal > 0 { [withdrawal_at(visit)] } else { [] },
+    )
   }
 
   legs

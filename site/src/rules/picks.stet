@@ -84,9 +84,22 @@ pub fn Picks.set(edit self, halt: Halt, item: Item, is_wanted: Bool) {
 
 pub fn Picks.copy_night_before(edit self, halt: Halt) {
   require halt.days_in > 0
+  claim every anywhere: Halt {
+    model = if anywhere == halt { Halt { ..halt, days_in: halt.days_in - 1 } } else { anywhere }
+    every item: Item { @wants(anywhere, item) == (old self).wants(model, item) }
+  }
 
   before = Halt { ..halt, days_in: halt.days_in - 1 }
-  for slot in Slot.all { @choose(halt, slot, @choice(before, slot)) }
+  for at, slot in Slot.all {
+    invariant every anywhere: Halt {
+      every other: Slot {
+        model = if anywhere == halt and Int(other) < at { before } else { anywhere }
+        @choice(anywhere, other) == (old self).choice(model, other)
+      }
+    }
+
+    @choose(halt, slot, @choice(before, slot))
+  }
 }
 
 pub proof fn everyone_has_one_bed(picks: Picks, halt: Halt) {

@@ -84,6 +84,9 @@ pub fn Section.places(self) -> List<Place> {
 // The first village too, where the family may have expenses of their own.
 pub fn Section.places_from_start(self) -> List<Place> {
   claim every place: Place { result.has(place) == (@start.km <= place.km <= @finish.km) }
+  claim every later in 0..result.size {
+    every earlier in 0..later { result[earlier].km < result[later].km }
+  }
 
   [@start] + @places()
 }
@@ -114,13 +117,36 @@ pub fn Section.is_morning_after(self, halt: Halt) -> Bool {
   halt.place.is_village() and halt.place != @finish and 0 < halt.days_in == @nights_at(halt.place)
 }
 
+pub fn Section.is_there(self, halt: Halt) -> Bool { @is_billed(halt) or @is_morning_after(halt) }
+
+spec fn are_in_order(halts: [Halt]) -> Bool {
+  every later in 0..halts.size {
+    every earlier in 0..later { halts[earlier].is_before(halts[later]) }
+  }
+}
+
 // Each day at each place, in the order that they come.
 pub fn Section.halts(self) -> List<Halt> {
+  claim every halt: Halt { result.has(halt) == @is_there(halt) }
+  claim are_in_order(result)
+
+  places = @places_from_start()
   var halts = List<Halt>()
-  for place in @places_from_start() {
+  for at, place in places {
+    invariant are_in_order(halts)
+    invariant every halt: Halt {
+      halts.has(halt) == (@is_there(halt) and places[..at].has(halt.place))
+    }
+
     for days_in in 0..=max_nights {
-      halt = Halt { place, days_in }
-      if @is_billed(halt) or @is_morning_after(halt) { halts.push(halt) }
+      invariant are_in_order(halts)
+      invariant every halt: Halt {
+        is_done = places[..at].has(halt.place) or (halt.place == place and halt.days_in < days_in)
+        halts.has(halt) == (@is_there(halt) and is_done)
+      }
+
+      next = Halt { place, days_in }
+      if @is_there(next) { halts.push(next) }
     }
   }
 
@@ -129,10 +155,25 @@ pub fn Section.halts(self) -> List<Halt> {
 
 pub fn Section.priced_halts(self) -> List<Halt> { @halts().filter(halt => @is_priced(halt)) }
 
-pub fn Section.nights(self) -> List<Halt> { @halts().filter(halt => @is_night(halt)) }
+pub fn Section.nights(self) -> List<Halt> {
+  claim every halt: Halt { result.has(halt) == @is_night(halt) }
+
+  @halts().filter(halt => @is_night(halt))
+}
+
+spec fn nights_before(section: Section, halt: Halt) -> Int {
+  on_the_way =
+    Place.all.sum(place => if place.km < halt.place.km { section.nights_at(place) } else { 0 })
+  on_the_way + halt.days_in
+}
 
 // Each rest day moves the later days on. The village at the start belongs to the first day.
 pub fn Section.day_of(self, halt: Halt) -> Int {
+  claim never panics
+
+  // A new day begins after each night, and at no other time.
+  claim if @is_there(halt) { result == 1 + nights_before(self, halt) }
+
   rested =
     Place.all.sum(place => if Int(place) < Int(halt.place) { @rest_days_at(place) } else { 0 })
   max(1, halt.place.day - @start.day + rested + halt.days_in)
@@ -151,6 +192,19 @@ pub fn Section.end_of(self, day: Int) -> Halt { @halts_on(day).last() else arriv
 
 pub fn Section.is_rest_day(self, day: Int) -> Bool { @end_of(day).days_in > 0 }
 
+pub proof fn day_is_on_the_walk(section: Section, halt: Halt) {
+  require section.is_there(halt)
+  claim 1 <= section.day_of(halt) <= section.day_count()
+}
+
+// No two nights share a day, and nor do two turns at a cash machine.
+pub proof fn days_keep_apart(section: Section, earlier: Halt, later: Halt) {
+  require section.is_there(earlier) and section.is_there(later) and earlier.is_before(later)
+  claim if section.is_night(earlier) or (earlier.place.is_village() and later.place.is_village()) {
+    section.day_of(earlier) < section.day_of(later)
+  }
+}
+
 // If the finish would no longer be ahead, the walk goes on to the end of the trail.
 pub fn Section.starting_at(self, start: Place) -> Section {
   finish = if Int(start) < Int(@finish) { @finish } else { whole_trail.finish }
@@ -159,6 +213,13 @@ pub fn Section.starting_at(self, start: Place) -> Section {
 
 // Walking on past an inn where no night was chosen makes that one night again.
 pub fn Section.ending_at(self, finish: Place) -> Section {
+  claim result.start == @start and result.finish == finish
+  claim every place: Place {
+    chosen = @chosen_nights.get(place) else 1
+    (result.chosen_nights.get(place) else 1)
+      == (if place.km < finish.km { max(1, chosen) } else { chosen })
+  }
+
   var section = Section { ..copy self, finish }
   section.chosen_nights.retain((place, nights) => nights > 0 or Int(place) >= Int(finish))
   section

@@ -78,10 +78,29 @@ pub fn Trip.change_walker(edit self, id: Int, change: fn(edit Walker)) {
   if edit @walkers.first_where(walker => walker.id == id) is some(walker) { change(edit walker) }
 }
 
+spec fn keeps_picks(before: Trip, walkers: [Walker]) -> Bool {
+  walkers.size == before.walkers.size and every i, walker in before.walkers {
+    every halt: Halt {
+      if halt.days_in == 0 or before.planned_rest_days.has(halt) {
+        every item: Item {
+          walkers[i].picks.wants(halt, item) == walker.picks.wants(halt, item)
+        }
+      }
+    }
+  }
+}
+
 // A night that's added for the first time starts with the picks of the night before it.
 pub fn Trip.set_nights(edit self, place: Place, nights: Nights) {
+  // No expense, and no pick of a night that was ever planned, is lost or changed.
+  claim @extras == old @extras and keeps_picks(old self, @walkers)
+  claim every halt in old @planned_rest_days { @planned_rest_days.has(halt) }
+
   @section.chosen_nights[place] = nights
   for days_in in 1..nights {
+    invariant keeps_picks(old self, @walkers)
+    invariant every planned in old @planned_rest_days { @planned_rest_days.has(planned) }
+
     halt = Halt { place, days_in }
     if @planned_rest_days.has(halt) { continue }
     @planned_rest_days.push(halt)

@@ -24,6 +24,33 @@ proof fn stops_stand_for_visits(
   }
 }
 
+proof fn halt_has_one_visit(visits: [Visit], halt: Halt) {
+  require is_in_order(visits)
+  claim visits.count(visit => visit.bill.halt == halt) <= 1
+
+  if visits.size > 0 { halt_has_one_visit(visits[1..], halt) }
+}
+
+// If the first visit has a withdrawal on this day, every later one is on a later day.
+proof fn withdrawals_keep_apart(section: Section, visits: [Visit], limit: Cents, day: Int) {
+  require is_in_order(visits)
+  require every visit in visits {
+    halt = visit.bill.halt
+    section.is_there(halt) and visit.withdrawal <= (if halt.place.is_village() { limit } else { 0 })
+  }
+
+  claim visits.sum(visit => withdrawn_on(section, visit, day)) <= limit
+
+  if visits.size > 0 {
+    withdrawals_keep_apart(section, visits[1..], limit, day)
+    if withdrawn_on(section, visits[0], day) > 0 {
+      prove every visit in visits[1..] { withdrawn_on(section, visit, day) == 0 } by {
+        trail.days_keep_apart(section, visits[0].bill.halt, visit.bill.halt)
+      }
+    }
+  }
+}
+
 proof fn walkers_add_up_by_halt(walkers: [Walker], halts: [Halt]) {
   claim walkers.sum(walker => part_of_total(walker, halts))
     == halts.sum(halt => charged_at(walkers, halt)) + walkers.sum(walker => walker.fee_due())
