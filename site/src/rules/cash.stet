@@ -89,7 +89,7 @@ pub fn plan(stops: [Stop], in_pocket: Cents, reserve: Cents) -> Plan {
       withdrawals[done] == 0 or is_needed(left, stops[done].place, stops[done + 1..], reserve)
     }
 
-    invariant every done in 1..i { is_early(stops, withdrawals, done) }
+    // Unless a day was at its limit, it left nothing for the rest of its stay to withdraw.
     invariant i == 0
       or withdrawals[i - 1] + note > stops[i - 1].limit
       or cash >= max(reserve, exact_need(stops[i..], reserve, stops[i - 1].place))

@@ -59,16 +59,13 @@ fn cut_at_villages(visits: [Visit]) -> List<Leg> {
   for at, visit in visits {
     invariant if withdraws_in_villages(visits) { shows_withdrawals(legs, visits[..at]) }
 
-    spec before = legs
     place = visit.bill.halt.place
     if place.is_village() and legs.last()?.village != place {
       if edit legs.last() is some(previous) { previous.until = place }
-      proof last_leg_grows(before, legs, [])
       legs.push(Leg { village: place, on_arrival: visit.cash_before_paying() - visit.withdrawal })
     }
 
     spec opened = legs
-    prove listed(opened) == listed(before)
     edit leg = legs[legs.size - 1]
     leg.bills += visit.bill.cash_due()
     if visit.withdrawal > 0 { leg.withdrawals.push(withdrawal_at(visit)) }

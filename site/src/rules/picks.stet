@@ -146,8 +146,6 @@ pub fn Picks.repeat_nightly(edit self, model: Halt, section: Section) {
 
   before = copy self
   for halt in section.nights() {
-    invariant keeps_the_rest(before, self, model, section)
-
     unavailable =
       before.at(model).filter(item => not sells(halt.place, item)).map(item => item.slot)
     for item in Item.all.filter(it => is_choice(model.place, it) and not unavailable.has(it.slot)) {

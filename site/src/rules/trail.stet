@@ -133,11 +133,6 @@ pub fn Section.halts(self) -> List<Halt> {
   places = @places_from_start()
   var halts = List<Halt>()
   for at, place in places {
-    invariant are_in_order(halts)
-    invariant every halt: Halt {
-      halts.has(halt) == (@is_there(halt) and places[..at].has(halt.place))
-    }
-
     for days_in in 0..=max_nights {
       invariant are_in_order(halts)
       invariant every halt: Halt {

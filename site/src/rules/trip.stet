@@ -99,7 +99,6 @@ pub fn Trip.set_nights(edit self, place: Place, nights: Nights) {
   @section.chosen_nights[place] = nights
   for days_in in 1..nights {
     invariant keeps_picks(old self, @walkers)
-    invariant every planned in old @planned_rest_days { @planned_rest_days.has(planned) }
 
     halt = Halt { place, days_in }
     if @planned_rest_days.has(halt) { continue }

@@ -69,13 +69,6 @@ proof fn extras_add_up_by_halt(extras: [Extra], section: Section, halts: [Halt])
   require every halt: Halt { halts.has(halt) == section.is_billed(halt) }
   claim extras_along(extras, section) == halts.sum(halt => extras_at(extras, halt))
 
-  prove every extra in extras {
-    halts.sum(halt => if extra.halt() == halt { extra.amount } else { 0 })
-      == (if halts.has(extra.halt()) { extra.amount } else { 0 })
-  } by {
-    extra_is_billed_once(extra, halts)
-  }
-
   sum_by_rows_or_columns(
     extras,
     halts,
@@ -83,14 +76,6 @@ proof fn extras_add_up_by_halt(extras: [Extra], section: Section, halts: [Halt])
     extra => if halts.has(extra.halt()) { extra.amount } else { 0 },
     halt => extras_at(extras, halt),
   )
-}
-
-proof fn extra_is_billed_once(extra: Extra, halts: [Halt]) {
-  require halts.count(other => other == extra.halt()) <= 1
-  claim halts.sum(halt => if extra.halt() == halt { extra.amount } else { 0 })
-    == (if halts.has(extra.halt()) { extra.amount } else { 0 })
-
-  if halts.size > 0 { extra_is_billed_once(extra, halts[1..]) }
 }
 
 proof fn bills_add_up(trip: Trip, visits: [Visit], halts: [Halt]) {

@@ -10,8 +10,5 @@ proof fn last_leg_grows(before: [Leg], after: [Leg], added: [Withdrawal]) {
 
   claim before.is_empty() or listed(after) == listed(before) + added
 
-  if before.size > 0 {
-    prove identical(before, before[..last] + [before[last]])
-    prove identical(after, before[..last] + [after[last]])
-  }
+  if before.size > 0 { prove identical(after, before[..last] + [after[last]]) }
 }
