@@ -74,7 +74,18 @@ These are **checked at run time,** as they're entered or read from a saved plan:
 - The machine comes before that day's bills in its village and beyond. A dairy on the way there is still paid first, from the cash that you carry.
 - Within a village you withdraw as early as you can, so a later day is used only when the days before it are at the limit, in whole €10 notes.
 - A village has one slip for the whole stay. If that takes several withdrawals, it gives their total, and each one's day and amount. The picture labels the total too.
+- Where slips stand side by side, their sums start level.
 - A machine or a card reader that's ticked under "What if…" is down for the whole stay.
+
+## Tips
+
+- "Tip on food and drink" is one choice for the whole walk: None, 5%, 10% or 15%. It's None in the example, after Start over, and in a plan from before tips.
+- On each bill, each walker tips that share of what they're charged there for food and drink, rounded up to ten cents. That's dishes, breakfasts, packed lunches, drinks and packages, at the club rate if they get it. Beds, showers, the visitor's tax, cable cars and your own expenses aren't tipped.
+- A bill has the walkers' tips together on one line, after the listed items and before your own expenses. It has no such line with None, or if nobody eats or drinks there.
+- The tip is paid as the rest of its bill is. It counts in the day's and the walk's totals, and in each walker's total on Family.
+- The price list, the prices on the picks and the comparison of packages are without tips.
+- The savings on Club count the tip, since a member who pays less for a meal tips less on it. Otherwise the advice could turn down a membership that lowers the walk's total.
+- An expense of your own stays, and is billed, even if it's called "Tip".
 
 ## Where the brief was silent
 
