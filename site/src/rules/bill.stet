@@ -1,15 +1,16 @@
 // What the family pays at one place, on one day.
 import ./money { Cents }
+import ./tips { Tip, is_tip_on, is_tipped }
 import ./trail { Halt }
 import ./trip { Extra, Trip }
-import ./walker { Charge, Walker, has_one_bed, has_one_tax, is_cheapest_bill, is_fair }
+import ./walker { Charge, Walker, food_in, has_one_bed, has_one_tax, is_cheapest_bill, is_fair }
 
-pub data Share { name: Text, charges: List<Charge> }
+pub data Share { name: Text, charges: List<Charge>, tip: Cents }
 
 pub data Bill { halt: Halt, is_cash_only: Bool, shares: List<Share> = [], extras: List<Extra> = [] }
 
-pub spec fn charged_at(walkers: [Walker], halt: Halt) -> Int {
-  walkers.sum(walker => walker.cost_at(halt, walker.is_member()))
+pub spec fn charged_at(walkers: [Walker], halt: Halt, tip: Tip) -> Int {
+  walkers.sum(walker => walker.cost_at(halt, walker.is_member(), tip))
 }
 
 pub spec fn extras_at(extras: [Extra], halt: Halt) -> Int {
@@ -29,15 +30,22 @@ pub fn bill_at(trip: Trip, halt: Halt) -> Bill {
 
   claim every share in result.shares { has_one_bed(share.charges, halt.place) }
   claim every share in result.shares { has_one_tax(share.charges, halt.place) }
+  claim every share in result.shares { is_tip_on(food_in(share.charges), trip.tip, share.tip) }
   claim result.extras == trip.extras.filter(extra => extra.halt() == halt)
-  claim sum_of(result) == charged_at(trip.walkers, halt) + extras_at(trip.extras, halt)
+  claim sum_of(result) == charged_at(trip.walkers, halt, trip.tip) + extras_at(trip.extras, halt)
 
   Bill {
     halt,
     is_cash_only: trip.is_cash_only(halt.place),
-    shares: trip.walkers.map(walker => Share { name: walker.name, charges: walker.charges(halt) }),
+    shares: trip.walkers.map(walker => share_of(walker, halt, trip.tip)),
     extras: trip.extras.filter(extra => extra.halt() == halt),
   }
+}
+
+fn share_of(walker: Walker, halt: Halt, tip: Tip) -> Share {
+  charges = walker.charges(halt)
+  food = charges.sum(charge => if is_tipped(charge.item) { charge.amount } else { 0 })
+  Share { name: walker.name, charges, tip: tip.on(food) }
 }
 
 // Nobody sleeps or eats in the first village, or at a last inn with no night, so only the family's
@@ -61,11 +69,11 @@ pub fn bill_on_walk(trip: Trip, halt: Halt) -> Bill {
   }
 }
 
-pub fn Share.total(self) -> Cents { @charges.sum(charge => charge.amount) }
+pub fn Share.total(self) -> Cents { @charges.sum(charge => charge.amount) + @tip }
 
 // All that's on a bill. Proofs add up this version, which can't overflow.
 pub spec fn sum_of(bill: Bill) -> Int {
-  bill.shares.sum(share => share.charges.sum(charge => charge.amount))
+  bill.shares.sum(share => share.charges.sum(charge => charge.amount) + share.tip)
     + bill.extras.sum(extra => extra.amount)
 }
 
@@ -74,6 +82,9 @@ pub fn Bill.total(self) -> Cents {
 
   @shares.sum(share => share.total()) + @extras.sum(extra => extra.amount)
 }
+
+// The walkers' tips are printed together, on a line of their own.
+pub fn Bill.tips(self) -> Cents { @shares.sum(share => share.tip) }
 
 pub fn Bill.cash_due(self) -> Cents {
   if @is_cash_only { @total() } else { 0 }
@@ -101,6 +112,7 @@ pub fn Bill.lines(self) -> List<Line> {
   }
 
   claim result.sum(line => line.charge.amount * line.names.size)
+      + @tips()
       + @extras.sum(extra => extra.amount)
     == sum_of(self)
 

@@ -40,7 +40,24 @@ test "an extra is on its own day's bill alone" {
   expect totals == [0, 80_00, 0]
 }
 
-test "the lines and the extras add up to the total" (trip: Trip, halt: Halt) {
+test "each walker's tip is rounded up by itself, and the bill has them all" {
+  bill = bill_at(Trip { ..sample_trip(), tip: :five }, arrival(:eissee))
+  expect bill.shares.map(share => share.tip) == [2_40, 2_20, 2_80, 1_50]
+  expect (bill.tips(), bill.total()) == (8_90, 304_10)
+}
+
+test "a member tips on the club rate, and nobody tips on an expense" {
+  var trip = Trip { tip: :ten }
+  for name in ["Ada", "Ben"] { trip.add_walker(name, 30, [:stew, :shower, :room]) }
+  trip.walkers[1].membership = :member
+  trip.add_extra(arrival(:gamsblick), "Schnapps", 20_00)
+
+  // The stew is 12.60 for a guest, and 9.40 for a member.
+  expect bill_at(trip, arrival(:gamsblick)).shares.map(share => share.tip) == [1_30, 1_00]
+}
+
+test "the lines, the tips and the extras add up to the total" (trip: Trip, halt: Halt) {
   bill = bill_at(trip, halt)
-  expect bill.lines().sum(line => line.total()) + bill.extras.sum(it => it.amount) == bill.total()
+  listed = bill.lines().sum(line => line.total())
+  expect listed + bill.tips() + bill.extras.sum(it => it.amount) == bill.total()
 }

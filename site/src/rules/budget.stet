@@ -2,6 +2,7 @@
 import ./bill { Bill, bill_at, bill_on_walk, charged_at, extras_at, sum_of }
 import ./cash { Stop }
 import ./money { Cents }
+import ./tips { Tip }
 import ./trail { Halt, Place, Section }
 import ./trip { Extra, Trip }
 import ./walker { Walker, part_of_total }
@@ -276,12 +277,13 @@ pub spec fn extras_along(extras: [Extra], section: Section) -> Int {
 pub fn total_cost(trip: Trip) -> Int {
   spec walked = trip.section.priced_halts()
   claim result
-    == trip.walkers.sum(walker => part_of_total(walker, walked))
+    == trip.walkers.sum(walker => part_of_total(walker, walked, trip.tip))
       + extras_along(trip.extras, trip.section)
 
   halts = trip.section.priced_halts()
   extras = trip.extras.filter(extra => trip.section.is_billed(extra.halt()))
-  trip.walkers.sum(walker => walker.cost_with_fee(halts)) + extras.sum(extra => extra.amount)
+  trip.walkers.sum(walker => walker.cost_with_fee(halts, trip.tip))
+    + extras.sum(extra => extra.amount)
 }
 
 // The total is added up by person, and the bills by place and day.

@@ -66,13 +66,27 @@ test "the morning after a stay doesn't bill the rest day that it took the place 
 }
 
 // The rest is a slow model of the walk. It counts the days as they pass, and shares no rule about
-// nights, days or cash with the code. It takes a walker's cost at one halt as given.
+// nights, days, tips or cash with the code. It takes a walker's charges at one halt as given.
 data Step { day: Int, place: Place, billed: Int, withdrawn: Int = 0 }
+
+const food_and_drink: List<Item> = [
+  :cheese_board, :pancakes, :soup, :stew, :spaetzle, :goulash, :strudel,
+  :breakfast, :packed_lunch, :drink, :half_board, :full_board,
+]
+
+// The walker puts down ten cents at a time, until that's enough of a tip.
+fn paid_by(walker: Walker, halt: Halt, tip: Tip) -> Int {
+  charges = walker.charges(halt)
+  food = charges.filter(it => food_and_drink.has(it.item)).sum(it => it.amount)
+  var coins = 0
+  while coins * 100 < food * [0, 5, 10, 15][Int(tip)] { coins += 10 }
+  charges.sum(it => it.amount) + coins
+}
 
 fn spent_at(trip: Trip, place: Place, days_in: DaysIn, buys: Bool) -> Int {
   own = trip.extras.filter(it => it.place == place and it.days_in == days_in).sum(it => it.amount)
   if not buys { return own }
-  own + trip.walkers.sum(it => it.cost_at(Halt { place, days_in }, it.is_member()))
+  own + trip.walkers.sum(it => paid_by(it, Halt { place, days_in }, trip.tip))
 }
 
 fn model_steps(trip: Trip, has_mornings: Bool) -> List<Step> {
@@ -159,12 +173,14 @@ test "the days, the bills and the withdrawals are the slow model's" (
   limit: u8,
   in_pocket: u16,
   changes: List<Change>,
+  tip: Tip,
 ) {
   set_time_limit(120s)
-  trip = changed_sample(section, limit, in_pocket, changes)
+  trip = Trip { ..changed_sample(section, limit, in_pocket, changes), tip }
   var steps = model_steps(trip, true)
   expect model_withdrawals(trip, edit steps) == budget_for(trip).from_home
   expect as_steps(trip) == steps and steps.last()?.day == section.day_count()
+  expect total_cost(trip) == steps.sum(step => step.billed)
 }
 
 test "with one night everywhere, the mornings change no withdrawal unless one was at the limit" (

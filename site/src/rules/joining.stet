@@ -2,6 +2,7 @@
 import ./bill { bill_at }
 import ./budget { total_cost }
 import ./club { advise, as_advised, could_be, is_advised }
+import ./tips { Tip }
 import ./trail { Halt }
 import ./trip { Trip }
 import ./walker { Walker, part_of_total }
@@ -27,7 +28,7 @@ pub proof fn nobody_else_is_affected(before: Trip, after: Trip, who: Int, halt: 
 pub proof fn advice_is_right(before: Trip, after: Trip, who: Int) {
   require one_joins(before, after, who)
 
-  spec advice = advise(before.walkers[who], before.section.priced_halts())
+  spec advice = advise(before.walkers[who], before.section.priced_halts(), before.tip)
   claim total_cost(before) - total_cost(after) == advice.savings - advice.fee
   claim advice.is_recommended == (total_cost(after) < total_cost(before))
 }
@@ -47,22 +48,28 @@ pub proof fn no_choice_beats_the_advice(trip: Trip, other: Trip) {
   spec advised = as_advised(trip)
   spec halts = trip.section.priced_halts()
   prove every i, walker in advised.walkers {
-    part_of_total(walker, halts) <= part_of_total(other.walkers[i], halts)
+    part_of_total(walker, halts, trip.tip) <= part_of_total(other.walkers[i], halts, trip.tip)
   } by {
-    advice_is_best_for_one(trip.walkers[i], walker, other.walkers[i], halts)
+    advice_is_best_for_one(trip.walkers[i], walker, other.walkers[i], halts, trip.tip)
   }
 }
 
-proof fn advice_is_best_for_one(walker: Walker, advised: Walker, other: Walker, halts: [Halt]) {
-  require is_advised(walker, advised, halts) and could_be(walker, other)
-  claim part_of_total(advised, halts) <= part_of_total(other, halts)
+proof fn advice_is_best_for_one(
+  walker: Walker,
+  advised: Walker,
+  other: Walker,
+  halts: [Halt],
+  tip: Tip,
+) {
+  require is_advised(walker, advised, halts, tip) and could_be(walker, other)
+  claim part_of_total(advised, halts, tip) <= part_of_total(other, halts, tip)
 
-  part_with_membership(walker, advised, halts)
-  part_with_membership(walker, other, halts)  // So both go by the same walker's costs.
+  part_with_membership(walker, advised, halts, tip)
+  part_with_membership(walker, other, halts, tip)  // So both go by the same walker's costs.
 }
 
-proof fn part_with_membership(walker: Walker, changed: Walker, halts: [Halt]) {
+proof fn part_with_membership(walker: Walker, changed: Walker, halts: [Halt], tip: Tip) {
   require identical(changed, Walker { ..walker, membership: changed.membership })
-  claim part_of_total(changed, halts)
-    == halts.sum(halt => walker.cost_at(halt, changed.is_member())) + changed.fee_due()
+  claim part_of_total(changed, halts, tip)
+    == halts.sum(halt => walker.cost_at(halt, changed.is_member(), tip)) + changed.fee_due()
 }

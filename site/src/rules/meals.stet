@@ -1,5 +1,6 @@
 // Compares the meal packages with paying for each dish.
 import ./prices { Item, Rate, Slot, price, sells }
+import ./tips { is_tipped }
 import ./trail { Place }
 
 pub table Deal | title: Str        | package: Item? {
@@ -45,6 +46,11 @@ pub fn Order.billed(self, deal: Deal) -> List<Item> {
 }
 
 pub fn Order.cost(self, deal: Deal) -> Int { @billed(deal).sum(item => price(@place, item, @rate)) }
+
+// The part of that which is for food and drink.
+pub fn Order.food_cost(self, deal: Deal) -> Int {
+  @billed(deal).sum(item => if is_tipped(item) { price(@place, item, @rate) } else { 0 })
+}
 
 pub fn Order.best_deal(self) -> Deal {
   claim result.is_offered(@place)

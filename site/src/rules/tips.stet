@@ -12,10 +12,14 @@ pub table Tip | label: Str | percent: Int {
 
 pub Tip is Json
 
+// The amount is that share of the food, rounded up to ten cents.
+pub spec fn is_tip_on(food: Int, tip: Tip, amount: Int) -> Bool {
+  amount % 10 == 0 and (amount - 10) * 100 < food * tip.percent <= amount * 100
+}
+
 // What one walker tips on one bill, where they're charged this much for food and drink.
 pub fn Tip.on(self, food: Cents) -> Cents {
-  // It's that share of the food, rounded up to ten cents.
-  claim result % 10 == 0 and (result - 10) * 100 < food * @percent <= result * 100
+  claim is_tip_on(food, self, result)
 
   (food * @percent + 999) / 1000 * 10
 }

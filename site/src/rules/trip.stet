@@ -5,6 +5,7 @@ import unicode
 import ./money { Amount }
 import ./picks { Picks }
 import ./prices { Age, Item }
+import ./tips { Tip }
 import ./trail { DaysIn, Halt, Nights, Place, Section, whole_trail }
 import ./walker { Walker }
 
@@ -25,6 +26,7 @@ pub data Trip {
   first_day: time.Date? = none,
   extras: List<Extra> = [],
   wallet: Wallet = Wallet {},
+  tip: Tip = :nothing,
   broken_machines: Set<Place> = Set(),
   broken_readers: Set<Place> = Set(),
 }

@@ -4,6 +4,7 @@ import ./meals { Deal, Order, covers }
 import ./money { Cents }
 import ./picks { Picks }
 import ./prices { Age, Band, Item, Rate, band_for, guest_price, is_eligible, price }
+import ./tips { Tip, is_food_or_drink, is_tip_on }
 import ./trail { Halt, Place }
 
 part proofs/walker
@@ -37,7 +38,7 @@ pub fn Walker.order(self, halt: Halt, is_member: Bool) -> Order {
 }
 
 // Under a deal, a walker pays for its package, and for each of their picks that it leaves out.
-// This and the next two go by the picks, and not by the Order, which they check.
+// This and the next three go by the picks, and not by the Order, which they check.
 spec fn is_billed(picks: Picks, halt: Halt, deal: Deal, item: Item) -> Bool {
   item == deal.package or (picks.wants(halt, item) and not covers(deal, item.slot))
 }
@@ -47,6 +48,12 @@ spec fn cost_under(picks: Picks, halt: Halt, rate: Rate, deal: Deal) -> Int {
   left_out = picked.filter(item => not covers(deal, item.slot))
   for_package = if deal.package is some(package) { price(halt.place, package, rate) } else { 0 }
   for_package + left_out.sum(item => price(halt.place, item, rate))
+}
+
+// The part of that cost which isn't for food or drink. No package covers any of it.
+spec fn untipped_cost(picks: Picks, halt: Halt, rate: Rate) -> Int {
+  picked = Item.all.filter(item => picks.wants(halt, item))
+  picked.sum(item => if is_food_or_drink(item) { 0 } else { price(halt.place, item, rate) })
 }
 
 // No deal on offer costs less, and a package has to save something.
@@ -59,24 +66,27 @@ spec fn is_cheapest(picks: Picks, halt: Halt, rate: Rate, deal: Deal) -> Bool {
     }
 }
 
-// What the walker would pay at a halt, as a member or as a guest, with the best deal for each.
-pub fn Walker.cost_at(self, halt: Halt, is_member: Bool) -> Int {
+// What the walker would pay at a halt, as a member or as a guest, with the best deal for each and
+// the tip on it.
+pub fn Walker.cost_at(self, halt: Halt, is_member: Bool, tip: Tip) -> Int {
   spec rate = Rate { band: band_for(@age), is_member }
   claim never panics
   claim any best: Deal {
-    is_cheapest(@picks, halt, rate, best) and result == cost_under(@picks, halt, rate, best)
+    cost = cost_under(@picks, halt, rate, best)
+    is_cheapest(@picks, halt, rate, best)
+      and is_tip_on(cost - untipped_cost(@picks, halt, rate), tip, result - cost)
   }
 
   order = @order(halt, is_member)
   deal = order.best_deal()
   proof best_deal_is_cheapest(@picks, halt, order)
   proof order_costs_its_picks(@picks, halt, order, deal)
-  order.cost(deal)
+  order.cost(deal) + tip.on(order.food_cost(deal))
 }
 
 // This holds even where the two take different deals.
-pub proof fn member_never_pays_more(walker: Walker, halt: Halt) {
-  claim walker.cost_at(halt, true) <= walker.cost_at(halt, false)
+pub proof fn member_never_pays_more(walker: Walker, halt: Halt, tip: Tip) {
+  claim walker.cost_at(halt, true, tip) <= walker.cost_at(halt, false, tip)
 
   prove every deal: Deal {
     is_no_dearer_for_members(walker.picks, halt, walker.band(), deal)
@@ -85,20 +95,20 @@ pub proof fn member_never_pays_more(walker: Walker, halt: Halt) {
   }
 }
 
-pub fn Walker.cost(self, halts: [Halt], is_member: Bool) -> Int {
-  halts.sum(halt => @cost_at(halt, is_member))
+pub fn Walker.cost(self, halts: [Halt], is_member: Bool, tip: Tip) -> Int {
+  halts.sum(halt => @cost_at(halt, is_member, tip))
 }
 
 // A walker's part of the walk's total. Proofs add up this version, which can't overflow.
-pub spec fn part_of_total(walker: Walker, halts: [Halt]) -> Int {
+pub spec fn part_of_total(walker: Walker, halts: [Halt], tip: Tip) -> Int {
   fee = if walker.membership == :joining { band_for(walker.age).fee } else { 0 }
-  halts.sum(halt => walker.cost_at(halt, walker.is_member())) + fee
+  halts.sum(halt => walker.cost_at(halt, walker.is_member(), tip)) + fee
 }
 
-pub fn Walker.cost_with_fee(self, halts: [Halt]) -> Int {
-  claim result == part_of_total(self, halts)
+pub fn Walker.cost_with_fee(self, halts: [Halt], tip: Tip) -> Int {
+  claim result == part_of_total(self, halts, tip)
 
-  @cost(halts, @is_member()) + @fee_due()
+  @cost(halts, @is_member(), tip) + @fee_due()
 }
 
 // A charge is the guest's price for the walker's age, less a discount. There's a discount exactly
@@ -135,12 +145,19 @@ pub spec fn has_one_tax(charges: [Charge], place: Place) -> Bool {
   times_charged(charges, :visitor_tax) == (if place.kind is :hut | :village { 1 } else { 0 })
 }
 
+pub spec fn food_in(charges: [Charge]) -> Int {
+  charges.sum(charge => if is_food_or_drink(charge.item) { charge.amount } else { 0 })
+}
+
 pub fn Walker.charges(self, halt: Halt) -> List<Charge> {
   claim is_cheapest_bill(result, self, halt)
   claim has_one_bed(result, halt.place)
   claim has_one_tax(result, halt.place)
   claim every charge in result { is_fair(charge, self, halt.place) }
-  claim result.sum(charge => charge.amount) == @cost_at(halt, @is_member())
+  claim every tip: Tip {
+    on_top = @cost_at(halt, @is_member(), tip) - result.sum(charge => charge.amount)
+    is_tip_on(food_in(result), tip, on_top)
+  }
 
   order = @order(halt, @is_member())
   deal = order.best_deal()

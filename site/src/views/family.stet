@@ -43,6 +43,7 @@ pub view Family() {
 
 view WalkerRow(walker: Walker) {
   var is_editing = false
+  live total = walker.cost_with_fee(state.trip.section.priced_halts(), state.trip.tip)
 
   fn remove() {
     state.change(trip => trip.walkers.retain(other => other.id != walker.id))
@@ -54,7 +55,7 @@ view WalkerRow(walker: Walker) {
       <strong>{walker.name}</strong>
       <small>"Age {walker.age}, {walker.band().label.lower_ascii()} rate"</small>
     </div>
-    <span class="number">{euros(walker.cost_with_fee(state.trip.section.priced_halts()))}</span>
+    <span class="number">{euros(@total)}</span>
     <button class="ghost icon" aria-label="Edit {walker.name}" on.click={@is_editing = true}>
       <Icon name={icons.pencil}/>
     </button>

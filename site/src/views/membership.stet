@@ -48,7 +48,7 @@ pub view Club() {
 
 view WalkerCard(walker: Walker) {
   live halts = state.trip.section.priced_halts()
-  live advice = advise(walker, @halts)
+  live advice = advise(walker, @halts, state.trip.tip)
 
   fn choose(membership: Membership) {
     state.change(trip => trip.change_walker(walker.id, it => it.membership = membership))
@@ -61,7 +61,8 @@ view WalkerCard(walker: Walker) {
     <Bar label="{walker.band().label} fee" amount={@advice.fee} advice={@advice} is_fee={true}/>
     <ul class="savings">
       for place in state.trip.section.places() {
-        saving = @halts.filter(halt => halt.place == place).sum(halt => saving_at(walker, halt))
+        here = @halts.filter(halt => halt.place == place)
+        saving = here.sum(halt => saving_at(walker, halt, state.trip.tip))
         if saving > 0 { <li>"{place.title} " <span>{euros(saving)}</span></li> }
       }
     </ul>

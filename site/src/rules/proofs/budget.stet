@@ -51,16 +51,16 @@ proof fn withdrawals_keep_apart(section: Section, visits: [Visit], limit: Cents,
   }
 }
 
-proof fn walkers_add_up_by_halt(walkers: [Walker], halts: [Halt]) {
-  claim walkers.sum(walker => part_of_total(walker, halts))
-    == halts.sum(halt => charged_at(walkers, halt)) + walkers.sum(walker => walker.fee_due())
+proof fn walkers_add_up_by_halt(walkers: [Walker], halts: [Halt], tip: Tip) {
+  claim walkers.sum(walker => part_of_total(walker, halts, tip))
+    == halts.sum(halt => charged_at(walkers, halt, tip)) + walkers.sum(walker => walker.fee_due())
 
   sum_by_rows_or_columns(
     walkers,
     halts,
-    (walker, halt) => walker.cost_at(halt, walker.is_member()),
-    walker => part_of_total(walker, halts) - walker.fee_due(),
-    halt => charged_at(walkers, halt),
+    (walker, halt) => walker.cost_at(halt, walker.is_member(), tip),
+    walker => part_of_total(walker, halts, tip) - walker.fee_due(),
+    halt => charged_at(walkers, halt, tip),
   )
 }
 
@@ -91,16 +91,16 @@ proof fn bills_add_up(trip: Trip, visits: [Visit], halts: [Halt]) {
   require every i, halt in halts { sum_of(visits[i].bill) == owed_at(trip, halt) }
 
   claim visits.sum(visit => sum_of(visit.bill)) + trip.walkers.sum(walker => walker.fee_due())
-    == trip.walkers.sum(walker => part_of_total(walker, priced))
+    == trip.walkers.sum(walker => part_of_total(walker, priced, trip.tip))
       + extras_along(trip.extras, trip.section)
 
   sums_are_equal(halts, halt => owed_at(trip, halt), visits, visit => sum_of(visit.bill))
-  walkers_add_up_by_halt(trip.walkers, priced)
+  walkers_add_up_by_halt(trip.walkers, priced, trip.tip)
   extras_add_up_by_halt(trip.extras, trip.section, billed)
 }
 
 spec fn owed_at(trip: Trip, halt: Halt) -> Int {
-  charged = if trip.section.is_priced(halt) { charged_at(trip.walkers, halt) } else { 0 }
+  charged = if trip.section.is_priced(halt) { charged_at(trip.walkers, halt, trip.tip) } else { 0 }
   charged + (if trip.section.is_billed(halt) { extras_at(trip.extras, halt) } else { 0 })
 }
 
