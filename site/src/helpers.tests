@@ -23,3 +23,25 @@ pub fn open_trip(trip: Trip) -> BrowserTab {
 
 // The cost, the part that's paid in cash, the withdrawals and the most that's carried.
 pub fn totals(tab: BrowserTab) -> List<Text> { tab.texts(css(".totals .figure")) }
+
+pub fn show_day(tab: BrowserTab, number: Int) {
+  tab.click("Days")
+  tab.click(css(".day-tabs strong", text: "Day {number}"))
+}
+
+pub fn add_extra(tab: BrowserTab, title: Str, amount: Str) {
+  tab.type("What", title)
+  tab.type("Euros", amount)
+  tab.click("Add")
+}
+
+pub fn texts_on(tab: BrowserTab, screen: Str, selector: Str) -> List<Text> {
+  tab.click(screen)
+  tab.texts(css(selector))
+}
+
+// Each as "day place amount", from the table on Cash.
+pub fn withdrawals(tab: BrowserTab) -> List<Text> {
+  rows = texts_on(tab, "Cash", ".ledger td").chunks(5).filter(row => not row[2].is_empty())
+  rows.map(row => row[..3].join(" ").replace(".00", ""))
+}

@@ -1,6 +1,6 @@
 import json
 import test_tabs { BrowserTab, css }
-import ./helpers { adas_trip, open_trip, totals }
+import ./helpers { adas_trip, open_trip, texts_on, totals }
 import ./rules/sample { sample_trip, usual_items }
 import ./rules/trail { arrival }
 
@@ -24,6 +24,7 @@ type Step =
   | add_extra
   | join
   | break_machine
+  | tip
   | undo
   | redo
 
@@ -60,6 +61,10 @@ fn lead_up_to(tab: BrowserTab, step: Step) -> Text {
     :break_machine => {
       tab.click("Cash")
       "In Obertann"
+    }
+    :tip => {
+      tab.click("Cash")
+      "10%"
     }
   }
 }
@@ -188,4 +193,22 @@ test "a plan from before rest days opens with one night everywhere, and its limi
   tab.click("Day 5 Steinkar Hut")
   tab.click("2 nights at Steinkar Hut")
   expect totals(tab)[0] == "€301.40"
+}
+
+test "a plan from before tips opens with None, and its own tip stays beside one that's chosen" {
+  tab = open_trip(adas_trip())
+  earlier = `{"walkers":[{"id":1,"name":"Ada","age":30,"membership":"guest",`
+    + `"picks":{"chosen":[[["steinkar","main"],"stew"]]}}],`
+    + `"section":{"start":"sankt_orth","finish":"bad_auen"},"planned_rest_days":[],`
+    + `"extras":[{"id":1,"place":"steinkar","days_in":0,"title":"Tip","amount":500}],`
+    + `"wallet":{"in_pocket":500,"reserve":5000,"limit":100000},`
+    + `"broken_machines":[],"broken_readers":[]}`
+  tab.store(:local, "trip", earlier)
+  tab.reload()
+  tab.click("Cash")
+  expect totals(tab)[0] == "€248.90" and tab.attribute("None", "aria-pressed") == "true"
+  tab.click("10%")
+  expect texts_on(tab, "Bills", ".receipt section p").filter(line => line.starts_with("Tip"))
+    == ["Tip 10% €1.50", "Tip €5.00"]
+  expect totals(tab)[0] == "€250.40"
 }

@@ -3,6 +3,7 @@ import ../helpers { adas_trip, open_trip, totals }
 import ../rules/money { Amount, euros }
 import ../rules/prices { Age, Item }
 import ../rules/sample { sample_trip }
+import ../rules/tips { Tip }
 import ../rules/trail { Halt, Place, Section, arrival }
 import ../rules/trip { Trip, Wallet }
 import ../rules/walker { Membership }
@@ -113,9 +114,10 @@ test "following any printed plan pays its bills, and keeps the reserve" (
   section: Section,
   wallet: Wallet,
   choices: Choices,
+  tip: Tip,
 ) {
   set_time_limit(120s)
-  var trip = Trip { ..adas_trip(), section, wallet }
+  var trip = Trip { ..adas_trip(), section, wallet, tip }
   for i, choice in choices {
     match choice {
       :walker(age, membership, items) => {
@@ -154,6 +156,7 @@ test "the longest walk's printed plan can be followed, with an expense on each d
   set_time_limit(120s)
   var trip = sample_trip()
   trip.wallet.limit = each(405_00, 1000_00)
+  trip.tip = each(Tip.nothing, :fifteen)
   for place in Place.all {
     if place.has_beds() { trip.set_nights(place, 3) }
     for days_in in 0..3 {

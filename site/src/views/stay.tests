@@ -1,32 +1,10 @@
 import test_tabs { BrowserTab, css, open_tab }
-import ../helpers { adas_trip, open_trip, totals }
+import ../helpers { adas_trip, add_extra, open_trip, show_day, texts_on, totals, withdrawals }
 import ../rules/trail { Place }
 
 with test_tabs
 
-fn show_day(tab: BrowserTab, number: Int) {
-  tab.click("Days")
-  tab.click(css(".day-tabs strong", text: "Day {number}"))
-}
-
-fn add_extra(tab: BrowserTab, title: Str, amount: Str) {
-  tab.type("What", title)
-  tab.type("Euros", amount)
-  tab.click("Add")
-}
-
-fn texts_on(tab: BrowserTab, screen: Str, selector: Str) -> List<Text> {
-  tab.click(screen)
-  tab.texts(css(selector))
-}
-
 fn day_totals(tab: BrowserTab) -> List<Text> { texts_on(tab, "Bills", ".total .amount") }
-
-// Each as "day place amount", from the table on Cash.
-fn withdrawals(tab: BrowserTab) -> List<Text> {
-  rows = texts_on(tab, "Cash", ".ledger td").chunks(5).filter(row => not row[2].is_empty())
-  rows.map(row => row[..3].join(" ").replace(".00", ""))
-}
 
 fn has_stew(tab: BrowserTab, day: Int) -> Bool {
   show_day(tab, day)

@@ -5,6 +5,7 @@ import ./amounts { AmountField }
 import ./dinner_notes { DinnerNote }
 import ./ledger { Ledger }
 import ./slips { Slips }
+import ./tipping { TipChoice }
 
 pub view Withdrawals() {
   <div class="with-aside">
@@ -37,6 +38,7 @@ view WalletFields() {
       "You can use a village's machine on each day that you're there, and on the morning you walk on. "
       "Machines pay out in €10 notes, so each withdrawal is rounded up."
     </p>
+    <TipChoice/>
   </section>
 }
 
