@@ -26,6 +26,7 @@ pub view Club() {
         <p>
           "At club huts, a member gets {Item.bunk.club_off}% off a bunk, {Item.room.club_off}% off a bed in a room and {Item.stew.club_off}% off the climber's stew. "
           "The Sonnbahn gives {Item.cable_car.club_off}% off. A membership covers one person, and its fee is paid by card before you go."
+          if state.trip.tip != :nothing { " The savings count the smaller tip on a cheaper meal." }
         </p>
       </hgroup>
       <button

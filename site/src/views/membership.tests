@@ -25,19 +25,40 @@ test "each walker's savings are set against their fee" {
   expect (tab.attribute(css(".pays .fee div"), "style") else "").contains("96%")
 }
 
-test "a walk that only breaks even isn't a reason to join" {
-  // The bunks save 63.70, the Sonnbahn 4.80, and these two stews 3.20 and 3.30.
+// The bunks save 63.70, the Sonnbahn 4.80, and these two stews 3.20 and 3.30.
+fn evas_trip() -> Trip {
   var trip = Trip {}
   trip.add_walker("Eva", 40, [:cable_car])
   trip.walkers[0].picks.set(arrival(:gamsblick), :stew, true)
   trip.walkers[0].picks.set(arrival(:dreiseen), :stew, true)
-  tab = open_trip(trip)
+  trip
+}
+
+test "a walk that only breaks even isn't a reason to join" {
+  tab = open_trip(evas_trip())
   tab.click("Club")
   expect tab.texts(css(".savings span")) == ["€4.80", "€17.90", "€16.10", "€17.50", "€18.70"]
   expect tab.texts(css(".bar p")) == ["Savings €75.00", "Adult fee €75.00"]
   expect tab.texts(css(".verdict")) == ["Don't join: it only breaks even"]
   expect tab.texts(css(".joiners")) == ["Nobody would gain by joining the club"]
   expect tab.count(css(".pays")) == 0 and tab.is_disabled("Your plan follows the advice")
+}
+
+test "smaller tips can make joining pay, and the walk's total falls by what the verdict says" {
+  sentence = "The savings count the smaller tip on a cheaper meal."
+  tab = open_trip(evas_trip())
+  tab.click("Club")
+  expect not tab.has_text(css(".screen"), sentence)
+  tab.click("Cash")
+  tab.click("10%")
+  tab.click("Club")
+
+  // A guest tips 1.30 and 1.40 on the stews, and a member 1.00 on each.
+  expect tab.texts(css(".savings span")) == ["€4.80", "€18.20", "€16.10", "€17.50", "€19.10"]
+  expect tab.texts(css(".verdict")) == ["Join: €0.70 ahead"]
+  expect tab.has_text(css(".screen"), sentence) and totals(tab)[0] == "€319.40"
+  tab.click("Follow the advice, and save €0.70")
+  expect totals(tab)[0] == "€318.70"
 }
 
 test "following the advice saves what the button says" {
