@@ -48,9 +48,7 @@ pub view Extras(halts: List<Halt>) {
   <section class="card stack extras" tabindex="-1">
     <hgroup>
       <h2>"Anything else today?"</h2>
-      <p>
-        "A wheel of cheese, a map or a tip goes on that place's bill, and is paid in the same way."
-      </p>
+      <p>"A wheel of cheese or a map goes on that place's bill, and is paid in the same way."</p>
     </hgroup>
     <ul class="list">
       for extra in state.trip.extras if halts.has(extra.halt()) {

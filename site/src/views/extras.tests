@@ -195,3 +195,10 @@ test "a half-filled form doesn't keep a first village that's no longer on its da
   add_extra(tab, "Map", "9")
   expect tab.texts(css(".extras li small")) == ["Dreiseen Hut"]
 }
+
+test "the examples of an expense don't include a tip" {
+  tab = open_trip(adas_trip())
+  tab.click("Days")
+  expect tab.texts(css(".extras hgroup p"))
+    == ["A wheel of cheese or a map goes on that place's bill, and is paid in the same way."]
+}
