@@ -1,9 +1,14 @@
 .slips { display: grid; grid-template-columns: repeat(auto-fit, minmax(13rem, 1fr)); gap: 0.75rem }
 .slip { padding: 0; overflow: hidden; break-inside: avoid }
-h3, .instruction { margin: 0; padding-inline: 0.9rem; background: var(--cash-fill) }
+
+/* Slips that stand side by side share two rows, so their sums start level. */
+.slip { display: grid; grid-row: span 2; grid-template-rows: subgrid; gap: 0 }
+
+.heading { background: var(--cash-fill) }
+h3, .instruction { margin: 0; padding-inline: 0.9rem }
 h3 { padding-top: 0.8rem; font-size: 0.9rem }
 .instruction { padding-bottom: 0.7rem; font: 700 1.6rem/1.2 var(--font-heading) }
-.by-day { margin: 0; padding: 0 0.9rem 0.7rem; background: var(--cash-fill); font-size: 0.9rem }
+.by-day { margin: 0; padding: 0 0.9rem 0.7rem; font-size: 0.9rem }
 .by-day li { display: flex; justify-content: space-between; margin: 0; font-variant-numeric: tabular-nums }
 
 dl { display: grid; grid-template-columns: 1fr auto; gap: 0.15rem 0.4rem; margin: 0.8rem 0.9rem }
