@@ -1,11 +1,12 @@
 // What the family pays at one place, on one day.
 import ./money { Cents }
-import ./tips { Tip, is_tip_on, is_tipped }
-import ./trail { Halt }
+import ./prices { price }
+import ./tips { Tip, is_food_or_drink, is_tip_on }
+import ./trail { Halt, Place }
 import ./trip { Extra, Trip }
-import ./walker { Charge, Walker, food_in, has_one_bed, has_one_tax, is_cheapest_bill, is_fair }
-
-pub data Share { name: Text, charges: List<Charge>, tip: Cents }
+import ./walker {
+  Charge, Share, Walker, food_in, has_one_bed, has_one_tax, is_cheapest_bill, is_fair,
+}
 
 pub data Bill { halt: Halt, is_cash_only: Bool, shares: List<Share> = [], extras: List<Extra> = [] }
 
@@ -37,15 +38,31 @@ pub fn bill_at(trip: Trip, halt: Halt) -> Bill {
   Bill {
     halt,
     is_cash_only: trip.is_cash_only(halt.place),
-    shares: trip.walkers.map(walker => share_of(walker, halt, trip.tip)),
+    shares: trip.walkers.map(walker => walker.share(halt, trip.tip)),
     extras: trip.extras.filter(extra => extra.halt() == halt),
   }
 }
 
-fn share_of(walker: Walker, halt: Halt, tip: Tip) -> Share {
-  charges = walker.charges(halt)
-  food = charges.sum(charge => if is_tipped(charge.item) { charge.amount } else { 0 })
-  Share { name: walker.name, charges, tip: tip.on(food) }
+// Tipping changes nothing else on a bill, and only those who eat or drink there pay for it.
+pub proof fn only_diners_pay_more(trip: Trip, halt: Halt, who: Int) {
+  require 0 <= who < trip.walkers.size
+
+  spec share = bill_at(trip, halt).shares[who]
+  spec untipped = bill_at(Trip { ..trip, tip: :nothing }, halt).shares[who]
+  claim identical(untipped, Share { ..share, tip: 0 })
+  claim (share.tip > 0)
+    == (trip.tip != :nothing and any charge in share.charges { is_food_or_drink(charge.item) })
+
+  prove share == trip.walkers[who].share(halt, trip.tip)
+  food_is_never_free(share.charges, trip.walkers[who], halt.place)
+}
+
+proof fn food_is_never_free(charges: [Charge], walker: Walker, place: Place) {
+  require every charge in charges { charge.amount == price(place, charge.item, walker.rate()) }
+  claim food_in(charges) >= 0
+  claim (food_in(charges) > 0) == any charge in charges { is_food_or_drink(charge.item) }
+
+  if charges.size > 0 { food_is_never_free(charges[1..], walker, place) }
 }
 
 // Nobody sleeps or eats in the first village, or at a last inn with no night, so only the family's
@@ -68,8 +85,6 @@ pub fn bill_on_walk(trip: Trip, halt: Halt) -> Bill {
     extras: trip.extras.filter(extra => extra.halt() == halt and trip.section.is_billed(halt)),
   }
 }
-
-pub fn Share.total(self) -> Cents { @charges.sum(charge => charge.amount) + @tip }
 
 // All that's on a bill. Proofs add up this version, which can't overflow.
 pub spec fn sum_of(bill: Bill) -> Int {

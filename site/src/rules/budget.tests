@@ -76,7 +76,7 @@ const food_and_drink: List<Item> = [
 
 // The walker puts down ten cents at a time, until that's enough of a tip.
 fn paid_by(walker: Walker, halt: Halt, tip: Tip) -> Int {
-  charges = walker.charges(halt)
+  charges = walker.share(halt, :nothing).charges
   food = charges.filter(it => food_and_drink.has(it.item)).sum(it => it.amount)
   var coins = 0
   while coins * 100 < food * [0, 5, 10, 15][Int(tip)] { coins += 10 }

@@ -1,6 +1,7 @@
 // Compares the meal packages with paying for each dish.
+import ./money { Cents }
 import ./prices { Item, Rate, Slot, price, sells }
-import ./tips { is_tipped }
+import ./tips { Tip, is_tipped }
 import ./trail { Place }
 
 pub table Deal | title: Str        | package: Item? {
@@ -47,9 +48,13 @@ pub fn Order.billed(self, deal: Deal) -> List<Item> {
 
 pub fn Order.cost(self, deal: Deal) -> Int { @billed(deal).sum(item => price(@place, item, @rate)) }
 
-// The part of that which is for food and drink.
-pub fn Order.food_cost(self, deal: Deal) -> Int {
-  @billed(deal).sum(item => if is_tipped(item) { price(@place, item, @rate) } else { 0 })
+// What comes on top of that cost, for the part that's food and drink.
+pub fn Order.tip(self, deal: Deal, tip: Tip) -> Cents {
+  tip.on(@billed(deal).sum(item => tipped_price(@place, item, @rate)))
+}
+
+pub fn tipped_price(place: Place, item: Item, rate: Rate) -> Cents {
+  if is_tipped(item) { price(place, item, rate) } else { 0 }
 }
 
 pub fn Order.best_deal(self) -> Deal {

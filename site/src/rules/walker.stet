@@ -1,6 +1,6 @@
 // One person in the family, and what they're charged. Nothing here can see anybody else.
 import json { Json }
-import ./meals { Deal, Order, covers }
+import ./meals { Deal, Order, covers, tipped_price }
 import ./money { Cents }
 import ./picks { Picks }
 import ./prices { Age, Band, Item, Rate, band_for, guest_price, is_eligible, price }
@@ -22,6 +22,11 @@ pub Walker is Json
 
 // `discount` is what membership has already taken off `amount`.
 pub data Charge { item: Item, amount: Cents, discount: Cents }
+
+// One walker's part of a bill.
+pub data Share { name: Text, charges: List<Charge>, tip: Cents }
+
+pub fn Share.total(self) -> Cents { @charges.sum(charge => charge.amount) + @tip }
 
 pub fn Walker.band(self) -> Band { band_for(@age) }
 
@@ -50,10 +55,11 @@ spec fn cost_under(picks: Picks, halt: Halt, rate: Rate, deal: Deal) -> Int {
   for_package + left_out.sum(item => price(halt.place, item, rate))
 }
 
-// The part of that cost which isn't for food or drink. No package covers any of it.
-spec fn untipped_cost(picks: Picks, halt: Halt, rate: Rate) -> Int {
+// The part of that cost which is for food and drink. No package covers any of the rest.
+spec fn food_under(picks: Picks, halt: Halt, rate: Rate, deal: Deal) -> Int {
   picked = Item.all.filter(item => picks.wants(halt, item))
-  picked.sum(item => if is_food_or_drink(item) { 0 } else { price(halt.place, item, rate) })
+  rest = picked.sum(item => if is_food_or_drink(item) { 0 } else { price(halt.place, item, rate) })
+  cost_under(picks, halt, rate, deal) - rest
 }
 
 // No deal on offer costs less, and a package has to save something.
@@ -74,14 +80,16 @@ pub fn Walker.cost_at(self, halt: Halt, is_member: Bool, tip: Tip) -> Int {
   claim any best: Deal {
     cost = cost_under(@picks, halt, rate, best)
     is_cheapest(@picks, halt, rate, best)
-      and is_tip_on(cost - untipped_cost(@picks, halt, rate), tip, result - cost)
+      and is_tip_on(food_under(@picks, halt, rate, best), tip, result - cost)
   }
 
   order = @order(halt, is_member)
   deal = order.best_deal()
   proof best_deal_is_cheapest(@picks, halt, order)
   proof order_costs_its_picks(@picks, halt, order, deal)
-  order.cost(deal) + tip.on(order.food_cost(deal))
+  proof order_tips_its_food(@picks, halt, order, deal)
+  proof food_is_bounded(@picks, halt, order, deal)
+  order.cost(deal) + order.tip(deal, tip)
 }
 
 // This holds even where the two take different deals.
@@ -149,15 +157,16 @@ pub spec fn food_in(charges: [Charge]) -> Int {
   charges.sum(charge => if is_food_or_drink(charge.item) { charge.amount } else { 0 })
 }
 
-pub fn Walker.charges(self, halt: Halt) -> List<Charge> {
-  claim is_cheapest_bill(result, self, halt)
-  claim has_one_bed(result, halt.place)
-  claim has_one_tax(result, halt.place)
-  claim every charge in result { is_fair(charge, self, halt.place) }
-  claim every tip: Tip {
-    on_top = @cost_at(halt, @is_member(), tip) - result.sum(charge => charge.amount)
-    is_tip_on(food_in(result), tip, on_top)
-  }
+pub fn Walker.share(self, halt: Halt, tip: Tip) -> Share {
+  claim never panics
+  claim result.name == @name
+  claim is_cheapest_bill(result.charges, self, halt)
+  claim has_one_bed(result.charges, halt.place)
+  claim has_one_tax(result.charges, halt.place)
+  claim every charge in result.charges { is_fair(charge, self, halt.place) }
+  claim is_tip_on(food_in(result.charges), tip, result.tip)
+  claim result.charges.sum(charge => charge.amount) + result.tip
+    == @cost_at(halt, @is_member(), tip)
 
   order = @order(halt, @is_member())
   deal = order.best_deal()
@@ -170,7 +179,8 @@ pub fn Walker.charges(self, halt: Halt) -> List<Charge> {
   }
 
   proof cheapest_bill_has_one_bed(charges, self, halt)
-  charges
+  proof food_is_bounded(@picks, halt, order, deal)
+  Share { name: @name, charges, tip: order.tip(deal, tip) }
 }
 
 fn charges_for(items: [Item], place: Place, rate: Rate) -> List<Charge> {
@@ -179,6 +189,7 @@ fn charges_for(items: [Item], place: Place, rate: Rate) -> List<Charge> {
   }
 
   claim result.sum(charge => charge.amount) == items.sum(item => price(place, item, rate))
+  claim food_in(result) == items.sum(item => tipped_price(place, item, rate))
 
   items.map(item => charge_for(item, place, rate))
 }

@@ -51,7 +51,9 @@ view PlaceBill(bill: Bill) {
     for line in @lines key line.charge {
       <Entry text={line.charge.item.title} detail={who_pays(line)} amount={line.total()}/>
     }
-    if bill.tips() > 0 { <Entry text="Tip {state.trip.tip.label}" amount={bill.tips()}/> }
+    if bill.tips() > 0 {
+      <Entry text="Tip {state.trip.tip.label}" amount={bill.tips()}/>
+    }
     for extra in bill.extras { <Entry text={extra.title} amount={extra.amount}/> }
   </section>
 }

@@ -14,6 +14,38 @@ proof fn cost_is_package_and_rest(order: Order, deal: Deal) {
     == (if deal.package is some(package) { price(order.place, package, order.rate) } else { 0 })
 }
 
+proof fn order_tips_its_food(picks: Picks, halt: Halt, order: Order, deal: Deal) {
+  require order.place == halt.place
+    and order.wanted == Item.all.filter(item => picks.wants(halt, item))
+  claim order.billed(deal).sum(item => tipped_price(order.place, item, order.rate))
+    == food_under(picks, halt, order.rate, deal)
+
+  order_costs_its_picks(picks, halt, order, deal)
+  packages_cover_only_food(order.wanted, order.place, order.rate, deal)
+  spec left_out = order.wanted.filter(item => not covers(deal, item.slot))
+  prove order.billed(deal).sum(item => tipped_price(order.place, item, order.rate))
+      - left_out.sum(item => tipped_price(order.place, item, order.rate))
+    == (if deal.package is some(package) { price(order.place, package, order.rate) } else { 0 })
+}
+
+// A walker has each item once at most, so working out their tip can't overflow.
+proof fn food_is_bounded(picks: Picks, halt: Halt, order: Order, deal: Deal) {
+  require order.place == halt.place and order.wanted == picks.at(halt)
+  claim order.billed(deal).sum(item => tipped_price(order.place, item, order.rate)) <= 2000_00
+
+  prove order.billed(deal).size <= 20
+  prove every item: Item { tipped_price(order.place, item, order.rate) <= 100_00 }
+}
+
+proof fn packages_cover_only_food(items: [Item], place: Place, rate: Rate, deal: Deal) {
+  spec left_out = items.filter(item => not covers(deal, item.slot))
+  claim left_out.sum(item => price(place, item, rate))
+    == left_out.sum(item => tipped_price(place, item, rate))
+      + items.sum(item => if is_food_or_drink(item) { 0 } else { price(place, item, rate) })
+
+  if items.size > 0 { packages_cover_only_food(items[1..], place, rate, deal) }
+}
+
 proof fn best_deal_is_cheapest(picks: Picks, halt: Halt, order: Order) {
   require order.place == halt.place
     and order.wanted == Item.all.filter(item => picks.wants(halt, item))
@@ -41,9 +73,11 @@ proof fn cheapest_bill_has_one_bed(charges: [Charge], walker: Walker, halt: Halt
     == times_charged(charges, :bunk) + times_charged(charges, :room)
 }
 
+// Neither the whole cost nor the food in it.
 spec fn is_no_dearer_for_members(picks: Picks, halt: Halt, band: Band, deal: Deal) -> Bool {
-  cost_under(picks, halt, Rate { band, is_member: true }, deal)
-    <= cost_under(picks, halt, Rate { band, is_member: false }, deal)
+  (member, guest) = (Rate { band, is_member: true }, Rate { band, is_member: false })
+  cost_under(picks, halt, member, deal) <= cost_under(picks, halt, guest, deal)
+    and food_under(picks, halt, member, deal) <= food_under(picks, halt, guest, deal)
 }
 
 proof fn discounts_add_up(picks: Picks, halt: Halt, band: Band, deal: Deal) {
@@ -54,5 +88,20 @@ proof fn discounts_add_up(picks: Picks, halt: Halt, band: Band, deal: Deal) {
     picked.filter(item => not covers(deal, item.slot)),
     item => price(halt.place, item, Rate { band, is_member: true }),
     item => price(halt.place, item, Rate { band, is_member: false }),
+  )
+
+  spec member = Order {
+    place: halt.place,
+    wanted: picks.at(halt),
+    rate: Rate { band, is_member: true },
+  }
+
+  spec guest = Order { ..member, rate: Rate { band, is_member: false } }
+  order_tips_its_food(picks, halt, member, deal)
+  order_tips_its_food(picks, halt, guest, deal)
+  sum_le(
+    member.billed(deal),
+    item => tipped_price(halt.place, item, member.rate),
+    item => tipped_price(halt.place, item, guest.rate),
   )
 }
