@@ -22,10 +22,6 @@ proof fn order_tips_its_food(picks: Picks, halt: Halt, order: Order, deal: Deal)
 
   order_costs_its_picks(picks, halt, order, deal)
   packages_cover_only_food(order.wanted, order.place, order.rate, deal)
-  spec left_out = order.wanted.filter(item => not covers(deal, item.slot))
-  prove order.billed(deal).sum(item => tipped_price(order.place, item, order.rate))
-      - left_out.sum(item => tipped_price(order.place, item, order.rate))
-    == (if deal.package is some(package) { price(order.place, package, order.rate) } else { 0 })
 }
 
 // A walker has each item once at most, so working out their tip can't overflow.
@@ -34,7 +30,6 @@ proof fn food_is_bounded(picks: Picks, halt: Halt, order: Order, deal: Deal) {
   claim order.billed(deal).sum(item => tipped_price(order.place, item, order.rate)) <= 2000_00
 
   prove order.billed(deal).size <= 20
-  prove every item: Item { tipped_price(order.place, item, order.rate) <= 100_00 }
 }
 
 proof fn packages_cover_only_food(items: [Item], place: Place, rate: Rate, deal: Deal) {
@@ -82,13 +77,6 @@ spec fn is_no_dearer_for_members(picks: Picks, halt: Halt, band: Band, deal: Dea
 
 proof fn discounts_add_up(picks: Picks, halt: Halt, band: Band, deal: Deal) {
   claim is_no_dearer_for_members(picks, halt, band, deal)
-
-  spec picked = Item.all.filter(item => picks.wants(halt, item))
-  sum_le(
-    picked.filter(item => not covers(deal, item.slot)),
-    item => price(halt.place, item, Rate { band, is_member: true }),
-    item => price(halt.place, item, Rate { band, is_member: false }),
-  )
 
   spec member = Order {
     place: halt.place,
