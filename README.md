@@ -15,7 +15,7 @@ The page opens with an example family. The picture shows the trail above the cas
 1. **Family:** say who's walking, and between which villages.
 2. **Days:** choose how many nights to stay, pick beds, meals, showers and cable cars for each person, and add expenses of your own.
 3. **Club:** see each person's savings against their fee.
-4. **Cash:** set the reserve and your cards' daily limit, and try a broken machine or card reader.
+4. **Cash:** set the reserve, your cards' daily limit and the tip, and try a broken machine or card reader.
 5. **Bills:** print the withdrawals and the daily bills.
 
 **Prices** has the whole price list, and Undo takes back a change. The button at the foot of a day or a screen leads to the next, and takes the keyboard's focus to its top.
@@ -24,20 +24,21 @@ The page opens with an example family. The picture shows the trail above the cas
 
 These are **proved** for every family and every choice, in site/src/rules/.
 
-- **The cash lasts.** If you follow the plan, every cash-only bill from the first village to the last, both included, is paid on its day, in walking order, and the reserve is whole after each. Withdrawals are in €10 notes, only at village machines that work, and only on the days that you're there. No day's withdrawals exceed your daily limit. (budget.stet, cash.stet, trail.stet)
+- **The cash lasts.** If you follow the plan, every cash-only bill from the first village to the last, both included, is paid with its tip on its day, in walking order, and the reserve is whole after each. Withdrawals are in €10 notes, only at village machines that work, and only on the days that you're there. No day's withdrawals exceed your daily limit. (budget.stet, cash.stet, trail.stet)
 - **Each night that you stay is billed once, by its own picks, and no other night is.** A new day begins after each night, so no two share a day. Each dairy and cable car on the way has one bill. (budget.stet, trail.stet)
 - **Your own expenses all count.** Each one from the first village to the last is on its place's bill for its day, unless that's a rest day that isn't taken, and then it's on none. The bill in the first village, or at a last inn with no night, has those and nothing else, so without one it adds nothing to any amount. (budget.stet, bill.stet)
 - **You fetch no more than you need.** If the plan fetches any cash, you finish with less than €10 over the reserve. If it says to bring cash from home, €10 less would be too little, whatever you withdrew. No note is withdrawn that a later village could have given in time. Within a village, a day is used only if the day before is at the limit. (budget.stet)
-- **A discount is the member's own.** A charge is below the guest's price for that age exactly when that person is a member, and it's for a bunk, a bed in a room, the climber's stew or a cable car, at a club place, and wasn't already free. A member never pays more at a place than they would as a guest, and one person's joining changes nobody else's charges. (prices.stet, walker.stet, bill.stet, joining.stet)
+- **A discount is the member's own.** A charge is below the guest's price for that age exactly when that person is a member, and it's for a bunk, a bed in a room, the climber's stew or a cable car, at a club place, and wasn't already free. A member never pays more at a place than they would as a guest, counting the tip, and one person's joining changes nobody else's charges or tips. (prices.stet, walker.stet, bill.stet, joining.stet)
 - **Joining is recommended exactly when the savings exceed the fee,** for anyone who isn't a member yet. That's exactly when it lowers the walk's total, and when their verdict begins with "Join". Following the advice goes by the part of the trail that you walk, with every night of it, and changes only memberships. No other choice of who joins costs less. (club.stet, joining.stet)
-- **Each person is billed for just what they picked and the tax, by the cheapest deal on offer.** Each pick is paid for once, by itself or in the package, and a package is used only if it saves something. The savings of membership compare the cheapest deals too. (meals.stet, walker.stet, bill.stet)
+- **Each person is billed for just what they picked, the tax and their tip, by the cheapest deal on offer.** Each pick is paid for once, by itself or in the package, and a package is used only if it saves something. The savings of membership compare the cheapest deals too, each with its tip. (meals.stet, walker.stet, bill.stet)
+- **Each walker's tip is the chosen share of their own food and drink on that bill,** rounded up to ten cents, and it's in that bill's total. They tip exactly when the choice isn't None and they're charged for food or drink there. The choice changes none of their charges. (tips.stet, walker.stet, bill.stet)
 - **Everyone is billed for exactly one bed and one visitor's tax** on each night of the walk, and for none elsewhere. (walker.stet, bill.stet, budget.stet)
 - **A pick changes only its own choice,** such as the main dish, at that place and on that day alone. Nobody has two main dishes, or anything that the place doesn't sell. (picks.stet)
 - **Changing the number of nights loses nothing.** It changes no expense, and no pick of a night that was ever planned. (trip.stet)
 - **"Use these picks every night" changes only the nights of your walk.** It adds only what you have on the night that's repeated, and removes only what you turned down or chose another dish for there. So a hut with no rooms or showers doesn't cancel the others'. (picks.stet)
 - **The list of missing main dishes is exact.** Of the nights that it's asked about, it has a name exactly when somebody of that name, aged six or more, has no main dish that night. (dinners.stet)
-- **The walk's total equals the bills and the fees.** (budget.stet)
-- **The printout's lists lose nothing.** Each bill and withdrawal belongs to just its own day, and a day's bills are in walking order. A bill's lines and extras add up to its total, and a name is on a line exactly when somebody of that name has that charge. The slips list the plan's withdrawals and no others, once each and in order, each under its own village. (day.stet, bill.stet, legs.stet)
+- **The walk's total equals the bills and the fees.** It's added up by walker, with their tips, so the bills leave out no tip and count none twice. (budget.stet)
+- **The printout's lists lose nothing.** Each bill and withdrawal belongs to just its own day, and a day's bills are in walking order. A bill's lines, tips and extras add up to its total, and a name is on a line exactly when somebody of that name has that charge. The slips list the plan's withdrawals and no others, once each and in order, each under its own village. (day.stet, bill.stet, legs.stet)
 
 **The proofs stop** in three places:
 
@@ -48,14 +49,16 @@ These are **proved** for every family and every choice, in site/src/rules/.
 These are **only tested:**
 
 - The price list itself: the age bands, rates and fees, the size of each discount, what each place sells, which take cards or give club rates, and what a package covers.
+- That each choice of tip is the share that its label says, where its line stands on a bill, and that the prices shown leave it out.
+- That with None every amount is as it was before tips. The tests from before keep their figures.
 - That a press of a button changes the right person's pick or membership, and that "Use these picks every night" does make each night match.
 - That a new night starts as a copy of the one before, that a new walker has the usual picks on every night, and that every way of walking on past an inn gives it a night.
-- That with one night everywhere the withdrawals are as they were before the limit was daily, unless one was at the limit. A slow model checks that, and the days, bills and withdrawals of generated trips.
+- That with one night everywhere the withdrawals are as they were before the limit was daily, unless one was at the limit. A slow model checks that, and the days, bills, tips and withdrawals of generated trips.
 - That the form lets no two walkers share a name or an id, and refuses a name that shows nothing.
 - That the notes on main dishes ask about just the nights of the walk, that a village has only one slip, and which slips have the sentence about later bills.
 - That a change never overwrites another tab's, and that a saved plan reads back as it was.
 - Each slip's total and the sum that explains it, each day's totals, the totals of cash spent, withdrawn and carried, and writing cents as euros.
-- All that the page draws and does. Page tests compare its figures with answers that were worked out by hand, and try its forms, Undo, two tabs at once, the keyboard's focus, a click straight after typing, a phone and the print styles. One follows the printed plan with a purse, on generated trips.
+- All that the page draws and does. Page tests compare its figures with answers that were worked out by hand, and try its forms, Undo, two tabs at once, the keyboard's focus, a click straight after typing, a phone, the slips' level sums and the print styles. One follows the printed plan with a purse, on generated trips.
 
 These are **checked at run time,** as they're entered or read from a saved plan: that an age, an amount or a number of nights is in range, and that the route goes from one village to a later one.
 
@@ -109,7 +112,7 @@ These are **checked at run time,** as they're entered or read from a saved plan:
 - **A browser that's killed** may lose its last changes.
 - **A reload** loses the steps to undo, and typing that hasn't been sent: an expense that hasn't been added, a walker's open form, or an amount whose field you haven't left.
 - **A plan that can't be read** isn't offered as a download. The page says that it's showing the example. The next change replaces the plan, whose text is then only in the browser's storage, under "trip.unread".
-- **A tab that still runs the page from before rest days** shows one night everywhere, and a change there saves the plan without them. Their expenses then count on the day of arrival. Reload any such tab first.
+- **A tab that still runs an earlier page** shows no tips, and a change there sets the tip back to None. One from before rest days also shows one night everywhere, and saves the plan without them. Their expenses then count on the day of arrival. Reload any such tab first.
 - **A plan that was edited by hand** isn't checked for repeated names or ids.
 - **Names can still look alike** in other ways than by zero-width characters, such as with a Cyrillic "А" for a Latin "A", or another kind of space in the middle. If a saved plan has two names that now count as one, it opens, but neither walker's form can be saved until one is renamed.
 
