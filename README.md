@@ -22,42 +22,42 @@ The page opens with an example family. The picture shows the trail above the cas
 
 ## The rules
 
-These are **proved** for every family and every choice, in site/src/rules/.
+These are **proved** for every family and every choice, apart from any part that says it's only tested. The claims are in site/src/rules/.
 
-- **The cash lasts.** If you follow the plan, every cash-only bill from the first village to the last, both included, is paid with its tip on its day, in walking order, and the reserve is whole after each. Withdrawals are in €10 notes, only at village machines that work, and only on the days that you're there. No day's withdrawals exceed your daily limit. (budget.stet, cash.stet, trail.stet)
+- **The cash lasts.** If you follow the plan, you can pay every cash-only bill and its tip when you come to it, without touching the reserve. That includes the first village and the last, and assumes that machines and card readers work unless you've ticked them under "What if…". Withdrawals are in €10 notes, only at village machines that work, and only on the days that you're there. No day's withdrawals exceed your daily limit. (budget.stet, cash.stet, trail.stet)
 - **Each night that you stay is billed once, by its own picks, and no other night is.** A new day begins after each night, so no two share a day. Each dairy and cable car on the way has one bill. (budget.stet, trail.stet)
-- **Your own expenses all count.** Each one from the first village to the last is on its place's bill for its day, unless that's a rest day that isn't taken, and then it's on none. The bill in the first village, or at a last inn with no night, has those and nothing else, so without one it adds nothing to any amount. (budget.stet, bill.stet)
+- **Your own expenses all count.** Each one on the walk is on exactly one bill, and one on a rest day that you don't take is on none. In the first village, or at a last inn with no night, you pay nothing else. That an expense goes to the place and day that you chose is only tested. (budget.stet, bill.stet)
 - **You fetch no more than you need.** If the plan fetches any cash, you finish with less than €10 over the reserve. If it says to bring cash from home, €10 less would be too little, whatever you withdrew. No note is withdrawn that a later village could have given in time. Within a village, a day is used only if the day before is at the limit. (budget.stet)
-- **A discount is the member's own.** A charge is below the guest's price for that age exactly when that person is a member, and it's for a bunk, a bed in a room, the climber's stew or a cable car, at a club place, and wasn't already free. A member never pays more at a place than they would as a guest, counting the tip, and one person's joining changes nobody else's charges or tips. (prices.stet, walker.stet, bill.stet, joining.stet)
-- **Joining is recommended exactly when the savings exceed the fee,** for anyone who isn't a member yet. That's exactly when it lowers the walk's total, and when their verdict begins with "Join". Following the advice goes by the part of the trail that you walk, with every night of it, and changes only memberships. No other choice of who joins costs less. (club.stet, joining.stet)
+- **A discount is the member's own.** At a club place, a member pays less than a guest of their age for a bunk, a bed in a room, the climber's stew or a cable car, unless it's free anyway or in their package. Nothing else is discounted, and no guest gets a discount. A member never pays more at a place than they would as a guest, counting the tip, and one person's joining changes nobody else's charges or tips. (prices.stet, walker.stet, bill.stet, joining.stet)
+- **Joining is recommended exactly when the savings exceed the fee,** for anyone who isn't a member yet. That's exactly when it lowers the walk's total, and when their verdict begins with "Join". The savings count every night of your walk, and nothing outside it. Following the advice changes only memberships. No other choice of who joins costs less. (club.stet, joining.stet)
 - **Each person is billed for just what they picked, the tax and their tip, by the cheapest deal on offer.** Each pick is paid for once, by itself or in the package, and a package is used only if it saves something. The savings of membership compare the cheapest deals too, each with its tip. (meals.stet, walker.stet, bill.stet)
 - **Each walker's tip is the chosen share of their own food and drink on that bill,** rounded up to ten cents, and it's in that bill's total. They tip exactly when the choice isn't None and they're charged for food or drink there. The choice changes none of their charges. (tips.stet, walker.stet, bill.stet)
 - **Everyone is billed for exactly one bed and one visitor's tax** on each night of the walk, and for none elsewhere. (walker.stet, bill.stet, budget.stet)
 - **A pick changes only its own choice,** such as the main dish, at that place and on that day alone. Nobody has two main dishes, or anything that the place doesn't sell. (picks.stet)
-- **Changing the number of nights loses nothing.** It changes no expense, and no pick of a night that was ever planned. (trip.stet)
+- **Changing the number of nights loses nothing.** What's proved is that it changes no expense, no pick on a day of arrival, and no pick on a rest day that the plan remembers. That the plan remembers every rest day you've added, so that a dropped night comes back as it was, is only tested. (trip.stet)
 - **"Use these picks every night" changes only the nights of your walk.** It adds only what you have on the night that's repeated, and removes only what you turned down or chose another dish for there. So a hut with no rooms or showers doesn't cancel the others'. (picks.stet)
-- **The list of missing main dishes is exact.** Of the nights that it's asked about, it has a name exactly when somebody of that name, aged six or more, has no main dish that night. (dinners.stet)
-- **The walk's total equals the bills and the fees.** It's added up by walker, with their tips, so the bills leave out no tip and count none twice. (budget.stet)
-- **The printout's lists lose nothing.** Each bill and withdrawal belongs to just its own day, and a day's bills are in walking order. A bill's lines, tips and extras add up to its total, and a name is on a line exactly when somebody of that name has that charge. The slips list the plan's withdrawals and no others, once each and in order, each under its own village. (day.stet, bill.stet, legs.stet)
+- **The list of missing main dishes is exact.** For each night that it checks, it names everyone aged six or more who has no main dish, and nobody else. That it checks just the nights of your walk is only tested. (dinners.stet)
+- **The walk's total equals the bills and the fees.** It also equals the walkers' totals and your own expenses, so no charge or tip is left out or counted twice. (budget.stet)
+- **The printout's lists lose nothing.** Each bill and withdrawal belongs to just its own day, and a day's bills are in walking order. A bill's lines, tips and extras add up to its total, and each line names just the people who have that charge. Each withdrawal belongs to one slip, in order and under its own village, and the slips have no others. A slip's total, such as "Withdraw €460", and the sum under it are only tested. (day.stet, bill.stet, legs.stet)
 
-**The proofs stop** in three places:
+**The proofs don't cover:**
 
-- At the values that the views are given. No claim says what a view passes to a rule, or what it draws.
-- At the price list and the trail's table, which they take as given.
-- At a calculation that doesn't finish, as when a sum overflows, which would take far more than anyone can type.
+- Getting what you enter into the plan, or the answers onto the screen and paper. The proofs start from the plan as it's stored, with its walkers, route, nights, expenses and cash.
+- The price list and the trail's table, which they take as given.
+- A calculation that doesn't finish, as when a sum overflows, which would take far more than anyone can type.
 
 These are **only tested:**
 
 - The price list itself: the age bands, rates and fees, the size of each discount, what each place sells, which take cards or give club rates, and what a package covers.
 - That each choice of tip is the share that its label says, where its line stands on a bill, and that the prices shown leave it out.
 - That with None every amount is as it was before tips. The tests from before keep their figures.
-- That a press of a button changes the right person's pick or membership, and that "Use these picks every night" does make each night match.
+- That the plan gets the nights, ages and amounts that you enter, that a button changes the right person's pick or membership, and that "Use these picks every night" does make each night match.
 - That a new night starts as a copy of the one before, that a new walker has the usual picks on every night, and that every way of walking on past an inn gives it a night.
 - That with one night everywhere the withdrawals are as they were before the limit was daily, unless one was at the limit. A slow model checks that, and the days, bills, tips and withdrawals of generated trips.
 - That the form lets no two walkers share a name or an id, and refuses a name that shows nothing.
-- That the notes on main dishes ask about just the nights of the walk, that a village has only one slip, and which slips have the sentence about later bills.
-- That a change never overwrites another tab's, and that a saved plan reads back as it was.
-- Each slip's total and the sum that explains it, each day's totals, the totals of cash spent, withdrawn and carried, and writing cents as euros.
+- That a village has only one slip, and which slips have the sentence about later bills.
+- That a saved plan reads back as it was, and that a change never overwrites another tab's. REVIEWS.md has one case where it does.
+- Each day's totals, the totals of cash spent, withdrawn and carried, and writing cents as euros.
 - All that the page draws and does. Page tests compare its figures with answers that were worked out by hand, and try its forms, Undo, two tabs at once, the keyboard's focus, a click straight after typing, a phone, the slips' level sums and the print styles. One follows the printed plan with a purse, on generated trips.
 
 These are **checked at run time,** as they're entered or read from a saved plan: that an age, an amount or a number of nights is in range, and that the route goes from one village to a later one.
