@@ -1,5 +1,42 @@
 # Reviews
 
+## 2027-01-08, second review, at 2ea4a14
+
+No new bug was found. The first review's bug, below, is still open, and is easier to reach than it says.
+
+### The open bug needs only one tab
+
+Start from the example family, in Chromium.
+
+1. Press "Edit Felix" and type 10 as his age. Don't save. Go to another site.
+2. In the same tab, open the page again by its address. Remove Felix and add Oma, aged 70.
+3. Press the browser's Back button twice. Felix's form is still open. Press Save.
+
+- **The right answer:** Oma stays 70, since nobody edited her, and the withdrawals stay at €1,770.
+- **What happened:** she's "Age 10, child rate", and the withdrawals are €1,620, with no warning.
+
+### For the owner to decide
+
+Each starts from the example family. None breaks a rule in SPEC.md or README.md.
+
+- **An expense that's typed but not added is left out, and nothing says so.** On day 5, type "Guide" and 200, and press "On to day 6", which is just below the form. Cash and Bills say to withdraw €1,670, where the guide needs €1,870. That's more than the reserve. The text is still in day 5's form. Should Cash or Bills mention it?
+- **"Use these picks every night" at Adlerhorst takes away Anna's stew on the six other nights.** Adlerhorst sells no stew, so she has Käsespätzle there, and that counts as choosing another dish. Her verdict goes from "Join: €7.30 ahead" to "Don't join: €6.50 short". Rooms and showers survive a hut that lacks them. Should the stew?
+- **A killed browser loses its last few seconds,** as README.md allows. Felix was removed, and was back after a kill at 3 seconds, but not at 8.
+- **README.md's limit about a tab that runs an earlier page may be out of date.** Three earlier pages (541fe81, 12fdbbc and 8ce3ba3) were built with today's toolchain. Once the current page had saved, a change in the old tab said "Your changes couldn't be saved on this device", and the tip, rest days and expenses were kept. So the first review's lost tip wasn't seen again. A page built by an earlier toolchain wasn't tried, and may still lose it.
+- **Two small things.** Undo takes back a typed date a key at a time, so from 14 November to 25 February it passes three dates that nobody meant. On a phone 360 pixels wide, Maximilian and Maximiliane are both "Maxi…" on the picks.
+
+### What was tried
+
+All of it was on the built page, in Chromium.
+
+- **From a press to the plan.** The first review began from the saved plan, so this one checked the step before. About 1,500 random changes were made by mouse, by touch and by keyboard. After each, the saved plan was compared with what README.md says the press should do: picks, All and None, nights and their copies, repeating a night, walkers, routes, expenses, memberships, cash, Undo and Redo. All agreed.
+- **Stale screens.** After 689 of those steps, the open screen and the picture were compared with the same plan freshly loaded. All agreed. So did 332 prices on the picks with the price list, and each place in the picture opened its own day on a walk of 16 days.
+- **Saving.** Storage that's denied, a plan saved by an early build, Back to a page that has to reload, and another tab's change while an amount or an expense is half typed.
+- **Typing.** Amounts in eight languages, with Arabic and full-width digits. Years of two, five and six digits, and 31 December 9999. Half an emoji in a name. An amount ended by a tap, a right click or Start over.
+- **Paper and sight.** Letter, A5 and A4 landscape, for 4, 9 and 25 walkers: every amount on the bills and slips is in the PDF. High-contrast colors on Days and Cash.
+
+Not tried: another browser, a real phone, and a screen reader.
+
 ## 2027-01-08, at b8acb45
 
 One bug was found. No wrong amount was found for any plan.
