@@ -45,3 +45,8 @@ pub fn withdrawals(tab: BrowserTab) -> List<Text> {
   rows = texts_on(tab, "Cash", ".ledger td").chunks(5).filter(row => not row[2].is_empty())
   rows.map(row => row[..3].join(" ").replace(".00", ""))
 }
+
+// The amount on each village's slip.
+pub fn slips(tab: BrowserTab) -> List<Text> {
+  texts_on(tab, "Cash", ".instruction").map(text => text.replace("Withdraw ", ""))
+}

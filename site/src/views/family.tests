@@ -1,5 +1,5 @@
 import test_tabs { BrowserTab, css, open_tab }
-import ../helpers { adas_trip, open_trip, totals }
+import ../helpers { adas_trip, open_trip, slips, totals }
 
 with test_tabs
 
@@ -160,4 +160,59 @@ test "neither a walker nor an expense can have a name that shows nothing" {
     tab.type("What", blank)
     expect tab.is_disabled("Add")
   }
+}
+
+fn add_walker(tab: BrowserTab, name: Str, age: Str) {
+  tab.click("Add a walker")
+  fill_in(tab, name, age)
+  tab.click("Save")
+}
+
+fn start_over(tab: BrowserTab) {
+  tab.click("Start over")
+  tab.click("Empty the plan")
+}
+
+// A page that Back returns to finds all of the other's changes at once, and never sees the plans in
+// between. So the other page is in a browser of its own, and only its last plan is passed on.
+fn open_elsewhere() -> BrowserTab { open_tab("/", browser: "elsewhere") }
+
+fn come_back_and_save(tab: BrowserTab, other: BrowserTab) {
+  tab.store(:local, "trip", other.stored(:local, "trip"))
+  if tab.is_visible("Edit this walker") { tab.click("Save") }
+}
+
+test "Felix's form that was left open doesn't change Oma, who took his place" {
+  (tab, other) = (open_tab("/"), open_elsewhere())
+  tab.click("Edit Felix")
+  tab.type("Age during the walk", "10")
+  other.click("Remove Felix")
+  add_walker(other, "Oma", "70")
+  come_back_and_save(tab, other)
+  expect tab.texts(css(".who"))[3] == "Oma Age 70, senior rate"
+  tab.reload()
+  expect tab.texts(css(".who"))[3] == "Oma Age 70, senior rate"
+  expect totals(tab)[0] == "€2,445.90" and slips(tab) == ["€460", "€730", "€580"]
+}
+
+test "Anna's form that was left open doesn't rename the first walker after Start over" {
+  (tab, other) = (open_tab("/"), open_elsewhere())
+  tab.click("Edit Anna")
+  tab.type("Name", "Anne")
+  start_over(other)
+  add_walker(other, "Paul", "50")
+  come_back_and_save(tab, other)
+  expect names(tab) == ["Paul"] and totals(tab)[0] == "€555.30"
+  expect tab.stored(:local, "trip") == other.stored(:local, "trip")
+}
+
+test "a form that was left open still saves to its own walker, who was renamed meanwhile" {
+  (tab, other) = (open_tab("/"), open_elsewhere())
+  tab.click("Edit Felix")
+  tab.type("Age during the walk", "15")
+  other.click("Edit Felix")
+  other.type("Name", "Felipe")
+  other.click("Save")
+  come_back_and_save(tab, other)
+  expect tab.texts(css(".who"))[3] == "Felipe Age 15, youth rate" and totals(tab)[0] == "€2,475.50"
 }
