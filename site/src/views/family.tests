@@ -1,3 +1,4 @@
+import json
 import test_tabs { BrowserTab, css, open_tab }
 import ../helpers { adas_trip, open_trip, slips, totals }
 
@@ -179,7 +180,7 @@ fn open_elsewhere() -> BrowserTab { open_tab("/", browser: "elsewhere") }
 
 fn come_back_and_save(tab: BrowserTab, other: BrowserTab) {
   tab.store(:local, "trip", other.stored(:local, "trip"))
-  if tab.is_visible("Edit this walker") { tab.click("Save") }
+  if tab.is_visible("Edit this walker") and tab.is_enabled("Save") { tab.click("Save") }
 }
 
 test "Felix's form that was left open doesn't change Oma, who took his place" {
@@ -215,4 +216,86 @@ test "a form that was left open still saves to its own walker, who was renamed m
   other.click("Save")
   come_back_and_save(tab, other)
   expect tab.texts(css(".who"))[3] == "Felipe Age 15, youth rate" and totals(tab)[0] == "€2,475.50"
+}
+
+type Origin = example | saved_earlier | just_added
+type Meanwhile = remove_first | remove_last | add | rename_last | start_over | undo | clear_storage
+type Meanwhiles = List<Meanwhile> where it.size <= 6
+
+// Opens the last walker's form, makes these changes on another page, and comes back to save it. The
+// walker is followed by their row, and not by an id.
+fn expect_form_keeps_to_its_walker(origin: Origin, changes: [Meanwhile]) {
+  (tab, other) = (open_tab("/"), open_elsewhere())
+  match origin {
+    :example => {}
+    :saved_earlier => other.store(:local, "trip", json.encode(adas_trip()))
+    :just_added => add_walker(other, "Oma", "70")
+  }
+
+  tab.store(:local, "trip", other.stored(:local, "trip"))
+  opened_row = names(tab).size - 1
+  name = names(tab)[opened_row]
+  tab.click("Edit {name}")
+  tab.type("Age during the walk", "99")
+
+  var row: Int? = opened_row
+  var rows_to_undo: List<Int?> = if origin == :just_added { [none] } else { [] }
+  for i, change in changes {
+    present = names(other)
+    if present.is_empty() and change is not :add | :undo | :clear_storage { continue }
+    if change is not :undo { rows_to_undo.push(row) }
+    match change {
+      :remove_first => {
+        other.click("Remove {present[0]}")
+        row = if row == 0 { none } else { row.map(it => it - 1) }
+      }
+      :remove_last => {
+        other.click("Remove {present[present.size - 1]}")
+        if row == present.size - 1 { row = none }
+      }
+      :add => add_walker(other, if present.has(name) { "New {i}" } else { name }, "70")
+      :rename_last => {
+        other.click("Edit {present[present.size - 1]}")
+        other.type("Name", "Renamed {i}")
+        other.click("Save")
+      }
+      :start_over => {
+        start_over(other)
+        row = none
+      }
+      :undo => {
+        row = rows_to_undo.pop() else continue
+        other.click("Undo")
+      }
+      :clear_storage => {
+        other.store(:local, "trip", none)
+        row = if origin == :example { opened_row } else { none }
+        rows_to_undo.clear()
+      }
+    }
+  }
+
+  var expected = other.texts(css(".who"))
+
+  // The form still has the old name, and can't be saved if somebody else has taken that.
+  if row is some(at) and (names(other).find(name) else at) == at {
+    expected[at] = "{names(other)[at]} Age 99, senior rate"
+  }
+
+  come_back_and_save(tab, other)
+  expect tab.texts(css(".who")) == expected
+}
+
+test "whatever happens on another page, a form changes its own walker and nobody else" (
+  origin: Origin,
+  changes: Meanwhiles,
+) {
+  set_time_limit(120s)
+  expect_form_keeps_to_its_walker(origin, changes)
+}
+
+test "however a walker goes, their form doesn't pass to whoever comes next" {
+  set_time_limit(120s)
+  going = each(Meanwhile.remove_last, :start_over, :undo, :clear_storage)
+  expect_form_keeps_to_its_walker(each(Origin.all), [going, :add])
 }
