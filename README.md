@@ -56,7 +56,8 @@ These are **only tested:**
 - That with one night everywhere the withdrawals are as they were before the limit was daily, unless one was at the limit. A slow model checks that, and the days, bills, tips and withdrawals of generated trips.
 - That the form lets no two walkers share a name or an id, and refuses a name that shows nothing.
 - That a village has only one slip, and which slips have the sentence about later bills.
-- That a saved plan reads back as it was, and that a change never overwrites another tab's. REVIEWS.md has one case where it does.
+- That a saved plan reads back as it was, and that a change never overwrites another tab's.
+- That a walker's form changes nobody else, whatever is done on another page. That rests on a new walker's id, which is drawn at random from 2⁵³.
 - Each day's totals, the totals of cash spent, withdrawn and carried, and writing cents as euros.
 - All that the page draws and does. Page tests compare its figures with answers that were worked out by hand, and try its forms, Undo, two tabs at once, the keyboard's focus, a click straight after typing, a phone, the slips' level sums and the print styles. One follows the printed plan with a purse, on generated trips.
 
@@ -102,6 +103,7 @@ These are **checked at run time,** as they're entered or read from a saved plan:
 - If somebody aged six or more has no main dish on a night of the walk, a note says who and where: at that place on Days, and once on Cash for the whole walk. It picks no dish and changes no amount, since some families cook for themselves.
 - Shortening the walk keeps the nights, picks and expenses of the days that are left out, but doesn't bill them.
 - Case and zero-width characters don't count in deciding whether a name is taken, and a name or an expense's title that shows nothing is empty. What's accepted is saved as it was typed.
+- A walker's form changes only the walker that it was opened for, even if they've been renamed meanwhile. Once they've gone, it closes.
 - If another tab has saved a plan that this one hasn't heard of, a change here is turned down, and the page shows the newer plan and says why.
 - An amount on Cash counts once you leave its field or press Enter. If you leave it by a click, it counts as the button comes up, so the page holds still under the pointer.
 - Listed prices and discounts are rounded to ten cents, and an amount that you type can be up to €100,000. If one is refused, the page says how to write it, and a field on Cash goes back to what it held.

@@ -82,7 +82,7 @@ test "a morning's withdrawal is a step in its own day, under the village's total
 test "every screen fits a phone, even with a long name" {
   set_time_limit(120s)
   var trip = adas_trip()
-  trip.add_walker("Wolfgangmaximiliansw", 70, [:goulash])
+  trip.add_walker(2, "Wolfgangmaximiliansw", 70, [:goulash])
   trip.set_nights(:gamsblick, each(1, 3))
   tab = open_trip(trip)
   tab.resize(360, 800)

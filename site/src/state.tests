@@ -9,7 +9,7 @@ with test_tabs
 test "a tab that slept through another's changes doesn't erase them" {
   tab = open_trip(adas_trip())
   var newer = adas_trip()
-  newer.add_walker("Ben", 30, [])
+  newer.add_walker(2, "Ben", 30, [])
   tab.store(:local, "trip", json.encode(newer), is_heard: false)
   tab.type("To", "Obertann")
   tab.reload()
@@ -80,7 +80,7 @@ test "no press on an old plan changes a newer one, and the page then shows the n
   tab.click("Undo")
   target = lead_up_to(tab, each(Step.all))
   var newer = Trip {}
-  newer.add_walker("Zoe", 4, [])
+  newer.add_walker(1, "Zoe", 4, [])
   tab.store(:local, "trip", json.encode(newer), is_heard: false)
   tab.click(target)
   expect saved_trip(tab) == newer and totals(tab)[..3] == ["€0.00", "€0.00", "€150"]
@@ -93,12 +93,13 @@ test "a form that met a newer plan keeps its entries, and a second press adds th
   step = each(Step.add_walker, :add_extra)
   target = lead_up_to(tab, step)
   var newer = adas_trip()
-  newer.add_walker("Ben", 30, [])
+  newer.add_walker(2, "Ben", 30, [])
   tab.store(:local, "trip", json.encode(newer), is_heard: false)
   tab.click(target)
   tab.click(target)
   if step == :add_walker {
-    newer.add_walker("Oma", 70, usual_items)
+    stored = saved_trip(tab) else panic("a plan is saved")
+    newer.add_walker(stored.walkers[2].id, "Oma", 70, usual_items)
   } else {
     newer.add_extra(arrival(:gamsblick), "Map", 9_00)
   }
@@ -211,4 +212,13 @@ test "a plan from before tips opens with None, and its own tip stays beside one 
   expect texts_on(tab, "Bills", ".receipt section p").filter(line => line.starts_with("Tip"))
     == ["Tip 10% €1.50", "Tip €5.00"]
   expect totals(tab)[0] == "€250.40"
+}
+
+test "the example family that an earlier page saved is still called the example" {
+  var earlier = sample_trip()
+  for i in 0..4 { earlier.walkers[i].id = i + 1 }
+  tab = open_trip(earlier)
+  expect tab.has_text(css("body"), "This family is an example.") and totals(tab)[0] == "€2,284.90"
+  tab.click("Remove Felix")
+  expect not tab.has_text(css("body"), "This family is an example.")
 }

@@ -48,7 +48,7 @@ test "each walker's tip is rounded up by itself, and the bill has them all" {
 
 test "a member tips on the club rate, and nobody tips on an expense" {
   var trip = Trip { tip: :ten }
-  for name in ["Ada", "Ben"] { trip.add_walker(name, 30, [:stew, :shower, :room]) }
+  for i, name in ["Ada", "Ben"] { trip.add_walker(i + 1, name, 30, [:stew, :shower, :room]) }
   trip.walkers[1].membership = :member
   trip.add_extra(arrival(:gamsblick), "Schnapps", 20_00)
 

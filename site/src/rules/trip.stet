@@ -66,8 +66,7 @@ pub fn Trip.is_name_taken(self, name: Str, except_id: Int?) -> Bool {
   @walkers.any(walker => walker.id != except_id and name_key(walker.name) == wanted)
 }
 
-pub fn Trip.add_walker(edit self, name: Str, age: Age, items: [Item]) {
-  id = (@walkers.map(walker => walker.id).max() else 0) + 1
+pub fn Trip.add_walker(edit self, id: Int, name: Str, age: Age, items: [Item]) {
   @walkers.push(Walker {
     id,
     name,

@@ -20,7 +20,7 @@ test "zero-width characters, wherever they are, make no difference to whose name
   in_typed: List<(u8, Unseen)>,
 ) {
   var trip = Trip {}
-  trip.add_walker(sprinkled("Zoë", in_saved), 9, [])
+  trip.add_walker(1, sprinkled("Zoë", in_saved), 9, [])
   for same in ["Zoë", " ZOË ", "Zoe\u{308}"] {
     expect trip.is_name_taken(sprinkled(same, in_typed), none)
     expect not trip.is_name_taken(sprinkled(same, in_typed), 1)
@@ -38,7 +38,7 @@ fn main_dishes(trip: Trip, who: Int) -> List<Item> {
 
 test "a new night copies the night before, and a dropped one comes back as it was" {
   var trip = Trip {}
-  trip.add_walker("Ada", 30, [:stew])
+  trip.add_walker(1, "Ada", 30, [:stew])
   trip.set_nights(:eissee, 2)
   expect main_dishes(trip, 0) == [:stew, :stew]
   trip.walkers[0].picks.set(Halt { place: :eissee, days_in: 1 }, :goulash, true)
@@ -52,7 +52,7 @@ test "a new walker has the usual picks on a night that comes back, and a copy on
   var trip = Trip {}
   trip.set_nights(:eissee, 2)
   trip.set_nights(:eissee, 1)
-  trip.add_walker("Ada", 30, [:stew])
+  trip.add_walker(1, "Ada", 30, [:stew])
   trip.walkers[0].picks.set(Halt { place: :eissee, days_in: 0 }, :goulash, true)
   trip.set_nights(:eissee, 2)
   expect main_dishes(trip, 0) == [:goulash, :stew]

@@ -74,7 +74,7 @@ test "a field shows the plan's amount after an Undo, another tab's change or a s
   tab.store(:local, "trip", json.encode(newer))
   expect tab.value(reserve) == "80.00"
 
-  newer.add_walker("Ben", 30, [])
+  newer.add_walker(2, "Ben", 30, [])
   tab.store(:local, "trip", json.encode(newer), is_heard: false)
   tab.type(reserve, "90")
   tab.press("enter")

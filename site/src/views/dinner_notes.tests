@@ -64,8 +64,8 @@ test "the note goes with a dish, an age under six or a shorter walk, and not oth
 test "one note covers the whole walk, and names each night once" {
   var trip = adas_trip()
   trip.section.start = :obertann
-  trip.add_walker("Ben", 6, [:soup, :stew])
-  trip.add_walker("Cleo", 5, [])
+  trip.add_walker(2, "Ben", 6, [:soup, :stew])
+  trip.add_walker(3, "Cleo", 5, [])
   trip.walkers[0].picks.set(arrival(:steinkar), :goulash, true)
   tab = open_trip(trip)
   tab.click("Cash")
@@ -92,7 +92,7 @@ test "whatever is picked, Cash names just those of six or more who have no main 
   for place, nights in section.chosen_nights { trip.set_nights(place, nights) }
   for i, diner in diners {
     age: Age = if diner.is_under_six { 5 } else { 6 + i * 30 }
-    trip.add_walker("Walker {i}", age, diner.usually)
+    trip.add_walker(i + 1, "Walker {i}", age, diner.usually)
     for (halt, item, is_wanted) in diner.changes {
       trip.walkers[i].picks.set(halt, item, is_wanted)
     }

@@ -5,7 +5,7 @@ import unicode
 import widgets/dialog
 import ../rules/money { euros }
 import ../rules/prices { Age }
-import ../rules/sample { sample_trip, usual_items }
+import ../rules/sample { is_sample_family, usual_items }
 import ../rules/trail { Section, villages, whole_trail }
 import ../rules/trip { looks_blank }
 import ../rules/walker { Walker }
@@ -22,7 +22,7 @@ pub view Family() {
           <Icon name={icons.plus}/>"Add a walker"
         </button>
       </header>
-      if state.trip.walkers == sample_trip().walkers {
+      if is_sample_family(state.trip.walkers) {
         <p class="muted">
           "This family is an example. Edit them to match yours, or press Start over."
         </p>
@@ -68,6 +68,10 @@ view WalkerRow(walker: Walker) {
   </li>
 }
 
+// A form may still be open for somebody who has gone, so their id must never come back. Undo and
+// Start over would set back any count that the plan kept. JSON keeps numbers of this size exactly.
+fn new_id() -> Int { Random.below(1 << 53) }
+
 // Changes a walker, or adds one if it's given none.
 view WalkerForm(walker: read Walker?, on.close) {
   var name: Text = walker?.name else ""
@@ -87,7 +91,7 @@ view WalkerForm(walker: read Walker?, on.close) {
         if years != @opening_age { it.age = years }
       }))
     } else {
-      state.change(trip => trip.add_walker(@trimmed, years, usual_items))
+      state.change(trip => trip.add_walker(new_id(), @trimmed, years, usual_items))
     }
 
     if is_saved { on.close() }

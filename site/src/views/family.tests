@@ -178,8 +178,8 @@ fn start_over(tab: BrowserTab) {
 // between. So the other page is in a browser of its own, and only its last plan is passed on.
 fn open_elsewhere() -> BrowserTab { open_tab("/", browser: "elsewhere") }
 
-fn come_back_and_save(tab: BrowserTab, other: BrowserTab) {
-  tab.store(:local, "trip", other.stored(:local, "trip"))
+fn come_back_and_save(tab: BrowserTab, last_plan: Str?) {
+  tab.store(:local, "trip", last_plan)
   if tab.is_visible("Edit this walker") and tab.is_enabled("Save") { tab.click("Save") }
 }
 
@@ -189,7 +189,7 @@ test "Felix's form that was left open doesn't change Oma, who took his place" {
   tab.type("Age during the walk", "10")
   other.click("Remove Felix")
   add_walker(other, "Oma", "70")
-  come_back_and_save(tab, other)
+  come_back_and_save(tab, other.stored(:local, "trip"))
   expect tab.texts(css(".who"))[3] == "Oma Age 70, senior rate"
   tab.reload()
   expect tab.texts(css(".who"))[3] == "Oma Age 70, senior rate"
@@ -202,7 +202,7 @@ test "Anna's form that was left open doesn't rename the first walker after Start
   tab.type("Name", "Anne")
   start_over(other)
   add_walker(other, "Paul", "50")
-  come_back_and_save(tab, other)
+  come_back_and_save(tab, other.stored(:local, "trip"))
   expect names(tab) == ["Paul"] and totals(tab)[0] == "€555.30"
   expect tab.stored(:local, "trip") == other.stored(:local, "trip")
 }
@@ -214,7 +214,7 @@ test "a form that was left open still saves to its own walker, who was renamed m
   other.click("Edit Felix")
   other.type("Name", "Felipe")
   other.click("Save")
-  come_back_and_save(tab, other)
+  come_back_and_save(tab, other.stored(:local, "trip"))
   expect tab.texts(css(".who"))[3] == "Felipe Age 15, youth rate" and totals(tab)[0] == "€2,475.50"
 }
 
@@ -222,67 +222,69 @@ type Origin = example | saved_earlier | just_added
 type Meanwhile = remove_first | remove_last | add | rename_last | start_over | undo | clear_storage
 type Meanwhiles = List<Meanwhile> where it.size <= 6
 
-// Opens the last walker's form, makes these changes on another page, and comes back to save it. The
-// walker is followed by their row, and not by an id.
+// The last walker's form is saved after these changes were made elsewhere. That walker is followed
+// by their row, and not by an id. A second tab is slow to open, so this one makes the changes
+// first, and then goes back to the opening plan.
 fn expect_form_keeps_to_its_walker(origin: Origin, changes: [Meanwhile]) {
-  (tab, other) = (open_tab("/"), open_elsewhere())
+  tab = open_tab("/")
   match origin {
     :example => {}
-    :saved_earlier => other.store(:local, "trip", json.encode(adas_trip()))
-    :just_added => add_walker(other, "Oma", "70")
+    :saved_earlier => tab.store(:local, "trip", json.encode(adas_trip()))
+    :just_added => add_walker(tab, "Oma", "70")
   }
 
-  tab.store(:local, "trip", other.stored(:local, "trip"))
+  opening_plan = tab.stored(:local, "trip")
   opened_row = names(tab).size - 1
   name = names(tab)[opened_row]
-  tab.click("Edit {name}")
-  tab.type("Age during the walk", "99")
-
   var row: Int? = opened_row
   var rows_to_undo: List<Int?> = if origin == :just_added { [none] } else { [] }
   for i, change in changes {
-    present = names(other)
+    present = names(tab)
     if present.is_empty() and change is not :add | :undo | :clear_storage { continue }
     if change is not :undo { rows_to_undo.push(row) }
     match change {
       :remove_first => {
-        other.click("Remove {present[0]}")
+        tab.click("Remove {present[0]}")
         row = if row == 0 { none } else { row.map(it => it - 1) }
       }
       :remove_last => {
-        other.click("Remove {present[present.size - 1]}")
+        tab.click("Remove {present[present.size - 1]}")
         if row == present.size - 1 { row = none }
       }
-      :add => add_walker(other, if present.has(name) { "New {i}" } else { name }, "70")
+      :add => add_walker(tab, if present.has(name) { "New {i}" } else { name }, "70")
       :rename_last => {
-        other.click("Edit {present[present.size - 1]}")
-        other.type("Name", "Renamed {i}")
-        other.click("Save")
+        tab.click("Edit {present[present.size - 1]}")
+        tab.type("Name", "Renamed {i}")
+        tab.click("Save")
       }
       :start_over => {
-        start_over(other)
+        start_over(tab)
         row = none
       }
       :undo => {
         row = rows_to_undo.pop() else continue
-        other.click("Undo")
+        tab.click("Undo")
       }
       :clear_storage => {
-        other.store(:local, "trip", none)
+        tab.store(:local, "trip", none)
         row = if origin == :example { opened_row } else { none }
         rows_to_undo.clear()
       }
     }
   }
 
-  var expected = other.texts(css(".who"))
+  var expected = tab.texts(css(".who"))
 
   // The form still has the old name, and can't be saved if somebody else has taken that.
-  if row is some(at) and (names(other).find(name) else at) == at {
-    expected[at] = "{names(other)[at]} Age 99, senior rate"
+  if row is some(at) and (names(tab).find(name) else at) == at {
+    expected[at] = "{names(tab)[at]} Age 99, senior rate"
   }
 
-  come_back_and_save(tab, other)
+  last_plan = tab.stored(:local, "trip")
+  tab.store(:local, "trip", opening_plan)
+  tab.click("Edit {name}")
+  tab.type("Age during the walk", "99")
+  come_back_and_save(tab, last_plan)
   expect tab.texts(css(".who")) == expected
 }
 

@@ -8,7 +8,7 @@ with test_tabs
 // Ben's four stews at club huts save 13.80 more than Ada's bunks alone do.
 fn with_ben() -> Trip {
   var trip = adas_trip()
-  trip.add_walker("Ben", 30, [:stew])
+  trip.add_walker(2, "Ben", 30, [:stew])
   trip
 }
 
@@ -28,7 +28,7 @@ test "each walker's savings are set against their fee" {
 // The bunks save 63.70, the Sonnbahn 4.80, and these two stews 3.20 and 3.30.
 fn evas_trip() -> Trip {
   var trip = Trip {}
-  trip.add_walker("Eva", 40, [:cable_car])
+  trip.add_walker(1, "Eva", 40, [:cable_car])
   trip.walkers[0].picks.set(arrival(:gamsblick), :stew, true)
   trip.walkers[0].picks.set(arrival(:dreiseen), :stew, true)
   trip

@@ -32,8 +32,8 @@ test "a hut without full board has no column for it, and a member's stew is at t
 
 test "for the same dinner, a guest takes the package and a member doesn't" {
   var trip = Trip {}
-  for name in ["Ada", "Ben"] {
-    trip.add_walker(name, 30, [:soup, :stew, :strudel, :breakfast])
+  for i, name in ["Ada", "Ben"] {
+    trip.add_walker(i + 1, name, 30, [:soup, :stew, :strudel, :breakfast])
   }
 
   trip.walkers[1].membership = :member

@@ -23,7 +23,7 @@ test "every day has its bill, with the cash that's left that night" {
 
 test "the printout names the fees to pay, and the members whose rates it counts on" {
   var trip = adas_trip()
-  trip.add_walker("Opa", 70, [])
+  trip.add_walker(2, "Opa", 70, [])
   trip.walkers[0].membership = :member
   trip.walkers[1].membership = :joining
   tab = open_trip(trip)
@@ -121,7 +121,7 @@ test "following any printed plan pays its bills, and keeps the reserve" (
   for i, choice in choices {
     match choice {
       :walker(age, membership, items) => {
-        trip.add_walker("Walker {i}", age, items)
+        trip.add_walker(i + 2, "Walker {i}", age, items)
         trip.walkers[trip.walkers.size - 1].membership = membership
       }
       :extra(place, amount) => trip.add_extra(arrival(place), "Map", amount)

@@ -5,7 +5,7 @@ with test_tabs
 
 test "a day's bill lists everything, and gives the club rate to the member alone" {
   var trip = adas_trip()
-  trip.add_walker("Ben", 30, [:cable_car, :goulash])
+  trip.add_walker(2, "Ben", 30, [:cable_car, :goulash])
   trip.walkers[1].membership = :member
   tab = open_trip(trip)
   tab.click("Days")
