@@ -1,5 +1,5 @@
 import test_tabs { BrowserTab, css, open_tab }
-import ../helpers { adas_trip, open_trip, totals }
+import ../helpers { adas_trip, open_trip, show_day, slips, texts_on, totals }
 
 with test_tabs
 
@@ -201,4 +201,56 @@ test "the examples of an expense don't include a tip" {
   tab.click("Days")
   expect tab.texts(css(".extras hgroup p"))
     == ["A wheel of cheese or a map goes on that place's bill, and is paid in the same way."]
+}
+
+// The notes about expenses that weren't added, which have to be the same on Cash and on Bills.
+fn reminders(tab: BrowserTab) -> List<Text> {
+  on_cash = texts_on(tab, "Cash", ".not-added")
+  expect texts_on(tab, "Bills", ".not-added") == on_cash
+  on_cash
+}
+
+const one_not_added = "This expense hasn't been added and isn't counted:"
+const several_not_added = "These expenses haven't been added and aren't counted:"
+
+test "a guide that's typed but not added is pointed out, and counts only once it's added" {
+  set_time_limit(120s)
+  tab = open_tab("/")
+  expect reminders(tab).is_empty()
+  show_day(tab, 5)
+  tab.type("What", "Guide")
+  tab.type("Euros", "200")
+  tab.click("On to day 6")
+  expect reminders(tab) == ["{one_not_added} “Guide” on day 5."]
+  expect totals(tab)[0] == "€2,284.90" and slips(tab) == ["€460", "€680", "€530"]
+  for screen in ["Cash", "Bills"] {
+    tab.click(screen)
+    tab.set_printing(true)
+    expect tab.has_text(css("body"), "Withdraw €680") and not tab.has_text(css("body"), "Guide")
+    tab.set_printing(false)
+  }
+
+  show_day(tab, 5)
+  tab.click("Add")
+  expect reminders(tab).is_empty()
+  expect totals(tab)[0] == "€2,484.90" and slips(tab) == ["€460", "€880", "€530"]
+}
+
+test "a title or an amount that's not added is pointed out by the number that its day now has" {
+  set_time_limit(120s)
+  tab = open_tab("/")
+  show_day(tab, 2)
+  tab.type("What", "Map")
+  show_day(tab, 5)
+  tab.type("Euros", "200")
+  expect reminders(tab) == ["{several_not_added} “Map” on day 2 and one with no title on day 5."]
+  show_day(tab, 1)
+  tab.click("2 nights at Gamsblick Hut")
+  expect reminders(tab) == ["{several_not_added} “Map” on day 3 and one with no title on day 6."]
+  tab.click("Family")
+  tab.type("To", "Obertann")
+  expect reminders(tab) == ["{one_not_added} “Map” on day 3."]
+  show_day(tab, 3)
+  tab.type("What", "")
+  expect reminders(tab).is_empty()
 }
