@@ -1,5 +1,7 @@
+import json
 import test_tabs { BrowserTab, css, open_tab }
 import ../helpers { adas_trip, open_trip, show_day, slips, texts_on, totals }
+import ../rules/trail { Section, villages }
 
 with test_tabs
 
@@ -253,4 +255,55 @@ test "a title or an amount that's not added is pointed out by the number that it
   show_day(tab, 3)
   tab.type("What", "")
   expect reminders(tab).is_empty()
+}
+
+// What a walker would find by opening each day of the walk, and looking at its form.
+fn left_in_forms(tab: BrowserTab) -> List<Text> {
+  tab.click("Days")
+  var found = List<Text>()
+  for day in 1..=tab.count(css(".day-tabs strong")) {
+    tab.click(css(".day-tabs strong", text: "Day {day}"))
+    title = tab.value("What").replace("\u{200B}", "").trim()
+    if title != "" {
+      found.push("“{title}” on day {day}")
+    } else if tab.value("Euros") != "" {
+      found.push("one with no title on day {day}")
+    }
+  }
+
+  found
+}
+
+fn listed_in(note: Str) -> List<Text> {
+  list = (note.cut(':').1 else "").replace(", and ", ",").replace(" and ", ",").replace(".", "")
+  list.split(',').list().map(it => it.trim())
+}
+
+test "on any route and stay, the note names just what's waiting in the days' forms" {
+  set_time_limit(240s)
+  var trip = adas_trip()
+  inns_and_huts = Place.all.filter(place => place.has_beds())
+  for place in inns_and_huts { trip.set_nights(place, max_nights) }
+  tab = open_trip(trip)
+  shift = each(0, 3)
+  for day in 1..=trip.section.day_count() {
+    entries = [(" Map {day} ", ""), ("", "0"), ("Guide", "200"), (" \u{200B}", ""), ("", "€9")]
+    (title, amount) = entries[(day + shift) % entries.size]
+    show_day(tab, day)
+    tab.type("What", title)
+    tab.type("Euros", amount)
+  }
+
+  for start in villages {
+    for finish in villages.filter(it => it.km > start.km) {
+      trip.section = Section { start, finish }
+      for place in inns_and_huts {
+        trip.set_nights(place, (Int(place) + Int(start) + shift) % 4)
+      }
+
+      tab.store(:local, "trip", json.encode(trip))
+      shown = reminders(tab)
+      expect shown.size <= 1 and shown.flat_map(listed_in) == left_in_forms(tab)
+    }
+  }
 }
