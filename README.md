@@ -58,6 +58,7 @@ These are **only tested:**
 - That a village has only one slip, and which slips have the sentence about later bills.
 - That a saved plan reads back as it was, and that a change never overwrites another tab's.
 - That a walker's form changes nobody else, whatever is done on another page. That rests on a new walker's id, which is drawn at random from 2⁵³.
+- That the note about expenses that haven't been added names just what's waiting in the forms of the walk's days.
 - Each day's totals, the totals of cash spent, withdrawn and carried, and writing cents as euros.
 - All that the page draws and does. Page tests compare its figures with answers that were worked out by hand, and try its forms, Undo, two tabs at once, the keyboard's focus, a click straight after typing, a phone, the slips' level sums and the print styles. One follows the printed plan with a purse, on generated trips.
 
@@ -101,6 +102,7 @@ These are **checked at run time,** as they're entered or read from a saved plan:
 - Breakfast and a packed lunch go on the bill of the night before. No night is billed in the village that you start from, or in Bad Auen at the trail's end.
 - Your own expenses in the first village belong to day 1. They come first on its bill, after the withdrawal, and are paid as that village takes payment. One that you added at an inn's village still counts if the walk is changed to start there.
 - If somebody aged six or more has no main dish on a night of the walk, a note says who and where: at that place on Days, and once on Cash for the whole walk. It picks no dish and changes no amount, since some families cook for themselves.
+- While a day of the walk has a title or an amount waiting in its expense form, a note on Cash and Bills gives the day and any title. It changes no amount, isn't printed, and shows only in the tab where you typed. An amount that was refused isn't kept once you leave its day, so without a title nothing is waiting there.
 - Shortening the walk keeps the nights, picks and expenses of the days that are left out, but doesn't bill them.
 - Case and zero-width characters don't count in deciding whether a name is taken, and a name or an expense's title that shows nothing is empty. What's accepted is saved as it was typed.
 - A walker's form changes only the walker that it was opened for, even if they've been renamed meanwhile. Once they've gone, it closes.

@@ -1,5 +1,6 @@
 // A day's expenses that aren't on the price list.
 import icons { Icon }
+import locale
 import unicode
 import ../pointer
 import ../rules/money { TypedEuros, euros }
@@ -14,9 +15,33 @@ data Draft { title: Text = "", amount: TypedEuros? = none, place: Place }
 // view, and stay with their day when its number changes.
 var drafts = Place.all.flat_map(place => List.filled(max_nights, Draft { place }))
 
+fn draft_index(end: Halt) -> Int { Int(end.place) * max_nights + end.days_in }
+
+// Names what's waiting in a day's form, if anything is.
+fn describe(draft: Draft, day: Int) -> Text? {
+  if not looks_blank(draft.title) { return "“{unicode.trim(draft.title)}” on day {day}" }
+  if draft.amount is none { none } else { "one with no title on day {day}" }
+}
+
+pub view NotAddedNote() {
+  live section = state.trip.section
+  live days = List.filled_by(@section.day_count(), i => i + 1)
+  live waiting = @days.filter_map(day => describe(@drafts[draft_index(@section.end_of(day))], day))
+
+  if @waiting.is_empty() { return }
+  <p class="alert warning not-added screen-only" role="note">
+    if @waiting.size == 1 {
+      "This expense hasn't been added and isn't counted: "
+    } else {
+      "These expenses haven't been added and aren't counted: "
+    }
+    "{locale.list(@waiting)}."
+  </p>
+}
+
 pub view Extras(halts: List<Halt>) {
   live end = halts.last() else panic("every day ends somewhere")
-  live day = Int(@end.place) * max_nights + @end.days_in
+  live day = draft_index(@end)
   live title: Text = unicode.trim(@drafts[@day].title)
 
   // A draft may name the village that the walk used to start from, which this day no longer offers.

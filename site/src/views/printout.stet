@@ -3,6 +3,7 @@ import icons { Icon }
 import locale
 import ../rules/money { euros }
 import ../state
+import ./extras { NotAddedNote }
 import ./receipt { Receipt }
 import ./slips { Slips }
 
@@ -14,6 +15,7 @@ pub view Printout() {
         <Icon name={icons.printer}/>"Print the plan"
       </button>
     </header>
+    <NotAddedNote/>
     <Slips/>
     <ClubReminder/>
     <h2>"The daily bills"</h2>

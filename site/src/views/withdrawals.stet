@@ -3,13 +3,19 @@ import ../rules/trail { Place }
 import ../state
 import ./amounts { AmountField }
 import ./dinner_notes { DinnerNote }
+import ./extras { NotAddedNote }
 import ./ledger { Ledger }
 import ./slips { Slips }
 import ./tipping { TipChoice }
 
 pub view Withdrawals() {
   <div class="with-aside">
-    <div class="stack"><Slips/><DinnerNote halts={state.trip.section.nights()}/><Ledger/></div>
+    <div class="stack">
+      <NotAddedNote/>
+      <Slips/>
+      <DinnerNote halts={state.trip.section.nights()}/>
+      <Ledger/>
+    </div>
     <div class="stack"><WalletFields/><Mishaps/></div>
   </div>
 }
