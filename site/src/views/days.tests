@@ -1,5 +1,6 @@
 import test_tabs { BrowserTab, css, open_tab }
-import ../helpers { adas_trip, open_trip, totals }
+import ../helpers { adas_trip, open_trip, show_day, slips, texts_on, totals }
+import ../rules/trail { Place }
 
 with test_tabs
 
@@ -111,4 +112,49 @@ test "each row names its item, and each button its walker" {
     == ["Brettljause", "Kaiserschmarrn", "Drink"]
   expect tab.texts(css("[aria-label=Sonnbahn] .pick > *"))
     == ["Anna", "€24.00", "Jonas", "€24.00", "Mia", "€18.00", "Felix", "€12.00"]
+}
+
+// The days on whose night this pick is made.
+fn days_with(tab: BrowserTab, pick: Str) -> List<Int> {
+  var days = List<Int>()
+  for place in Place.all.filter(it => it.has_beds()) {
+    show_day(tab, place.day)
+    label = "{pick} at {place.title}"
+    if tab.is_visible(label) and is_picked(tab, label) { days.push(place.day) }
+  }
+
+  days
+}
+
+const every_night: List<Int> = [1, 2, 3, 4, 5, 6, 7]
+
+test "repeating the night at a hut that has no stew keeps Anna's stew elsewhere" {
+  set_time_limit(120s)
+  tab = open_tab("/")
+  show_day(tab, 4)
+  tab.click("All: Drink at Adlerhorst")
+  tab.click("Use these picks every night")
+  expect days_with(tab, "Climber's stew for Anna") == [1, 2, 3, 5, 6, 7]
+  expect days_with(tab, "Käsespätzle for Anna") == [4]
+  for name in ["Anna", "Jonas", "Mia", "Felix"] {
+    expect days_with(tab, "Drink for {name}") == every_night
+  }
+
+  expect texts_on(tab, "Club", ".verdict")[0] == "Join: €7.30 ahead"
+  expect totals(tab)[0] == "€2,405.70" and slips(tab) == ["€470", "€730", "€550"]
+}
+
+test "the stew is replaced only by repeating a night that sells it" {
+  set_time_limit(120s)
+  tab = open_tab("/")
+  show_day(tab, 4)
+  tab.click("Goulash for Anna at Adlerhorst")
+  tab.click("Käsespätzle for Jonas at Adlerhorst")
+  tab.click("Use these picks every night")
+  expect days_with(tab, "Käsespätzle for Jonas") == every_night
+  expect days_with(tab, "Goulash for Anna") == [4] and totals(tab)[0] == "€2,281.00"
+  show_day(tab, 1)
+  tab.click("Goulash for Anna at Gamsblick Hut")
+  tab.click("Use these picks every night")
+  expect days_with(tab, "Goulash for Anna") == every_night and totals(tab)[0] == "€2,316.50"
 }
