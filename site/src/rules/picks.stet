@@ -112,13 +112,9 @@ pub proof fn picks_can_be_served(picks: Picks, halt: Halt, item: Item, other: It
   claim if picks.wants(halt, other) and other.slot == item.slot { other == item }
 }
 
-// At the model, the walker turned this item down, or chose another in its place. A bunk is no
-// choice where there are no rooms.
+// The walker could have picked this item at the model, and didn't.
 spec fn is_passed_over(picks: Picks, model: Halt, item: Item) -> Bool {
-  not picks.wants(model, item)
-    and (sells(model.place, item) or any other: Item {
-      other != :bunk and other.slot == item.slot and picks.wants(model, other)
-    })
+  sells(model.place, item) and not picks.wants(model, item)
 }
 
 // Only the nights of this walk have changed. A pick has gone only if it was passed over at the
