@@ -35,7 +35,7 @@ These are **proved** for every family and every choice, apart from any part that
 - **Everyone is billed for exactly one bed and one visitor's tax** on each night of the walk, and for none elsewhere. (walker.stet, bill.stet, budget.stet)
 - **A pick changes only its own choice,** such as the main dish, at that place and on that day alone. Nobody has two main dishes, or anything that the place doesn't sell. (picks.stet)
 - **Changing the number of nights loses nothing.** What's proved is that it changes no expense, no pick on a day of arrival, and no pick on a rest day that the plan remembers. That the plan remembers every rest day you've added, so that a dropped night comes back as it was, is only tested. (trip.stet)
-- **"Use these picks every night" changes only the nights of your walk.** It adds only what you have on the night that's repeated, and removes only what you turned down or chose another dish for there. So a hut with no rooms or showers doesn't cancel the others'. (picks.stet)
+- **"Use these picks every night" changes only the nights of your walk.** It adds only what you have on the night that's repeated, and removes or replaces only what you could have picked there and didn't. So a hut with no rooms, showers or stew doesn't cancel the others'. (picks.stet)
 - **The list of missing main dishes is exact.** For each night that it checks, it names everyone aged six or more who has no main dish, and nobody else. That it checks just the nights of your walk is only tested. (dinners.stet)
 - **The walk's total equals the bills and the fees.** It also equals the walkers' totals and your own expenses, so no charge or tip is left out or counted twice. (budget.stet)
 - **The printout's lists lose nothing.** Each bill and withdrawal belongs to just its own day, and a day's bills are in walking order. A bill's lines, tips and extras add up to its total, and each line names just the people who have that charge. Each withdrawal belongs to one slip, in order and under its own village, and the slips have no others. A slip's total, such as "Withdraw €460", and the sum under it are only tested. (day.stet, bill.stet, legs.stet)
@@ -51,7 +51,7 @@ These are **only tested:**
 - The price list itself: the age bands, rates and fees, the size of each discount, what each place sells, which take cards or give club rates, and what a package covers.
 - That each choice of tip is the share that its label says, where its line stands on a bill, and that the prices shown leave it out.
 - That with None every amount is as it was before tips. The tests from before keep their figures.
-- That the plan gets the nights, ages and amounts that you enter, that a button changes the right person's pick or membership, and that "Use these picks every night" does make each night match.
+- That the plan gets the nights, ages and amounts that you enter, that a button changes the right person's pick or membership, and that "Use these picks every night" does make each night match, as far as the menus allow.
 - That a new night starts as a copy of the one before, that a new walker has the usual picks on every night, and that every way of walking on past an inn gives it a night.
 - That with one night everywhere the withdrawals are as they were before the limit was daily, unless one was at the limit. A slow model checks that, and the days, bills, tips and withdrawals of generated trips.
 - That the form lets no two walkers share a name or an id, and refuses a name that shows nothing.
@@ -113,6 +113,7 @@ These are **checked at run time,** as they're entered or read from a saved plan:
 ## Limits
 
 - **Card readers are trusted** unless you tick them under "What if…". No other cash is set aside for one that fails, since the reserve is for that.
+- **Repeating a night never replaces a pick that its place doesn't sell,** since the page can't know why you chose another. Adlerhorst sells no stew, so to replace the stew everywhere, repeat a night that sells it.
 - **A browser that's killed** may lose its last changes.
 - **A reload** loses the steps to undo, and typing that hasn't been sent: an expense that hasn't been added, a walker's open form, or an amount whose field you haven't left.
 - **A plan that can't be read** isn't offered as a download. The page says that it's showing the example. The next change replaces the plan, whose text is then only in the browser's storage, under "trip.unread".

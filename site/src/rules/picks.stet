@@ -135,7 +135,7 @@ spec fn keeps_the_rest(before: Picks, after: Picks, model: Halt, section: Sectio
 }
 
 // Repeats one night's picks at every other night of the walk. It goes only by the items that both
-// places sell, so a hut with no showers or no rooms doesn't cancel the rest, and where a dish is
+// places sell, so a hut with no showers, rooms or stew doesn't cancel the rest, and where a dish is
 // off the menu, whatever was picked there stays.
 pub fn Picks.repeat_nightly(edit self, model: Halt, section: Section) {
   claim keeps_the_rest(old self, self, model, section)
@@ -165,6 +165,7 @@ fn Picks.follow(edit self, before: Picks, model: Halt, halt: Halt, item: Item) {
     }
   }
 
+  if @at(halt).any(picked => picked.slot == item.slot and not sells(model.place, picked)) { return }
   @set(halt, item, before.wants(model, item))
 }
 

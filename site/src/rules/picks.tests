@@ -46,7 +46,7 @@ test "each night at a place has its own picks" {
   expect picks.at(third) == [:room, :visitor_tax]
 }
 
-test "after a night is repeated, each night matches it in all that both places offer" (
+test "a repeated night is matched in all that both places offer, but for a pick that it lacks" (
   everywhere: List<Item>,
   here_and_there: List<(Halt, Item)>,
   section: Section,
@@ -64,7 +64,8 @@ test "after a night is repeated, each night matches it in all that both places o
           continue
         }
 
-        expect after.wants(night, item) == before.wants(model, item)
+        is_kept = before.at(night).any(it => it.slot == item.slot and not sells(model.place, it))
+        expect after.wants(night, item) == before.wants(if is_kept { night } else { model }, item)
       }
     }
   }
