@@ -60,7 +60,7 @@ These are **only tested:**
 - That a walker's form changes nobody else, whatever is done on another page. That rests on a new walker's id, which is drawn at random from 2⁵³.
 - That the note about expenses that haven't been added names just what's waiting in the forms of the walk's days.
 - Each day's totals, the totals of cash spent, withdrawn and carried, and writing cents as euros.
-- All that the page draws and does. Page tests compare its figures with answers that were worked out by hand, and try its forms, Undo, two tabs at once, the keyboard's focus, a click straight after typing, a phone, the slips' level sums and the print styles. One follows the printed plan with a purse, on generated trips.
+- All that the page draws and does. Page tests compare its figures with answers that were worked out by hand, and try its forms, Undo, two tabs at once, the keyboard's focus, a click straight after typing, a phone, long names, the slips' level sums and the print styles. One follows the printed plan with a purse, on generated trips.
 
 These are **checked at run time,** as they're entered or read from a saved plan: that an age, an amount or a number of nights is in range, and that the route goes from one village to a later one.
 
@@ -105,6 +105,7 @@ These are **checked at run time,** as they're entered or read from a saved plan:
 - While a day of the walk has a title or an amount waiting in its expense form, a note on Cash and Bills gives the day and any title. It changes no amount, isn't printed, and shows only in the tab where you typed. An amount that was refused isn't kept once you leave its day, so without a title nothing is waiting there.
 - Shortening the walk keeps the nights, picks and expenses of the days that are left out, but doesn't bill them.
 - Case and zero-width characters don't count in deciding whether a name is taken, and a name or an expense's title that shows nothing is empty. What's accepted is saved as it was typed.
+- A name can be up to 20 characters, and every pick shows all of it, in any window from 320 pixels wide.
 - A walker's form changes only the walker that it was opened for, even if they've been renamed meanwhile. Once they've gone, it closes.
 - If another tab has saved a plan that this one hasn't heard of, a change here is turned down, and the page shows the newer plan and says why.
 - An amount on Cash counts once you leave its field or press Enter. If you leave it by a click, it counts as the button comes up, so the page holds still under the pointer.

@@ -20,13 +20,16 @@ h3 {
 
 .item-title { line-height: 1.2 }
 .item-title small { display: block; color: var(--primary-text); font-size: 0.72rem }
-.picks { display: grid; grid-template-columns: repeat(auto-fit, minmax(4.2rem, 1fr)); gap: 0.25rem }
+.picks { display: flex; flex-wrap: wrap; gap: 0.25rem }
 
+/* A pick is as wide as its name needs. A name is broken only if a whole row is too narrow. */
 .pick {
   display: flex;
+  flex: 1 1 4.2rem;
   flex-direction: column;
   gap: 0;
   align-items: center;
+  min-width: fit-content;
   max-width: 10rem;
   padding: 0.25rem 0.4rem;
   border: 1px dashed var(--input);
@@ -36,7 +39,7 @@ h3 {
 }
 
 .pick:hover { border-style: solid; background: var(--muted) }
-.pick span { max-width: 100%; overflow: hidden; text-overflow: ellipsis; white-space: nowrap }
+.pick span { overflow-wrap: anywhere; text-align: center; white-space: normal }
 .pick small { color: inherit; font-size: 0.75rem; font-variant-numeric: tabular-nums }
 
 .pick[aria-pressed="true"] {
