@@ -301,3 +301,28 @@ test "however a walker goes, their form doesn't pass to whoever comes next" {
   going = each(Meanwhile.remove_last, :start_over, :undo, :clear_storage)
   expect_form_keeps_to_its_walker(each(Origin.all), [going, :add])
 }
+
+const first_day = "First day (optional)"
+
+// Comes to the field, and types over its month, day and year for as long as there are keys.
+fn type_over_date(tab: BrowserTab, keys: Str) {
+  tab.focus("To")
+  tab.press("tab")
+  for key in keys.chars { tab.press("{key}") }
+}
+
+fn first_tab(tab: BrowserTab) -> Text { tab.texts(css(".day-tabs strong"))[0] }
+
+test "a date that's typed over key by key is one step, and counts on going straight to Days" {
+  tab = open_tab("/")
+  tab.type(first_day, "2027-11-14")
+  type_over_date(tab, each("225", "0225"))
+  tab.click("Days")
+  expect first_tab(tab) == "Day 1 · Feb 25"
+  tab.click("Undo")
+  expect first_tab(tab) == "Day 1 · Nov 14"
+  tab.click("Redo")
+  expect first_tab(tab) == "Day 1 · Feb 25"
+  tab.reload()
+  expect tab.value(first_day) == "2027-02-25"
+}
