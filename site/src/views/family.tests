@@ -1,6 +1,9 @@
 import json
+import random
 import test_tabs { BrowserTab, css, open_tab }
+import time
 import ../helpers { adas_trip, open_trip, slips, totals }
+import ../rules/trip { Trip }
 
 with test_tabs
 
@@ -305,10 +308,10 @@ test "however a walker goes, their form doesn't pass to whoever comes next" {
 const first_day = "First day (optional)"
 
 // Comes to the field, and types over its month, day and year for as long as there are keys.
-fn type_over_date(tab: BrowserTab, keys: Str) {
+fn type_over_date(tab: BrowserTab, keys: [Str]) {
   tab.focus("To")
   tab.press("tab")
-  for key in keys.chars { tab.press("{key}") }
+  for key in keys { tab.press(key) }
 }
 
 fn first_tab(tab: BrowserTab) -> Text { tab.texts(css(".day-tabs strong"))[0] }
@@ -316,7 +319,7 @@ fn first_tab(tab: BrowserTab) -> Text { tab.texts(css(".day-tabs strong"))[0] }
 test "a date that's typed over key by key is one step, and counts on going straight to Days" {
   tab = open_tab("/")
   tab.type(first_day, "2027-11-14")
-  type_over_date(tab, each("225", "0225"))
+  type_over_date(tab, ["0", "2", "2", "5"][each(0, 1)..])
   tab.click("Days")
   expect first_tab(tab) == "Day 1 · Feb 25"
   tab.click("Undo")
@@ -325,4 +328,51 @@ test "a date that's typed over key by key is one step, and counts on going strai
   expect first_tab(tab) == "Day 1 · Feb 25"
   tab.reload()
   expect tab.value(first_day) == "2027-02-25"
+}
+
+fn saved_plan(tab: BrowserTab) -> Text { tab.stored(:local, "trip") else panic("a plan is saved") }
+
+// `plans` has the plan as each visit or choice left it, and `at` is the one that should be showing.
+test "Undo and Redo go through just the plans that were left, whatever keys made their dates" {
+  set_time_limit(240s)
+  var rng = random.new(each(1, 2, 3, 4))
+  keys = ["0", "1", "2", "5", "9", "up", "down", "right", "backspace", "enter"]
+  tab = open_trip(Trip { ..adas_trip(), first_day: time.Date.parse("2027-11-14") })
+  var plans: List<Text> = [saved_plan(tab)], at = 0
+  for _ in 0..40 {
+    match rng.below(7) {
+      0 | 1 if at > 0 => {
+        tab.click("Undo")
+        at -= 1
+        expect saved_plan(tab) == plans[at]
+      }
+      2 if at + 1 < plans.size => {
+        tab.click("Redo")
+        at += 1
+        expect saved_plan(tab) == plans[at]
+      }
+      3 => tab.type("To", ["Obertann", "Mariabrunn"][rng.below(2)])
+      4 => type_over_date(tab, ["up", "down"])
+      else => type_over_date(tab, List.filled_by(1 + rng.below(6), _ => keys[rng.below(keys.size)]))
+    }
+
+    if saved_plan(tab) != plans[at] {
+      at += 1
+      plans = plans[..at] + [saved_plan(tab)]
+    }
+
+    expect tab.is_enabled("Undo") == (at > 0) and tab.is_enabled("Redo") == (at + 1 < plans.size)
+  }
+}
+
+test "Undo never takes back another tab's change that came while a date was being typed" {
+  tab = open_trip(Trip { ..adas_trip(), first_day: time.Date.parse("2027-11-14") })
+  type_over_date(tab, ["2"])
+  var newer = json.decode<Trip>(saved_plan(tab))
+  newer.add_walker(2, "Ben", 30, [])
+  is_heard = each(true, false)
+  tab.store(:local, "trip", json.encode(newer), is_heard: is_heard)
+  for key in ["2", "5"] { tab.press(key) }
+  tab.click("Undo")
+  expect saved_plan(tab) == json.encode(newer) and tab.is_disabled("Undo")
 }
