@@ -108,6 +108,7 @@ These are **checked at run time,** as they're entered or read from a saved plan:
 - A name can be up to 20 characters, and every pick shows all of it, in any window from 320 pixels wide.
 - A walker's form changes only the walker that it was opened for, even if they've been renamed meanwhile. Once they've gone, it closes.
 - If another tab has saved a plan that this one hasn't heard of, a change here is turned down, and the page shows the newer plan and says why.
+- The first day counts as you type it, and all that's typed in one visit to its field is one step for Undo and Redo. A visit that leaves the date as it was is no step.
 - An amount on Cash counts once you leave its field or press Enter. If you leave it by a click, it counts as the button comes up, so the page holds still under the pointer.
 - Listed prices and discounts are rounded to ten cents, and an amount that you type can be up to €100,000. If one is refused, the page says how to write it, and a field on Cash goes back to what it held.
 

@@ -8,29 +8,55 @@ import ./rules/trip { Trip }
 
 var history = undo.History<Trip>.new(max_steps: 100)
 
+// The trip as it was before the latest typing, until that has become a step in the history.
+var before_typing: Trip? = none
+
 // Once another tab has changed the trip, an Undo here would erase its work.
-live saved = storage.slot("trip", sample_trip(), on.outside_change: @history.clear())
+live saved = storage.slot("trip", sample_trip(), on.outside_change: forget_steps())
 
 pub live trip = @saved.value
 pub live is_unreadable = @saved.is_unreadable
 pub live budget = budget_for(@trip)
-pub live can_undo = @history.can_undo()
-pub live can_redo = @history.can_redo()
+live has_typed = @before_typing is some(before) and before != @trip
+pub live can_undo = @has_typed or @history.can_undo()
+pub live can_redo = not @has_typed and @history.can_redo()
 
-// Every change to the trip comes through here, as one step that can be undone. Returns false if it
-// wasn't made, so that a form can keep what was typed.
+// Changes the trip, as one step that can be undone. Returns false if the change wasn't made, so that
+// a form can keep what was typed.
 pub fn change(make_change: fn(edit Trip)) -> ignorable Bool {
+  end_typing()
   var changed = copy @trip
   @history.change(edit changed, make_change)
   save(changed)
 }
 
+// For a field that reports each key. Every change is saved at once, but they're all one step, until
+// end_typing or any other change.
+pub fn change_by_typing(make_change: fn(edit Trip)) {
+  if @before_typing is none { @before_typing = @trip }
+  var changed = copy @trip
+  make_change(edit changed)
+  save(changed)
+}
+
+pub fn end_typing() {
+  if @has_typed and @before_typing is some(before) { @history.record(before) }
+  @before_typing = none
+}
+
+fn forget_steps() {
+  @history.clear()
+  @before_typing = none
+}
+
 pub fn undo_change() {
+  end_typing()
   var changed = copy @trip
   if @history.undo(edit changed) { save(changed) }
 }
 
 pub fn redo_change() {
+  end_typing()
   var changed = copy @trip
   if @history.redo(edit changed) { save(changed) }
 }
@@ -46,7 +72,7 @@ fn save(changed: Trip) -> ignorable Bool {
   })
 
   if not is_saved {
-    @history.clear()
+    forget_steps()
     toasts.show(
       "The plan was changed in another tab, and this is the latest. Please make your change again.",
       kind: :warning,

@@ -148,12 +148,14 @@ view Route(section: Section) {
         }
       </select>
     </label>
+    // Each visit starts a new step. There's no blur to go by if the field is taken off the screen.
     <label>
       "First day (optional)"
       <input
         type="date"
         value={state.trip.first_day}
-        on.change={state.change(trip => trip.first_day = value)}
+        on.focus={state.end_typing()}
+        on.change={state.change_by_typing(trip => trip.first_day = value)}
       />
     </label>
     <p class="muted route-summary">
