@@ -1,5 +1,7 @@
 # Reviews
 
+Each review describes the page at its own commit. The wrong walker, the forgotten expense, the lost stew, the cut names and the date's Undo have since been fixed. The other questions are settled, and README.md has them under "Limits".
+
 ## 2027-01-08, second review, at 2ea4a14
 
 No new bug was found. The first review's bug, below, is still open, and is easier to reach than it says.

@@ -21,8 +21,8 @@ live has_typed = @before_typing is some(before) and before != @trip
 pub live can_undo = @has_typed or @history.can_undo()
 pub live can_redo = not @has_typed and @history.can_redo()
 
-// Changes the trip, as one step that can be undone. Returns false if the change wasn't made, so that
-// a form can keep what was typed.
+// Changes the trip, as one step that can be undone. Returns false if the change wasn't made, so
+// that a form can keep what was typed.
 pub fn change(make_change: fn(edit Trip)) -> ignorable Bool {
   end_typing()
   var changed = copy @trip

@@ -165,6 +165,7 @@ fn Picks.follow(edit self, before: Picks, model: Halt, halt: Halt, item: Item) {
     }
   }
 
+  // A pick that wasn't on the model's menu can't have been turned down there.
   if @at(halt).any(picked => picked.slot == item.slot and not sells(model.place, picked)) { return }
   @set(halt, item, before.wants(model, item))
 }
