@@ -1,18 +1,7 @@
 // What the page tests share.
 import json
 import test_tabs { BrowserTab, css, open_tab }
-import ./rules/picks { Picks }
-import ./rules/trip { Trip, Wallet }
-import ./rules/walker { Walker }
-
-// Ada, who's 30, has a bunk each night and nothing else, so her figures can be checked by hand.
-// With the tax, her nights cost 31.90, 34.70 by card, 30.50 by card, 33.30, 37.50, 27.70 and 33.30.
-pub fn adas_trip() -> Trip {
-  Trip {
-    walkers: [Walker { id: 1, name: "Ada", age: 30, picks: Picks() }],
-    wallet: Wallet { in_pocket: 5_00, reserve: 50_00 },
-  }
-}
+import ./rules/trip { Trip }
 
 pub fn open_trip(trip: Trip) -> BrowserTab {
   tab = open_tab("/")

@@ -1,7 +1,8 @@
 import json
 import test_tabs { BrowserTab, css }
-import ./helpers { adas_trip, open_trip, texts_on, totals }
+import ./helpers { open_trip, texts_on, totals }
 import ./rules/sample { sample_trip, usual_items }
+import ./rules/test_trips { adas_trip }
 import ./rules/trail { arrival }
 
 with test_tabs

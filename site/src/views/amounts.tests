@@ -1,6 +1,7 @@
 import json
 import test_tabs { BrowserTab, css, open_blank_tab }
-import ../helpers { adas_trip, open_trip }
+import ../helpers { open_trip }
+import ../rules/test_trips { adas_trip }
 
 with test_tabs
 

@@ -1,5 +1,6 @@
 import test_tabs { BrowserTab, css, open_tab }
-import ../helpers { adas_trip, open_trip, show_day, slips, texts_on, totals }
+import ../helpers { open_trip, show_day, slips, texts_on, totals }
+import ../rules/test_trips { adas_trip }
 import ../rules/trail { Place }
 
 with test_tabs

@@ -1,6 +1,7 @@
 import test_tabs { BrowserTab, css, open_tab }
-import ../helpers { adas_trip, open_trip, totals }
+import ../helpers { open_trip, totals }
 import ../rules/prices { Age, Item }
+import ../rules/test_trips { adas_trip }
 import ../rules/trail { Halt, Place, Section, arrival }
 import ../rules/trip { Trip }
 

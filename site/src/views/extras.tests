@@ -1,6 +1,7 @@
 import json
 import test_tabs { BrowserTab, css, open_tab }
-import ../helpers { adas_trip, open_trip, show_day, slips, texts_on, totals }
+import ../helpers { open_trip, show_day, slips, texts_on, totals }
+import ../rules/test_trips { adas_trip, longest_walk }
 import ../rules/trail { Section, villages }
 
 with test_tabs
@@ -281,9 +282,7 @@ fn listed_in(note: Str) -> List<Text> {
 
 test "on any route and stay, the note names just what's waiting in the days' forms" {
   set_time_limit(240s)
-  var trip = adas_trip()
-  inns_and_huts = Place.all.filter(place => place.has_beds())
-  for place in inns_and_huts { trip.set_nights(place, max_nights) }
+  var trip = longest_walk(adas_trip())
   tab = open_trip(trip)
   shift = each(0, 3)
   for day in 1..=trip.section.day_count() {
@@ -297,7 +296,7 @@ test "on any route and stay, the note names just what's waiting in the days' for
   for start in villages {
     for finish in villages.filter(it => it.km > start.km) {
       trip.section = Section { start, finish }
-      for place in inns_and_huts {
+      for place in Place.all.filter(it => it.has_beds()) {
         trip.set_nights(place, (Int(place) + Int(start) + shift) % 4)
       }
 

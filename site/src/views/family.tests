@@ -2,7 +2,8 @@ import json
 import random
 import test_tabs { BrowserTab, css, open_tab }
 import time
-import ../helpers { adas_trip, open_trip, slips, totals }
+import ../helpers { open_trip, slips, totals }
+import ../rules/test_trips { adas_trip }
 import ../rules/trip { Trip }
 
 with test_tabs

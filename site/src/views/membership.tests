@@ -1,5 +1,6 @@
 import test_tabs { css }
-import ../helpers { adas_trip, open_trip, totals }
+import ../helpers { open_trip, totals }
+import ../rules/test_trips { adas_trip }
 import ../rules/trail { Section, arrival }
 import ../rules/trip { Trip }
 

@@ -1,6 +1,7 @@
 import test_tabs { css }
-import ../helpers { adas_trip, open_trip }
+import ../helpers { open_trip }
 import ../rules/picks { Picks }
+import ../rules/test_trips { adas_trip }
 import ../rules/trip { Trip }
 
 with test_tabs

@@ -1,8 +1,9 @@
 import test_tabs { css }
-import ../helpers { adas_trip, open_trip, totals }
+import ../helpers { open_trip, totals }
 import ../rules/money { Amount, euros }
 import ../rules/prices { Age, Item }
 import ../rules/sample { sample_trip }
+import ../rules/test_trips { adas_trip, longest_walk }
 import ../rules/tips { Tip }
 import ../rules/trail { Halt, Place, Section, arrival }
 import ../rules/trip { Trip, Wallet }
@@ -154,11 +155,10 @@ test "a printed plan pays an expense at every place, wherever the walk starts" {
 
 test "the longest walk's printed plan can be followed, with an expense on each day at each place" {
   set_time_limit(120s)
-  var trip = sample_trip()
+  var trip = longest_walk(sample_trip())
   trip.wallet.limit = each(405_00, 1000_00)
   trip.tip = each(Tip.nothing, :fifteen)
   for place in Place.all {
-    if place.has_beds() { trip.set_nights(place, 3) }
     for days_in in 0..3 {
       trip.add_extra(Halt { place, days_in }, "Map", 20_00 + days_in)
     }

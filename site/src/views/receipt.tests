@@ -1,5 +1,6 @@
 import test_tabs { css }
-import ../helpers { adas_trip, open_trip }
+import ../helpers { open_trip }
+import ../rules/test_trips { adas_trip }
 
 with test_tabs
 

@@ -1,6 +1,6 @@
 import test_tabs { BrowserTab, css, open_tab }
-import ../helpers { adas_trip, add_extra, open_trip, show_day, texts_on, totals, withdrawals }
-import ../rules/trail { Place }
+import ../helpers { add_extra, open_trip, show_day, texts_on, totals, withdrawals }
+import ../rules/test_trips { adas_trip, longest_walk }
 
 with test_tabs
 
@@ -199,9 +199,7 @@ test "starting at an inn keeps the day of arrival's expenses, and sets its rest 
 }
 
 test "a wide window shows every day of the longest walk" {
-  var trip = adas_trip()
-  for place in Place.all.filter(it => it.has_beds()) { trip.set_nights(place, 3) }
-  tab = open_trip(trip)
+  tab = open_trip(longest_walk(adas_trip()))
   tab.resize(1280, 900)
   tab.click("Days")
   expect tab.count(css(".day-tabs [role=tab]")) == 22

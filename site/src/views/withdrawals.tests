@@ -1,6 +1,7 @@
 import test_tabs { BrowserTab, css, open_tab, wait }
-import ../helpers { adas_trip, open_trip, totals }
+import ../helpers { open_trip, totals }
 import ../rules/sample { sample_trip }
+import ../rules/test_trips { adas_trip, longest_walk }
 import ../rules/trail { Place, arrival }
 
 with test_tabs
@@ -117,8 +118,7 @@ test "the ledger has room for every place on the trail" {
 }
 
 test "the ledger has room for every day of the longest walk" {
-  var trip = adas_trip()
-  for place in Place.all.filter(it => it.has_beds()) { trip.set_nights(place, 3) }
+  var trip = longest_walk(adas_trip())
   for halt in trip.section.halts() {
     trip.broken_readers.add(halt.place)
     trip.add_extra(halt, "Postcard", 1_00)
@@ -131,9 +131,7 @@ test "the ledger has room for every day of the longest walk" {
 }
 
 test "on a phone, the ledger has room for the day, and for withdrawals of €1,000" {
-  var trip = sample_trip()
-  for place in Place.all.filter(it => it.has_beds()) { trip.set_nights(place, 3) }
-  tab = open_trip(trip)
+  tab = open_trip(longest_walk(sample_trip()))
   tab.resize(360, 800)
   tab.click("Cash")
   card = tab.bounding_box(css(".ledger"))
