@@ -35,7 +35,29 @@ pub fn withdrawals(tab: BrowserTab) -> List<Text> {
   rows.map(row => row[..3].join(" ").replace(".00", ""))
 }
 
-// The amount on each village's slip.
-pub fn slips(tab: BrowserTab) -> List<Text> {
-  texts_on(tab, "Cash", ".instruction").map(text => text.replace("Withdraw ", ""))
+// What each village's slip on Cash says to do.
+pub fn slips(tab: BrowserTab) -> List<Text> { texts_on(tab, "Cash", ".instruction") }
+
+pub fn walker_names(tab: BrowserTab) -> List<Text> { tab.texts(css(".walkers strong")) }
+
+pub fn is_picked(tab: BrowserTab, label: Str) -> Bool {
+  tab.attribute(label, "aria-pressed") == "true"
+}
+
+pub fn choose_tip(tab: BrowserTab, tip: Str) {
+  tab.click("Cash")
+  tab.click(tip)
+}
+
+// On the whole trail, this makes day 6 a rest day.
+pub fn rest_at_steinkar(tab: BrowserTab) {
+  show_day(tab, 5)
+  tab.click("2 nights at Steinkar Hut")
+}
+
+// Adds that rest day with a guide for €80, and leaves it open.
+pub fn hire_a_guide(tab: BrowserTab) {
+  rest_at_steinkar(tab)
+  show_day(tab, 6)
+  add_extra(tab, "Guide", "80")
 }

@@ -1,6 +1,6 @@
 import json
 import test_tabs { BrowserTab, css }
-import ./helpers { open_trip, texts_on, totals }
+import ./helpers { open_trip, texts_on, totals, walker_names }
 import ./rules/sample { sample_trip, usual_items }
 import ./rules/test_trips { adas_trip }
 import ./rules/trail { arrival }
@@ -14,7 +14,7 @@ test "a tab that slept through another's changes doesn't erase them" {
   tab.store(:local, "trip", json.encode(newer), is_heard: false)
   tab.type("To", "Obertann")
   tab.reload()
-  expect tab.texts(css(".walkers strong")) == ["Ada", "Ben"]
+  expect walker_names(tab) == ["Ada", "Ben"]
 }
 
 type Step =
@@ -117,7 +117,7 @@ test "changes that couldn't be saved stay on the page, and are saved once there'
   tab.set_storage_full(false)
   tab.click("Remove Mia")
   tab.reload()
-  expect tab.texts(css(".walkers strong")) == ["Felix"]
+  expect walker_names(tab) == ["Felix"]
 }
 
 test "a plan reads back as it was saved, so a tab never takes its own for a newer one" (

@@ -1,11 +1,9 @@
 import test_tabs { BrowserTab, css, open_tab }
-import ../helpers { open_trip, show_day, slips, texts_on, totals }
+import ../helpers { is_picked, open_trip, show_day, slips, texts_on, totals }
 import ../rules/test_trips { adas_trip }
 import ../rules/trail { Place }
 
 with test_tabs
-
-fn is_picked(tab: BrowserTab, label: Str) -> Bool { tab.attribute(label, "aria-pressed") == "true" }
 
 test "a pick shows its price, and adds it to the cash only where cards aren't taken" {
   tab = open_trip(adas_trip())
@@ -142,7 +140,8 @@ test "repeating the night at a hut that has no stew keeps Anna's stew elsewhere"
   }
 
   expect texts_on(tab, "Club", ".verdict")[0] == "Join: €7.30 ahead"
-  expect totals(tab)[0] == "€2,405.70" and slips(tab) == ["€470", "€730", "€550"]
+  expect totals(tab)[0] == "€2,405.70"
+  expect slips(tab) == ["Withdraw €470", "Withdraw €730", "Withdraw €550"]
 }
 
 test "the stew is replaced only by repeating a night that sells it" {

@@ -1,5 +1,5 @@
 import test_tabs { BrowserTab, css, open_tab }
-import ../helpers { open_trip, totals }
+import ../helpers { open_trip, slips, totals }
 import ../rules/prices { Age, Item }
 import ../rules/test_trips { adas_trip }
 import ../rules/trail { Halt, Place, Section, arrival }
@@ -31,7 +31,7 @@ test "a main dish that's lost by repeating a night is pointed out on Days and on
   expect tab.texts(css("[aria-label=Adlerhorst] .dinner-note")) == [annas_note]
   tab.click("Cash")
   expect notes(tab) == [annas_note] and totals(tab)[0] == "€2,268.40"
-  expect tab.texts(css(".instruction")) == ["Withdraw €460", "Withdraw €670", "Withdraw €520"]
+  expect slips(tab) == ["Withdraw €460", "Withdraw €670", "Withdraw €520"]
 }
 
 test "the note goes with a dish, an age under six or a shorter walk, and not otherwise" {

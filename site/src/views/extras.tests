@@ -1,6 +1,6 @@
 import json
 import test_tabs { BrowserTab, css, open_tab }
-import ../helpers { open_trip, show_day, slips, texts_on, totals }
+import ../helpers { add_extra, open_trip, show_day, slips, texts_on, totals }
 import ../rules/test_trips { adas_trip, longest_walk }
 import ../rules/trail { Section, villages }
 
@@ -42,12 +42,6 @@ test "a half-filled form doesn't carry its place into another day" {
   tab.click("Add")
   expect tab.texts(css(".extras li small")) == ["Eissee Hut"]
   expect totals(tab)[..2] == ["€237.90", "€163.70"]
-}
-
-fn add_extra(tab: BrowserTab, title: Str, amount: Str) {
-  tab.type("What", title)
-  tab.type("Euros", amount)
-  tab.click("Add")
 }
 
 test "removing an extra leaves the others, and each is listed on its own day alone" {
@@ -122,8 +116,7 @@ fn start_with_taxi() -> BrowserTab {
 test "an expense in the first village is paid after the withdrawal, and before the rest" {
   tab = start_with_taxi()
   expect totals(tab)[..2] == ["€467.80", "€374.50"]
-  tab.click("Cash")
-  expect tab.texts(css(".instruction")) == ["Withdraw €490"]
+  expect slips(tab) == ["Withdraw €490"]
   tab.click("Days")
   tab.click("Day 1 Dreiseen Hut")
   entries = tab.texts(css(".receipt .entry"))
@@ -167,10 +160,10 @@ test "an expense in a first village that takes cards needs cash only if its read
   add_extra(tab, "Map", "25")
   tab.click("Cash")
   expect totals(tab)[..2] == ["€2,309.90", "€1,552.40"]
-  expect tab.texts(css(".instruction")) == ["Withdraw €460", "Withdraw €680", "Withdraw €530"]
+  expect slips(tab) == ["Withdraw €460", "Withdraw €680", "Withdraw €530"]
   tab.click("At St. Orth")
   expect totals(tab)[..2] == ["€2,309.90", "€1,577.40"]
-  expect tab.texts(css(".instruction")) == ["Withdraw €480", "Withdraw €690", "Withdraw €520"]
+  expect slips(tab) == ["Withdraw €480", "Withdraw €690", "Withdraw €520"]
   tab.click("Family")
   tab.type("From", "Obertann")
   with_map = totals(tab)
@@ -225,7 +218,8 @@ test "a guide that's typed but not added is pointed out, and counts only once it
   tab.type("Euros", "200")
   tab.click("On to day 6")
   expect reminders(tab) == ["{one_not_added} “Guide” on day 5."]
-  expect totals(tab)[0] == "€2,284.90" and slips(tab) == ["€460", "€680", "€530"]
+  expect totals(tab)[0] == "€2,284.90"
+  expect slips(tab) == ["Withdraw €460", "Withdraw €680", "Withdraw €530"]
   for screen in ["Cash", "Bills"] {
     tab.click(screen)
     tab.set_printing(true)
@@ -236,7 +230,8 @@ test "a guide that's typed but not added is pointed out, and counts only once it
   show_day(tab, 5)
   tab.click("Add")
   expect reminders(tab).is_empty()
-  expect totals(tab)[0] == "€2,484.90" and slips(tab) == ["€460", "€880", "€530"]
+  expect totals(tab)[0] == "€2,484.90"
+  expect slips(tab) == ["Withdraw €460", "Withdraw €880", "Withdraw €530"]
 }
 
 test "a title or an amount that's not added is pointed out by the number that its day now has" {

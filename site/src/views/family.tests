@@ -2,7 +2,7 @@ import json
 import random
 import test_tabs { BrowserTab, css, open_tab }
 import time
-import ../helpers { open_trip, slips, totals }
+import ../helpers { open_trip, slips, totals, walker_names }
 import ../rules/test_trips { adas_trip }
 import ../rules/trip { Trip }
 
@@ -13,8 +13,6 @@ fn fill_in(tab: BrowserTab, name: Str, age: Str) {
   tab.type("Age during the walk", age)
 }
 
-fn names(tab: BrowserTab) -> List<Text> { tab.texts(css(".walkers strong")) }
-
 test "a new walker gets the usual picks at their own rate, and is saved" {
   tab = open_trip(adas_trip())
   tab.type("From", "Mariabrunn")
@@ -22,7 +20,7 @@ test "a new walker gets the usual picks at their own rate, and is saved" {
   fill_in(tab, " Ben ", "10")
   tab.click("Save")
   tab.reload()
-  expect names(tab) == ["Ada", "Ben"]
+  expect walker_names(tab) == ["Ada", "Ben"]
 
   // His bunk is 15.40, soup 4.60, Käsespätzle 11.60, breakfast 10.80 and the cable car 11.00.
   expect tab.texts(css(".walkers .number")) == ["€33.30", "€53.40"]
@@ -42,7 +40,7 @@ test "a name that's blank or taken, or a bad age, adds nobody" {
   }
 
   tab.click("Cancel")
-  expect names(tab) == ["Ada"]
+  expect walker_names(tab) == ["Ada"]
   tab.click("Add a walker")
   expect tab.value("Name") == ""
 }
@@ -69,19 +67,19 @@ test "removing a walker can be undone and redone" {
   tab.click("Remove Ada")
   expect tab.is_visible("Nobody yet. Add the first walker, and the bills will follow.")
   tab.click("Undo")
-  expect names(tab) == ["Ada"] and tab.is_disabled("Undo")
+  expect walker_names(tab) == ["Ada"] and tab.is_disabled("Undo")
   tab.click("Redo")
-  expect names(tab).is_empty()
+  expect walker_names(tab).is_empty()
 }
 
 test "starting over asks first" {
   tab = open_tab("/")
   tab.click("Start over")
   tab.press("escape")
-  expect names(tab).size == 4
+  expect walker_names(tab).size == 4
   tab.click("Start over")
   tab.click("Empty the plan")
-  expect names(tab).is_empty()
+  expect walker_names(tab).is_empty()
 }
 
 test "two tabs keep each other's changes, and neither can undo the other's" {
@@ -91,7 +89,7 @@ test "two tabs keep each other's changes, and neither can undo the other's" {
   first.click("Remove Jonas")
   second.type("Name", "Maria")
   second.click("Save")
-  expect names(first) == ["Maria", "Felix"] and first.is_disabled("Undo")
+  expect walker_names(first) == ["Maria", "Felix"] and first.is_disabled("Undo")
 }
 
 test "a walker who's added after another has left can join alone" {
@@ -159,7 +157,7 @@ test "neither a walker nor an expense can have a name that shows nothing" {
   // Persian needs its non-joiner, so a name is kept as it was typed.
   tab.type("Name", "علی\u{200C}رضا")
   tab.click("Save")
-  expect names(tab) == ["علی\u{200C}رضا"]
+  expect walker_names(tab) == ["علی\u{200C}رضا"]
   tab.click("Days")
   for blank in blanks {
     tab.type("What", blank)
@@ -197,7 +195,8 @@ test "Felix's form that was left open doesn't change Oma, who took his place" {
   expect tab.texts(css(".who"))[3] == "Oma Age 70, senior rate"
   tab.reload()
   expect tab.texts(css(".who"))[3] == "Oma Age 70, senior rate"
-  expect totals(tab)[0] == "€2,445.90" and slips(tab) == ["€460", "€730", "€580"]
+  expect totals(tab)[0] == "€2,445.90"
+  expect slips(tab) == ["Withdraw €460", "Withdraw €730", "Withdraw €580"]
 }
 
 test "Anna's form that was left open doesn't rename the first walker after Start over" {
@@ -207,7 +206,7 @@ test "Anna's form that was left open doesn't rename the first walker after Start
   start_over(other)
   add_walker(other, "Paul", "50")
   come_back_and_save(tab, other.stored(:local, "trip"))
-  expect names(tab) == ["Paul"] and totals(tab)[0] == "€555.30"
+  expect walker_names(tab) == ["Paul"] and totals(tab)[0] == "€555.30"
   expect tab.stored(:local, "trip") == other.stored(:local, "trip")
 }
 
@@ -238,12 +237,12 @@ fn expect_form_keeps_to_its_walker(origin: Origin, changes: [Meanwhile]) {
   }
 
   opening_plan = tab.stored(:local, "trip")
-  opened_row = names(tab).size - 1
-  name = names(tab)[opened_row]
+  opened_row = walker_names(tab).size - 1
+  name = walker_names(tab)[opened_row]
   var row: Int? = opened_row
   var rows_to_undo: List<Int?> = if origin == :just_added { [none] } else { [] }
   for i, change in changes {
-    present = names(tab)
+    present = walker_names(tab)
     if present.is_empty() and change is not :add | :undo | :clear_storage { continue }
     if change is not :undo { rows_to_undo.push(row) }
     match change {
@@ -280,8 +279,8 @@ fn expect_form_keeps_to_its_walker(origin: Origin, changes: [Meanwhile]) {
   var expected = tab.texts(css(".who"))
 
   // The form still has the old name, and can't be saved if somebody else has taken that.
-  if row is some(at) and (names(tab).find(name) else at) == at {
-    expected[at] = "{names(tab)[at]} Age 99, senior rate"
+  if row is some(at) and (walker_names(tab).find(name) else at) == at {
+    expected[at] = "{walker_names(tab)[at]} Age 99, senior rate"
   }
 
   last_plan = tab.stored(:local, "trip")

@@ -1,5 +1,8 @@
 import test_tabs { BrowserTab, css, open_tab }
-import ../helpers { add_extra, open_trip, show_day, texts_on, totals, withdrawals }
+import ../helpers {
+  add_extra, hire_a_guide, is_picked, open_trip, rest_at_steinkar, show_day, slips, texts_on,
+  totals, withdrawals,
+}
 import ../rules/test_trips { adas_trip, longest_walk }
 
 with test_tabs
@@ -8,18 +11,12 @@ fn day_totals(tab: BrowserTab) -> List<Text> { texts_on(tab, "Bills", ".total .a
 
 fn has_stew(tab: BrowserTab, day: Int) -> Bool {
   show_day(tab, day)
-  tab.attribute("Climber's stew for Anna at Steinkar Hut", "aria-pressed") == "true"
-}
-
-fn rest_at_steinkar() -> BrowserTab {
-  tab = open_tab("/")
-  show_day(tab, 5)
-  tab.click("2 nights at Steinkar Hut")
-  tab
+  is_picked(tab, "Climber's stew for Anna at Steinkar Hut")
 }
 
 test "a second night at Steinkar Hut adds a rest day, and makes joining pay for all four" {
-  tab = rest_at_steinkar()
+  tab = open_tab("/")
+  rest_at_steinkar(tab)
   expect totals(tab)[..2] == ["€2,584.30", "€1,851.80"] and tab.is_visible("4 walkers, 9 days")
   expect tab.texts(css(".day-tabs [role=tab]"))[4..7]
     == ["Day 5 Steinkar Hut", "Day 6 Steinkar Hut Rest day", "Day 7 Mariabrunn"]
@@ -37,16 +34,15 @@ test "a second night at Steinkar Hut adds a rest day, and makes joining pay for 
   expect (dates[5], dates.last()) == ("Day 6 · Aug 4", "Day 9 · Aug 7")
 }
 
-fn hire_a_guide() -> BrowserTab {
-  tab = rest_at_steinkar()
-  show_day(tab, 6)
+fn rest_day_without_stew() -> BrowserTab {
+  tab = open_tab("/")
+  hire_a_guide(tab)
   tab.click("Climber's stew for Anna at Steinkar Hut")
-  add_extra(tab, "Guide", "80")
   tab
 }
 
 test "a rest day has its own picks and expenses" {
-  tab = hire_a_guide()
+  tab = rest_day_without_stew()
   note = "No main dish is picked for Anna at Steinkar Hut on day 6. "
     + "The plan has no money for what isn't picked."
   expect tab.texts(css(".dinner-note")) == [note]
@@ -55,13 +51,13 @@ test "a rest day has its own picks and expenses" {
   expect day_totals(tab)[4..6] == ["€299.40", "€364.40"] and totals(tab)[0] == "€2,649.30"
   expect tab.count(css(".dinner-note")) == 0
   expect texts_on(tab, "Cash", ".dinner-note") == [note]
-  expect tab.texts(css(".instruction"))[1..] == ["Withdraw €1,050", "Withdraw €520"]
+  expect slips(tab)[1..] == ["Withdraw €1,050", "Withdraw €520"]
   expect tab.texts(css(".by-day li")) == ["Day 3 €1,000", "Day 4 €50"]
 }
 
 test "a dropped night comes back as it was, even after a reload, and a new one copies it" {
   set_time_limit(120s)
-  tab = hire_a_guide()
+  tab = rest_day_without_stew()
   tab.click("1 night at Steinkar Hut")
   expect tab.texts(css(".receipt h2")) == ["Day 5"] and tab.is_focused("1 night at Steinkar Hut")
   expect totals(tab)[..3] == ["€2,284.90", "€1,552.40", "€1,670"]
@@ -80,7 +76,7 @@ test "a dropped night comes back as it was, even after a reload, and a new one c
 }
 
 test "a rest day's picks can be used every night, but don't reach a night that was dropped" {
-  tab = hire_a_guide()
+  tab = rest_day_without_stew()
   tab.click("3 nights at Steinkar Hut")
   tab.click("2 nights at Steinkar Hut")
   tab.click("Goulash for Anna at Steinkar Hut")
@@ -105,7 +101,8 @@ test "a rest day offers that place alone, and keeps its own half-typed expense" 
 }
 
 test "a choice of nights is one step to undo, and the same choice again is none" {
-  tab = rest_at_steinkar()
+  tab = open_tab("/")
+  rest_at_steinkar(tab)
   tab.click("2 nights at Steinkar Hut")
   tab.click("Undo")
   expect totals(tab)[0] == "€2,284.90" and tab.is_disabled("Undo")
@@ -170,7 +167,7 @@ test "with no night at the last inn, only your own expenses are paid there" {
   add_extra(tab, "Taxi", "90")
   expect tab.texts(css(".receipt section:last-of-type .entry"))
     == ["Mariabrunn Cash only €90.00", "Taxi €90.00"]
-  expect texts_on(tab, "Cash", ".instruction").last() == "Withdraw €90"
+  expect slips(tab).last() == "Withdraw €90"
   tab.click("Family")
   expect tab.is_visible("75 km in 6 days, with cash needed for 3 of 5 nights.")
   tab.type("To", "Bad Auen")

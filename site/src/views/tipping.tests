@@ -1,24 +1,17 @@
 import test_tabs { BrowserTab, css, open_tab }
-import ../helpers { add_extra, show_day, texts_on, totals, withdrawals }
+import ../helpers {
+  add_extra, choose_tip, hire_a_guide, show_day, slips, texts_on, totals, withdrawals,
+}
 
 with test_tabs
 
-fn choose(tab: BrowserTab, tip: Str) {
-  tab.click("Cash")
-  tab.click(tip)
-}
-
 fn open_tipping(tip: Str) -> BrowserTab {
   tab = open_tab("/")
-  choose(tab, tip)
+  choose_tip(tab, tip)
   tab
 }
 
 fn chosen(tab: BrowserTab) -> List<Text> { texts_on(tab, "Cash", ".tipping [aria-pressed=true]") }
-
-fn amounts_withdrawn(tab: BrowserTab) -> List<Text> {
-  texts_on(tab, "Cash", ".instruction").map(it => it.replace("Withdraw ", ""))
-}
 
 // The open day's bills, each with its heading and its tip alone.
 fn bills_and_tips(tab: BrowserTab) -> List<Text> {
@@ -35,13 +28,14 @@ test "the example tips nothing until it's asked to" {
   expect chosen(tab) == ["None"]
     and tab.name_of(css(".tipping .segmented")) == "Tip on food and drink"
   expect tab.texts(css(".tipping button")) == ["None", "5%", "10%", "15%"]
-  expect totals(tab)[0] == "€2,284.90" and amounts_withdrawn(tab) == ["€460", "€680", "€530"]
+  expect totals(tab)[0] == "€2,284.90"
+  expect slips(tab) == ["Withdraw €460", "Withdraw €680", "Withdraw €530"]
 }
 
 test "10% is on each bill with food, in the withdrawals, and in each walker's total" {
   tab = open_tipping("10%")
   expect totals(tab)[..2] == ["€2,415.40", "€1,647.10"]
-  expect amounts_withdrawn(tab) == ["€480", "€720", "€560"]
+  expect slips(tab) == ["Withdraw €480", "Withdraw €720", "Withdraw €560"]
   show_day(tab, 1)
   expect bills_and_tips(tab) == [
     "Sonnbahn Card €78.00",
@@ -64,13 +58,14 @@ fn prices_shown(tab: BrowserTab) -> List<List<Text>> {
 test "the comparison of packages, the picks and the price list stay without tips" {
   tab = open_tab("/")
   before = prices_shown(tab)
-  choose(tab, "10%")
+  choose_tip(tab, "10%")
   expect prices_shown(tab) == before and before.all(prices => prices.any(it => it.contains("€")))
 }
 
 test "at 5%, each walker's tip is rounded up before they're added" {
   tab = open_tipping("5%")
-  expect totals(tab)[0] == "€2,350.90" and amounts_withdrawn(tab) == ["€470", "€700", "€550"]
+  expect totals(tab)[0] == "€2,350.90"
+  expect slips(tab) == ["Withdraw €470", "Withdraw €700", "Withdraw €550"]
   show_day(tab, 2)
   expect bills_and_tips(tab)[2..] == ["Eissee Hut Card €304.10", "Tip 5% €8.90"]
 }
@@ -82,7 +77,7 @@ test "a tip is paid by card with its bill, and in cash once the reader is down" 
   tab.click("Cash")
   tab.click("At Eissee Hut")
   expect totals(tab)[..2] == ["€2,415.40", "€1,959.90"]
-  expect amounts_withdrawn(tab) == ["€790", "€730", "€550"]
+  expect slips(tab) == ["Withdraw €790", "Withdraw €730", "Withdraw €550"]
 }
 
 test "drinks are tipped, and rooms and showers aren't" {
@@ -94,17 +89,9 @@ test "drinks are tipped, and rooms and showers aren't" {
   expect bills_and_tips(tab)[3..] == ["Gamsblick Hut Cash only €351.00", "Tip 10% €18.40"]
 }
 
-fn hire_a_guide() -> BrowserTab {
-  tab = open_tipping("10%")
-  show_day(tab, 5)
-  tab.click("2 nights at Steinkar Hut")
-  show_day(tab, 6)
-  add_extra(tab, "Guide", "80")
-  tab
-}
-
 test "each night has its own tip, which comes between the listed items and our own expenses" {
-  tab = hire_a_guide()
+  tab = open_tipping("10%")
+  hire_a_guide(tab)
   expect bills_and_tips(tab) == ["Steinkar Hut Cash only €397.30", "Tip 10% €17.90"]
   lines = tab.texts(css(".receipt section p"))
   expect lines[lines.size - 3..] == ["Visitor's tax Felix €0.00", "Tip 10% €17.90", "Guide €80.00"]
@@ -145,12 +132,12 @@ test "a last inn with no night has no tip" {
 test "Undo and a reload keep the tip, and None brings back every amount" {
   tab = open_tab("/")
   example = (totals(tab), texts_on(tab, "Bills", ".printout"))
-  for tip in ["10%", "15%", "15%"] { choose(tab, tip) }
+  for tip in ["10%", "15%", "15%"] { choose_tip(tab, tip) }
   tab.click("Undo")
   expect chosen(tab) == ["10%"] and totals(tab)[0] == "€2,415.40"
   tab.reload()
   expect chosen(tab) == ["10%"] and totals(tab)[0] == "€2,415.40"
-  choose(tab, "None")
+  choose_tip(tab, "None")
   expect (totals(tab), texts_on(tab, "Bills", ".printout")) == example and tip_lines(tab).is_empty()
 }
 
@@ -168,7 +155,8 @@ fn are_sums_level(tab: BrowserTab) -> Bool {
 
 test "the slips' sums start level beside a list of days or a broken machine, on paper too" {
   set_time_limit(120s)
-  tab = hire_a_guide()
+  tab = open_tipping("10%")
+  hire_a_guide(tab)
   tab.resize(1280, 900)
   tab.click("Cash")
   expect tab.texts(css(".by-day li")) == ["Day 3 €1,000", "Day 4 €120"]

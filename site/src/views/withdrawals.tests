@@ -1,5 +1,5 @@
 import test_tabs { BrowserTab, css, open_tab, wait }
-import ../helpers { open_trip, totals }
+import ../helpers { open_trip, slips, totals }
 import ../rules/sample { sample_trip }
 import ../rules/test_trips { adas_trip, longest_walk }
 import ../rules/trail { Place, arrival }
@@ -17,12 +17,10 @@ fn enter(tab: BrowserTab, label: Str, text: Str) {
   tab.press("tab")
 }
 
-fn instructions(tab: BrowserTab) -> List<Text> { tab.texts(css(".instruction")) }
-
 test "each slip shows a sum that comes to its withdrawal" {
   tab = open_cash()
   expect tab.texts(css(".slip h3")) == ["St. Orth", "Obertann", "Mariabrunn"]
-  expect instructions(tab) == ["Withdraw €80", "Withdraw €70", "Withdraw €60"]
+  expect slips(tab) == ["Withdraw €80", "Withdraw €70", "Withdraw €60"]
   expect tab.texts(css(".slip dd")) == [
     "€31.90", "€50.00", "€3.10", "−€5.00",
     "€70.80", "€50.00", "€2.30", "−€53.10",
@@ -35,18 +33,18 @@ test "each slip shows a sum that comes to its withdrawal" {
 test "the reserve is withdrawn once, and cash in the pocket is used first" {
   tab = open_cash()
   enter(tab, "Emergency reserve", "250")
-  expect instructions(tab) == ["Withdraw €280", "Withdraw €70", "Withdraw €60"]
+  expect slips(tab) == ["Withdraw €280", "Withdraw €70", "Withdraw €60"]
   expect tab.is_visible("counting the €250 reserve") and tab.is_visible("Emergency reserve, €250")
   expect tab.has_text(css(".ledger"), "below the €250.00 reserve")
   enter(tab, "Already in your pocket", "305")
-  expect instructions(tab) == ["Withdraw nothing", "Withdraw €50", "Withdraw €60"]
+  expect slips(tab) == ["Withdraw nothing", "Withdraw €50", "Withdraw €60"]
 }
 
 test "a low limit means bringing cash from home, which every screen says" {
   tab = open_cash()
   expect tab.count(css(".from-home")) == 0
   enter(tab, "Your cards' daily limit", "55")
-  expect instructions(tab) == ["Withdraw €50", "Withdraw €70", "Withdraw €60"]
+  expect slips(tab) == ["Withdraw €50", "Withdraw €70", "Withdraw €60"]
   expect tab.texts(css(".by-day li")) == ["Day 3 €50", "Day 4 €20", "Day 6 €50", "Day 7 €10"]
   expect tab.texts(css(".from-home strong")) == ["Bring €30 more from home."]
   expect tab.is_visible("in 3 villages, and bring €30 more from home")
@@ -58,10 +56,10 @@ test "a low limit means bringing cash from home, which every screen says" {
 test "a broken machine and a broken reader both raise the withdrawal before them" {
   tab = open_cash()
   tab.click("In Obertann")
-  expect instructions(tab) == ["Withdraw €150", "Machine out of order", "Withdraw €60"]
+  expect slips(tab) == ["Withdraw €150", "Machine out of order", "Withdraw €60"]
   tab.click("In Obertann")
   tab.click("At Eissee Hut")
-  expect instructions(tab) == ["Withdraw €120", "Withdraw €70", "Withdraw €60"]
+  expect slips(tab) == ["Withdraw €120", "Withdraw €70", "Withdraw €60"]
   expect totals(tab)[..2] == ["€228.90", "€198.40"]
   expect tab.texts(css(".marker.cash-only text")).has("Eissee Hut")
 }
@@ -80,7 +78,7 @@ test "every screen says that a place whose reader is down needs cash" {
 test "if the first machine is broken, its share is brought from home" {
   tab = open_cash()
   tab.click("In St. Orth")
-  expect instructions(tab) == ["Machine out of order", "Withdraw €70", "Withdraw €60"]
+  expect slips(tab) == ["Machine out of order", "Withdraw €70", "Withdraw €60"]
   expect tab.texts(css(".from-home strong")) == ["Bring €80 more from home."]
 }
 
@@ -88,7 +86,7 @@ test "a reserve that isn't money is turned down" {
   tab = open_cash()
   for text in ["", "-20", "plenty"] {
     enter(tab, "Emergency reserve", text)
-    expect tab.value("Emergency reserve (€)") == "50.00" and instructions(tab)[0] == "Withdraw €80"
+    expect tab.value("Emergency reserve (€)") == "50.00" and slips(tab)[0] == "Withdraw €80"
   }
 }
 
@@ -145,7 +143,7 @@ test "a village has one slip, whose sum covers the whole stay" {
   trip.set_nights(:mariabrunn, 3)
   tab = open_trip(trip)
   tab.click("Cash")
-  expect instructions(tab) == ["Withdraw €80", "Withdraw €70", "Withdraw €120"]
+  expect slips(tab) == ["Withdraw €80", "Withdraw €70", "Withdraw €120"]
   expect tab.texts(css(".slip:last-child dd")) == ["€116.40", "€50.00", "€5.90", "−€52.30"]
   expect tab.is_visible("in 3 villages")
 }
@@ -273,10 +271,10 @@ test "a slip that withdraws for later bills says so, on paper too" {
   tab.click("Cash")
   expect slips_for_later(tab).is_empty()
   tab.click("In Mariabrunn")
-  expect instructions(tab) == ["Withdraw €460", "Withdraw €1,210", "Machine out of order"]
+  expect slips(tab) == ["Withdraw €460", "Withdraw €1,210", "Machine out of order"]
   expect slips_for_later(tab) == ["Obertann"]
   enter(tab, "Your cards' daily limit", "600")
-  expect instructions(tab) == ["Withdraw €470", "Withdraw €1,200", "Machine out of order"]
+  expect slips(tab) == ["Withdraw €470", "Withdraw €1,200", "Machine out of order"]
   expect tab.texts(css(".slip dd:nth-of-type(3)"))[..2] == ["€17.10", "€533.20"]
   expect slips_for_later(tab) == ["St. Orth", "Obertann"]
   tab.click("Bills")
@@ -289,7 +287,7 @@ test "what's left of a full pocket isn't said to be for later bills" {
   tab = open_tab("/")
   tab.click("Cash")
   enter(tab, "Already in your pocket", "2000")
-  expect instructions(tab) == List.filled(3, "Withdraw nothing") and slips_for_later(tab).is_empty()
+  expect slips(tab) == List.filled(3, "Withdraw nothing") and slips_for_later(tab).is_empty()
 }
 
 test "the sentence about later bills begins at €10 over" {
@@ -299,9 +297,9 @@ test "the sentence about later bills begins at €10 over" {
   trip.wallet.limit = 70_00
   tab = open_trip(trip)
   tab.click("Cash")
-  for (pocket, over, slips) in [("31.90", "€10.00", 1), ("31.89", "€9.99", 0)] {
+  for (pocket, over, sentences) in [("31.90", "€10.00", 1), ("31.89", "€9.99", 0)] {
     enter(tab, "Already in your pocket", pocket)
-    expect tab.texts(css(".slip dd"))[2] == over and slips_for_later(tab).size == slips
+    expect tab.texts(css(".slip dd"))[2] == over and slips_for_later(tab).size == sentences
   }
 }
 
@@ -310,7 +308,7 @@ test "at €400 a day, the morning's withdrawals leave only €60 to bring from 
   tab.click("Cash")
   enter(tab, "Your cards' daily limit", "400")
   expect tab.texts(css(".from-home strong")) == ["Bring €60 more from home."]
-  expect instructions(tab) == ["Withdraw €400", "Withdraw €680", "Withdraw €530"]
+  expect slips(tab) == ["Withdraw €400", "Withdraw €680", "Withdraw €530"]
   expect tab.texts(css(".by-day li")) == ["Day 3 €400", "Day 4 €280", "Day 6 €400", "Day 7 €130"]
   expect slips_for_later(tab).is_empty() and tab.has_text(css(".totals"), "in 3 villages")
   rows = tab.texts(css(".ledger td")).chunks(5).map(row => row[..3].join("|"))
