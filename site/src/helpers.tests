@@ -61,3 +61,6 @@ pub fn hire_a_guide(tab: BrowserTab) {
   show_day(tab, 6)
   add_extra(tab, "Guide", "80")
 }
+
+// What the page says about an amount that it refuses.
+pub const amount_help = "Write an amount from 0 to 100000 with no € sign, like 250 or 250.50."

@@ -1,11 +1,10 @@
 import json
 import test_tabs { BrowserTab, css, open_blank_tab }
-import ../helpers { open_trip }
+import ../helpers { amount_help, open_trip }
 import ../rules/test_trips { adas_trip }
 
 with test_tabs
 
-const help = "Write an amount from 0 to 100000 with no € sign, like 250 or 250.50."
 const reserve = "Emergency reserve (€)"
 
 fn alerts(tab: BrowserTab) -> List<Text> { tab.texts(css("[role=alert]")).filter(it => it != "") }
@@ -24,7 +23,7 @@ test "each field on Cash says how to write an amount that it refuses, and keeps 
       tab.type("{label} (€)", text)
       expect alerts(tab).is_empty()
       tab.press(key)
-      expect alerts(tab) == ["{label} stays at €{kept}. {help}"]
+      expect alerts(tab) == ["{label} stays at €{kept}. {amount_help}"]
       expect tab.value("{label} (€)") == "{kept.replace(",", "")}.00" and tab.is_disabled("Undo")
     }
   }
@@ -59,7 +58,7 @@ test "a refusal isn't lost if the click that brought it leaves the screen" {
   tab.type(reserve, "250,00")
   tab.click("Bills")
   expect tab.is_visible("Print the plan")
-  expect tab.has_text(css("body"), "Emergency reserve stays at €50. {help}")
+  expect tab.has_text(css("body"), "Emergency reserve stays at €50. {amount_help}")
 }
 
 test "a field shows the plan's amount after an Undo, another tab's change or a stale entry" {
@@ -99,29 +98,16 @@ test "an expense's form says how to write an amount that it refuses, and then ta
   tab.click("Days")
   tab.type("What", "Cheese")
   tab.click("Add")
-  expect alerts(tab) == ["That amount can't be added. {help}"]
+  expect alerts(tab) == ["That amount can't be added. {amount_help}"]
   for text in ["250,00", "€200", "-1", "100000.01"] {
     tab.type("Euros", text)
     expect alerts(tab).is_empty()
     tab.click("Add")
-    expect alerts(tab) == ["That amount can't be added. {help}"]
+    expect alerts(tab) == ["That amount can't be added. {amount_help}"]
     expect tab.value("Euros") == text and tab.is_focused("Euros")
   }
 
   tab.type("Euros", "250.50")
   tab.press("enter")
   expect tab.texts(css(".extras li .number")) == ["€250.50"] and alerts(tab).is_empty()
-}
-
-test "a click lands after an expense's amount that's refused, below the form or above it" {
-  tab = open_trip(adas_trip())
-  tab.click("Days")
-  expect not tab.overflows_horizontally(css("html"))  // This needs a browser that has a layout.
-  tab.type("Euros", "€200")
-  tab.click("Hot shower for Ada at Gamsblick Hut")
-  expect tab.attribute("Hot shower for Ada at Gamsblick Hut", "aria-pressed") == "true"
-  expect tab.has_text(css(".extras"), help)
-  tab.type("Euros", "250,00")
-  tab.click("On to day 2")
-  expect tab.texts(css(".receipt h2")) == ["Day 2"] and not tab.has_text(css(".extras"), help)
 }

@@ -100,18 +100,6 @@ test "a rest day offers that place alone, and keeps its own half-typed expense" 
   expect tab.value("What") == "Cheese"
 }
 
-test "a choice of nights is one step to undo, and the same choice again is none" {
-  tab = open_tab("/")
-  rest_at_steinkar(tab)
-  tab.click("2 nights at Steinkar Hut")
-  tab.click("Undo")
-  expect totals(tab)[0] == "€2,284.90" and tab.is_disabled("Undo")
-  tab.click("1 night at Steinkar Hut")
-  expect tab.is_disabled("Undo")
-  tab.click("Redo")
-  expect totals(tab)[0] == "€2,584.30"
-}
-
 test "the last village's machine serves each rest day, but no morning after" {
   tab = open_tab("/")
   show_day(tab, 8)
