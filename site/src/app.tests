@@ -30,18 +30,6 @@ test "an empty trip with no reserve shows zeros" {
   expect tab.count(css("polygon.cash")) == 1
 }
 
-test "the buttons at the bottom lead through every day to the bills" {
-  tab = open_trip(adas_trip())
-  tab.type("From", "Mariabrunn")
-  tab.click("Pick beds and meals")
-  tab.click("On to day 2")
-  expect tab.texts(css(".receipt header p")) == ["Dreiseen Hut → Bad Auen"]
-  tab.click("See whose membership pays")
-  tab.click("Work out the cash")
-  tab.click("See the bills to print")
-  expect tab.is_visible("Print the plan") and tab.count(css(".next button")) == 0
-}
-
 test "a click on the picture opens that day" {
   tab = open_trip(adas_trip())
   tab.click(css(".marker text", text: "Steinkar Hut"))

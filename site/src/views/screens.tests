@@ -90,3 +90,22 @@ test "each button at the foot takes the keyboard to the top of what it opens, in
     expect tab.name_of(css(":focus")) == first
   }
 }
+
+test "with nobody walking, the page says what to do" {
+  tab = open_trip(adas_trip())
+  tab.click("Remove Ada")
+  tab.click("Days")
+  expect tab.is_visible("Nobody is walking yet. Add somebody under Family.")
+}
+
+test "the buttons at the bottom lead through every day to the bills" {
+  tab = open_trip(adas_trip())
+  tab.type("From", "Mariabrunn")
+  tab.click("Pick beds and meals")
+  tab.click("On to day 2")
+  expect tab.texts(css(".receipt header p")) == ["Dreiseen Hut → Bad Auen"]
+  tab.click("See whose membership pays")
+  tab.click("Work out the cash")
+  tab.click("See the bills to print")
+  expect tab.is_visible("Print the plan") and tab.count(css(".next button")) == 0
+}

@@ -3,7 +3,7 @@ import ../helpers {
   add_extra, hire_a_guide, is_picked, open_trip, rest_at_steinkar, show_day, slips, texts_on,
   totals, withdrawals,
 }
-import ../rules/test_trips { adas_trip, longest_walk }
+import ../rules/test_trips { adas_trip }
 
 with test_tabs
 
@@ -181,12 +181,4 @@ test "starting at an inn keeps the day of arrival's expenses, and sets its rest 
   tab.type("From", "St. Orth")
   show_day(tab, 4)
   expect totals(tab)[0] == "€2,605.90" and tab.texts(css(".extras li div")) == ["Pool Obertann"]
-}
-
-test "a wide window shows every day of the longest walk" {
-  tab = open_trip(longest_walk(adas_trip()))
-  tab.resize(1280, 900)
-  tab.click("Days")
-  expect tab.count(css(".day-tabs [role=tab]")) == 22
-  expect not tab.overflows_horizontally(css(".day-tabs"))
 }

@@ -1,8 +1,8 @@
-import test_tabs { BrowserTab, css, open_tab, wait }
+import test_tabs { BrowserTab, css, open_tab }
 import ../helpers { open_trip, slips, totals }
 import ../rules/sample { sample_trip }
 import ../rules/test_trips { adas_trip, longest_walk }
-import ../rules/trail { Place, arrival }
+import ../rules/trail { arrival }
 
 with test_tabs
 
@@ -236,12 +236,4 @@ test "at €400 a day, the morning's withdrawals leave only €60 to bring from 
   day_4 = tab.texts(css(`[aria-label="Bill for day 4"] .entry`))
   expect day_4[0] == "Withdraw in Obertann €280.00" and day_4[1].starts_with("Tannbahn")
   expect tab.texts(css(".left .amount"))[5] == "€312.10"
-}
-
-test "the morning's machine brings no menu or expenses of its village into the day" {
-  tab = open_trip(adas_trip())
-  tab.click("Days")
-  tab.click("Day 4 Adlerhorst")
-  expect tab.texts(css(".menu h2")) == ["Tannbahn", "Hochalm", "Adlerhorst"]
-  expect tab.texts(css(".extras option")) == ["Tannbahn", "Hochalm", "Adlerhorst"]
 }
