@@ -1,6 +1,7 @@
 // What the page tests share.
 import json
 import test_tabs { BrowserTab, css, open_tab }
+import ./rules/test_trips { adas_trip }
 import ./rules/trip { Trip }
 
 pub fn open_trip(trip: Trip) -> BrowserTab {
@@ -64,3 +65,15 @@ pub fn hire_a_guide(tab: BrowserTab) {
 
 // What the page says about an amount that it refuses.
 pub const amount_help = "Write an amount from 0 to 100000 with no € sign, like 250 or 250.50."
+
+pub fn open_adas_cash() -> BrowserTab {
+  tab = open_trip(adas_trip())
+  tab.click("Cash")
+  tab
+}
+
+// Types into a field on Cash, and leaves it.
+pub fn enter_amount(tab: BrowserTab, label: Str, text: Str) {
+  tab.type("{label} (€)", text)
+  tab.press("tab")
+}

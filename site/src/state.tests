@@ -1,5 +1,5 @@
 import json
-import test_tabs { BrowserTab, css }
+import test_tabs { BrowserTab, css, open_tab }
 import ./helpers { open_trip, texts_on, totals, walker_names }
 import ./rules/sample { sample_trip, usual_items }
 import ./rules/test_trips { adas_trip }
@@ -124,6 +124,13 @@ test "a plan reads back as it was saved, so a tab never takes its own for a newe
   trip: Trip,
 ) {
   expect json.try_decode<Trip>(json.encode(trip)) == trip
+}
+
+test "a saved plan that can't be read gives way to the example" {
+  tab = open_tab("/")
+  tab.store(:local, "trip", `{"section":{"start":"bad_auen","finish":"obertann"}}`)
+  tab.reload()
+  expect tab.is_visible("This family is an example. Edit them to match yours, or press Start over.")
 }
 
 const unreadable_notice = "Your saved plan couldn't be read"

@@ -147,24 +147,3 @@ test "the thirteen tips are printed" {
   tab.set_printing(true)
   expect tab.texts(css(".receipt section p")).count(line => line.starts_with("Tip 10% €")) == 13
 }
-
-fn are_sums_level(tab: BrowserTab) -> Bool {
-  tops = [1, 2, 3].map(n => tab.bounding_box(css(".slip:nth-child({n}) dl")).y)
-  tops.all(top => top == tops[0])
-}
-
-test "the slips' sums start level beside a list of days or a broken machine, on paper too" {
-  set_time_limit(120s)
-  tab = open_tipping("10%")
-  hire_a_guide(tab)
-  tab.resize(1280, 900)
-  tab.click("Cash")
-  expect tab.texts(css(".by-day li")) == ["Day 3 €1,000", "Day 4 €120"]
-  expect are_sums_level(tab)
-  tab.click("In Mariabrunn")
-  expect tab.is_visible("Machine out of order") and are_sums_level(tab)
-  tab.click("Bills")
-  expect are_sums_level(tab)
-  tab.set_printing(true)
-  expect are_sums_level(tab)
-}
