@@ -77,3 +77,8 @@ pub fn enter_amount(tab: BrowserTab, label: Str, text: Str) {
   tab.type("{label} (€)", text)
   tab.press("tab")
 }
+
+pub fn start_over(tab: BrowserTab) {
+  tab.click("Start over")
+  tab.click("Empty the plan")
+}

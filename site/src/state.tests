@@ -1,6 +1,6 @@
 import json
 import test_tabs { BrowserTab, css, open_tab }
-import ./helpers { open_trip, texts_on, totals, walker_names }
+import ./helpers { is_picked, open_trip, show_day, slips, texts_on, totals, walker_names }
 import ./rules/sample { sample_trip, usual_items }
 import ./rules/test_trips { adas_trip }
 import ./rules/trail { arrival }
@@ -229,4 +229,27 @@ test "the example family that an earlier page saved is still called the example"
   expect tab.has_text(css("body"), "This family is an example.") and totals(tab)[0] == "€2,284.90"
   tab.click("Remove Felix")
   expect not tab.has_text(css("body"), "This family is an example.")
+}
+
+// The example family chose a 10% tip and three nights at Steinkar Hut, gave Anna goulash and added
+// a guide on day 7, and then chose two nights. This is the text that the page saved.
+const dropped_rest_day: [u8] = embed "earlier_plans/dropped_rest_day.json"
+
+test "a saved plan with a dropped rest day opens, brings that day back, and is saved as it was" {
+  set_time_limit(120s)
+  earlier = dropped_rest_day.trim().utf8_lossy()
+  tab = open_tab("/")
+  tab.store(:local, "trip", earlier)
+  tab.reload()
+  expect totals(tab)[0] == "€2,732.70"
+  expect slips(tab) == ["Withdraw €480", "Withdraw €1,040", "Withdraw €560"]
+  show_day(tab, 5)
+  tab.click("3 nights at Steinkar Hut")
+  show_day(tab, 7)
+  expect is_picked(tab, "Goulash for Anna at Steinkar Hut")
+  expect tab.texts(css(".extras li div, .extras li .number")) == ["Guide Steinkar Hut", "€80.00"]
+  expect totals(tab)[0] == "€3,130.70"
+  expect slips(tab) == ["Withdraw €480", "Withdraw €1,440", "Withdraw €560"]
+  tab.click("Undo")
+  expect tab.stored(:local, "trip") == earlier
 }

@@ -2,11 +2,16 @@ import json
 import random
 import test_tabs { BrowserTab, css, open_tab }
 import time
-import ./helpers { open_trip, rest_at_steinkar, totals, walker_names }
+import ./helpers {
+  add_extra, choose_tip, enter_amount, is_picked, open_trip, rest_at_steinkar, show_day, slips,
+  start_over, totals, walker_names,
+}
 import ./rules/test_trips { adas_trip }
 import ./rules/trip { Trip }
 
 with test_tabs
+
+fn saved_plan(tab: BrowserTab) -> Text { tab.stored(:local, "trip") else panic("a plan is saved") }
 
 test "removing a walker can be undone and redone" {
   tab = open_trip(adas_trip())
@@ -30,6 +35,33 @@ test "a choice of nights is one step to undo, and the same choice again is none"
   expect totals(tab)[0] == "€2,584.30"
 }
 
+test "one Undo brings back the whole plan after Start over" {
+  set_time_limit(120s)
+  tab = open_tab("/")
+  tab.type("To", "Mariabrunn")
+  show_day(tab, 1)
+  add_extra(tab, "Map", "12")
+  choose_tip(tab, "10%")
+  enter_amount(tab, "Emergency reserve", "200")
+  tab.click("In Mariabrunn")
+  planned = (totals(tab)[0], slips(tab))
+  expect planned == ("€2,030.50", ["Withdraw €540", "Withdraw €980", "Machine out of order"])
+  start_over(tab)
+  expect tab.is_visible("0 walkers, 8 days") and totals(tab)[..3] == ["€0.00", "€0.00", "€150"]
+  expect json.decode<Trip>(saved_plan(tab)).tip == :nothing
+  tab.click("Undo")
+  expect (totals(tab)[0], slips(tab)) == planned and is_picked(tab, "10%")
+}
+
+test "only the last 100 steps can be undone" {
+  set_time_limit(240s)
+  tab = open_tab("/")
+  tab.click("Days")
+  for _ in 0..101 { tab.click("Drink for Anna at Zirbenalm") }
+  for _ in 0..100 { tab.click("Undo") }
+  expect tab.is_disabled("Undo") and totals(tab)[0] == "€2,288.90"
+}
+
 test "two tabs keep each other's changes, and neither can undo the other's" {
   (first, second) = (open_tab("/"), open_tab("/"))
   first.click("Remove Anna")
@@ -49,6 +81,8 @@ fn type_over_date(tab: BrowserTab, keys: [Str]) {
   for key in keys { tab.press(key) }
 }
 
+fn day_tabs(tab: BrowserTab) -> List<Text> { tab.texts(css(".day-tabs [role=tab]")) }
+
 fn first_tab(tab: BrowserTab) -> Text { tab.texts(css(".day-tabs strong"))[0] }
 
 test "a date that's typed over key by key is one step, and counts on going straight to Days" {
@@ -65,7 +99,24 @@ test "a date that's typed over key by key is one step, and counts on going strai
   expect tab.value(first_day) == "2027-02-25"
 }
 
-fn saved_plan(tab: BrowserTab) -> Text { tab.stored(:local, "trip") else panic("a plan is saved") }
+test "a typed date and the choice that follows it are two steps" {
+  tab = open_tab("/")
+  type_over_date(tab, ["0", "2", "2", "7", "2", "0", "2", "8"])
+  tab.click("Days")
+  tab.click("2 nights at Gamsblick Hut")
+  with_both = day_tabs(tab)
+  expect with_both[1..4] == [
+    "Day 2 · Feb 28 Gamsblick Hut Rest day",
+    "Day 3 · Feb 29 Eissee Hut",
+    "Day 4 · Mar 1 Obertann",
+  ]
+  tab.click("Undo")
+  expect day_tabs(tab)[1] == "Day 2 · Feb 28 Eissee Hut"
+  tab.click("Undo")
+  expect day_tabs(tab)[1] == "Day 2 Eissee Hut" and tab.is_disabled("Undo")
+  for _ in 0..2 { tab.click("Redo") }
+  expect day_tabs(tab) == with_both
+}
 
 // `plans` has the plan as each visit or choice left it, and `at` is the one that should be showing.
 test "Undo and Redo go through just the plans that were left, whatever keys made their dates" {

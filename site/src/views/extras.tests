@@ -301,3 +301,26 @@ test "on any route and stay, the note names just what's waiting in the days' for
     }
   }
 }
+
+test "what's typed on a rest day goes and comes back with that day" {
+  set_time_limit(120s)
+  tab = open_tab("/")
+  show_day(tab, 2)
+  tab.click("3 nights at Eissee Hut")
+  show_day(tab, 4)
+  tab.type("What", "Guide")
+  tab.type("Euros", "120")
+  expect reminders(tab) == ["{one_not_added} “Guide” on day 4."]
+  show_day(tab, 2)
+  tab.click("2 nights at Eissee Hut")
+  expect reminders(tab).is_empty()
+  show_day(tab, 4)
+  expect (tab.value("What"), tab.value("Euros")) == ("", "")
+  show_day(tab, 2)
+  tab.click("3 nights at Eissee Hut")
+  expect reminders(tab) == ["{one_not_added} “Guide” on day 4."]
+  show_day(tab, 4)
+  tab.click("Add")
+  expect reminders(tab).is_empty() and totals(tab)[0] == "€2,995.30"
+  expect slips(tab) == ["Withdraw €460", "Withdraw €680", "Withdraw €530"]
+}

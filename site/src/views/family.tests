@@ -1,6 +1,6 @@
 import json
 import test_tabs { BrowserTab, css, open_tab }
-import ../helpers { open_trip, slips, totals, walker_names }
+import ../helpers { open_trip, slips, start_over, totals, walker_names }
 import ../rules/test_trips { adas_trip }
 
 with test_tabs
@@ -146,11 +146,6 @@ fn add_walker(tab: BrowserTab, name: Str, age: Str) {
   tab.click("Add a walker")
   fill_in(tab, name, age)
   tab.click("Save")
-}
-
-fn start_over(tab: BrowserTab) {
-  tab.click("Start over")
-  tab.click("Empty the plan")
 }
 
 // A page that Back returns to finds all of the other's changes at once, and never sees the plans in

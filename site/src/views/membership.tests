@@ -1,5 +1,5 @@
-import test_tabs { css }
-import ../helpers { open_trip, totals }
+import test_tabs { css, open_tab }
+import ../helpers { is_picked, open_trip, slips, texts_on, totals }
 import ../rules/test_trips { adas_trip }
 import ../rules/trail { Section, arrival }
 import ../rules/trip { Trip }
@@ -138,4 +138,21 @@ test "the page promises only the discounts that there are" {
   tab.click("Day 4 Adlerhorst")
   expect tab.texts(css(".menu .badge")) == ["Cash only", "Cash only", "Cash only"]
   expect tab.count(css(".item-title small")) == 0
+}
+
+test "a walker who's joining stays so when a birthday turns the advice against it" {
+  set_time_limit(120s)
+  tab = open_tab("/")
+  tab.click("Club")
+  tab.click("Follow the advice, and save €17.70")
+  expect totals(tab)[0] == "€2,267.20"
+  expect slips(tab) == ["Withdraw €430", "Withdraw €660", "Withdraw €500"]
+  tab.click("Family")
+  tab.click("Edit Felix")
+  tab.type("Age during the walk", "15")
+  tab.click("Save")
+  expect texts_on(tab, "Bills", ".club-reminder")[0].contains("Felix (€52.00)")
+  expect texts_on(tab, "Club", ".verdict")[3] == "Don't join: €0.40 short"
+  expect is_picked(tab, "Felix: Will join") and totals(tab)[0] == "€2,468.60"
+  expect tab.is_enabled("Follow the advice, and save €0.40")
 }

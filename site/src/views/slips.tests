@@ -1,5 +1,8 @@
 import test_tabs { BrowserTab, css, open_tab }
-import ../helpers { choose_tip, enter_amount, hire_a_guide, open_adas_cash, open_trip, slips }
+import ../helpers {
+  add_extra, choose_tip, enter_amount, hire_a_guide, open_adas_cash, open_trip, show_day, slips,
+  totals,
+}
 import ../rules/test_trips { adas_trip }
 import ../rules/trail { arrival }
 
@@ -109,4 +112,18 @@ test "at €400 a day, the morning's withdrawals leave only €60 to bring from 
   day_4 = tab.texts(css(`[aria-label="Bill for day 4"] .entry`))
   expect day_4[0] == "Withdraw in Obertann €280.00" and day_4[1].starts_with("Tannbahn")
   expect tab.texts(css(".left .amount"))[5] == "€312.10"
+}
+
+test "the last village gets a slip only once cash is needed there" {
+  set_time_limit(120s)
+  tab = open_tab("/")
+  show_day(tab, 8)
+  add_extra(tab, "Bus", "48")
+  usual: List<Text> = ["Withdraw €460", "Withdraw €680", "Withdraw €530"]
+  expect totals(tab)[0] == "€2,332.90" and slips(tab) == usual
+  tab.click("At Bad Auen")
+  expect slips(tab) == usual + ["Withdraw €50"]
+  tab.click("In Bad Auen")
+  expect slips(tab)[2..] == ["Withdraw €580", "Machine out of order"]
+  expect slips_for_later(tab) == ["Mariabrunn"]
 }

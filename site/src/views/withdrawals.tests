@@ -1,5 +1,5 @@
-import test_tabs { css }
-import ../helpers { enter_amount, open_adas_cash, open_trip, slips, totals }
+import test_tabs { css, open_tab }
+import ../helpers { enter_amount, open_adas_cash, open_trip, slips, totals, withdrawals }
 import ../rules/test_trips { adas_trip }
 
 with test_tabs
@@ -91,4 +91,16 @@ test "each figure of the totals, the slips and the ledger has its own label" {
   ]
   expect tab.texts(css(".ledger th")) == ["Day", "Place", "Withdraw", "Pay", "Cash left"]
   expect tab.texts(css(".key.cash-only")) == ["Cash only"]
+}
+
+test "a limit under €10 gives no note, and one of €10 gives a note on each day at a machine" {
+  tab = open_tab("/")
+  tab.click("Cash")
+  enter_amount(tab, "Your cards' daily limit", "9.99")
+  expect slips(tab) == List.filled(3, "Withdraw nothing")
+  expect tab.texts(css(".from-home strong")) == ["Bring €1,670 more from home."]
+  enter_amount(tab, "Your cards' daily limit", "10")
+  days = ["1 St. Orth", "3 Obertann", "4 Obertann", "6 Mariabrunn", "7 Mariabrunn"]
+  expect withdrawals(tab) == days.map(day => "{day} +€10")
+  expect tab.texts(css(".from-home strong")) == ["Bring €1,620 more from home."]
 }
