@@ -2,8 +2,8 @@ import json
 import test_tabs { BrowserTab, css, open_tab }
 import ./helpers { is_picked, open_trip, show_day, slips, texts_on, totals, walker_names }
 import ./rules/sample { sample_trip, usual_items }
+import ./rules/section { arrival }
 import ./rules/test_trips { adas_trip }
-import ./rules/trail { arrival }
 
 with test_tabs
 

@@ -1,8 +1,9 @@
 // What the family pays at one place, on one day.
 import ./money { Cents }
 import ./prices { price }
+import ./section { Halt }
 import ./tips { Tip, is_food_or_drink, is_tip_on }
-import ./trail { Halt, Place }
+import ./trail { Place }
 import ./trip { Extra, Trip }
 import ./walker {
   Charge, Share, Walker, food_in, has_one_bed, has_one_tax, is_cheapest_bill, is_fair,

@@ -1,5 +1,5 @@
 import ./sample { sample_trip }
-import ./trail { arrival }
+import ./section { arrival }
 
 fn described(line: Line) -> Text {
   "{line.charge.item.title} {line.names.join("+")} {line.total()}"

@@ -2,8 +2,9 @@
 import ./bill { Bill, bill_at, bill_on_walk, charged_at, extras_at, sum_of }
 import ./cash { Stop }
 import ./money { Cents }
+import ./section { Halt, Section, days_keep_apart }
 import ./tips { Tip }
-import ./trail { Halt, Place, Section }
+import ./trail { Place }
 import ./trip { Extra, Trip }
 import ./walker { Walker, part_of_total }
 

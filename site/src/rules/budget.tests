@@ -1,7 +1,8 @@
 import ./prices { Item }
 import ./sample { sample_trip }
+import ./section { DaysIn, Halt, Section }
 import ./test_trips { adas_trip }
-import ./trail { DaysIn, Halt, Place, Section }
+import ./trail { Place }
 import ./trip { Wallet }
 import ./walker { Walker }
 

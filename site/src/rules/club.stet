@@ -1,8 +1,8 @@
 // Whether joining the club would pay for itself on this walk.
 import ./money { Cents, euros }
 import ./prices { band_for }
+import ./section { Halt }
 import ./tips { Tip }
-import ./trail { Halt }
 import ./trip { Trip }
 import ./walker { Membership, Walker }
 

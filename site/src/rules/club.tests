@@ -1,6 +1,6 @@
 import ./picks { Picks }
 import ./prices { Age, Item }
-import ./trail { arrival, whole_trail }
+import ./section { arrival, whole_trail }
 
 fn walker_with(age: Age, items: [Item]) -> Walker {
   Walker { id: 1, name: "Ada", age, picks: Picks.everywhere(items) }

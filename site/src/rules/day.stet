@@ -1,6 +1,6 @@
 // One day's part of the budget.
 import ./budget { Budget, Visit, budget_for, is_in_order }
-import ./trail { Section }
+import ./section { Section, day_is_on_the_walk }
 import ./trip { Trip }
 
 pub data Day { visits: List<Visit> }
@@ -22,7 +22,7 @@ pub proof fn each_visit_has_one_day(trip: Trip, number: Int) {
   prove every visit in budget.visits {
     1 <= trip.section.day_of(visit.bill.halt) <= trip.section.day_count()
   } by {
-    trail.day_is_on_the_walk(trip.section, visit.bill.halt)
+    day_is_on_the_walk(trip.section, visit.bill.halt)
   }
 }
 

@@ -1,6 +1,6 @@
 // Who has no main dish at night. Some families cook for themselves, so this changes no bill.
 import ./prices { Item }
-import ./trail { Halt }
+import ./section { Halt }
 import ./walker { Walker }
 
 // These walkers, and no others, have no main dish at any of these halts.

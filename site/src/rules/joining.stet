@@ -2,8 +2,8 @@
 import ./bill { bill_at }
 import ./budget { total_cost }
 import ./club { advise, as_advised, could_be, is_advised }
+import ./section { Halt }
 import ./tips { Tip }
-import ./trail { Halt }
 import ./trip { Trip }
 import ./walker { Walker, part_of_total }
 

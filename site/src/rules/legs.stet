@@ -1,7 +1,8 @@
 // The budget cut at each village, to explain where each withdrawal comes from.
 import ./budget { Budget, Visit, budget_for }
 import ./cash { note }
-import ./trail { Halt, Place }
+import ./section { Halt }
+import ./trail { Place }
 import ./trip { Trip }
 
 part proofs/legs

@@ -1,5 +1,5 @@
 import ./budget { budget_for }
-import ./trail { arrival }
+import ./section { arrival }
 import ./trip { Trip, Wallet }
 
 test "the legs hold every withdrawal and cash bill, and each starts where the last ended" (

@@ -1,7 +1,8 @@
 // What one walker has chosen along the trail.
 import json { Json }
 import ./prices { Item, Slot, sells }
-import ./trail { Halt, Place, Section, arrival }
+import ./section { Halt, Section, arrival }
+import ./trail { Place }
 
 // Keeping one item for each slot makes two main dishes, or two beds, impossible. `chosen` is for
 // the day that a place is reached, which is all that a plan from before rest days has.

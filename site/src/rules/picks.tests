@@ -1,4 +1,4 @@
-import ./trail { whole_trail }
+import ./section { whole_trail }
 
 test "a night always has a bed and the tax" {
   expect Picks().at(arrival(:eissee)) == [:bunk, :visitor_tax]

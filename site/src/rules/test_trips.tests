@@ -1,6 +1,7 @@
 // The trips that the tests of the rules and of the page start from.
 import ./picks { Picks }
-import ./trail { Place, max_nights }
+import ./section { max_nights }
+import ./trail { Place }
 import ./trip { Trip, Wallet }
 import ./walker { Walker }
 

@@ -5,8 +5,9 @@ import unicode
 import ./money { Amount }
 import ./picks { Picks }
 import ./prices { Age, Item }
+import ./section { DaysIn, Halt, Nights, Section, whole_trail }
 import ./tips { Tip }
-import ./trail { DaysIn, Halt, Nights, Place, Section, whole_trail }
+import ./trail { Place }
 import ./walker { Walker }
 
 // `limit` is the most that the family's cards can take from a machine in one day.

@@ -4,8 +4,9 @@ import ./meals { Deal, Order, covers, tipped_price }
 import ./money { Cents }
 import ./picks { Picks }
 import ./prices { Age, Band, Item, Rate, band_for, guest_price, is_eligible, price }
+import ./section { Halt }
 import ./tips { Tip, is_food_or_drink, is_tip_on }
-import ./trail { Halt, Place }
+import ./trail { Place }
 
 part proofs/walker
 

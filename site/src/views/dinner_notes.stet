@@ -1,7 +1,7 @@
 // Says who has no main dish, and where.
 import locale
 import ../rules/dinners { Gap, dinner_gaps }
-import ../rules/trail { Halt, Section }
+import ../rules/section { Halt, Section }
 import ../state
 import ./labels { night_label }
 

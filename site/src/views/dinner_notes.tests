@@ -1,8 +1,9 @@
 import test_tabs { BrowserTab, css, open_tab }
 import ../helpers { open_trip, slips, totals }
 import ../rules/prices { Age, Item }
+import ../rules/section { Halt, Section, arrival }
 import ../rules/test_trips { adas_trip }
-import ../rules/trail { Halt, Place, Section, arrival }
+import ../rules/trail { Place }
 import ../rules/trip { Trip }
 
 with test_tabs

@@ -4,7 +4,8 @@ import locale
 import unicode
 import ../pointer
 import ../rules/money { TypedEuros, euros }
-import ../rules/trail { Halt, Place, max_nights }
+import ../rules/section { Halt, max_nights }
+import ../rules/trail { Place }
 import ../rules/trip { looks_blank }
 import ../state
 import ./amounts { Refusal }

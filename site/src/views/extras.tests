@@ -1,8 +1,9 @@
 import json
 import test_tabs { BrowserTab, css, open_tab }
 import ../helpers { add_extra, open_trip, show_day, slips, texts_on, totals }
+import ../rules/section { Section }
 import ../rules/test_trips { adas_trip, longest_walk }
-import ../rules/trail { Section, villages }
+import ../rules/trail { villages }
 
 with test_tabs
 

@@ -6,7 +6,8 @@ import widgets/dialog
 import ../rules/money { euros }
 import ../rules/prices { Age }
 import ../rules/sample { is_sample_family, usual_items }
-import ../rules/trail { Section, villages, whole_trail }
+import ../rules/section { Section, whole_trail }
+import ../rules/trail { villages }
 import ../rules/trip { looks_blank }
 import ../rules/walker { Walker }
 import ../state

@@ -1,7 +1,7 @@
 // Small labels that several screens share.
 import icons { Icon }
 import locale
-import ../rules/trail { Halt, Section }
+import ../rules/section { Halt, Section }
 import ../rules/trip { Trip }
 
 pub view Payment(is_cash_only: Bool) {

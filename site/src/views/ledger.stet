@@ -3,7 +3,7 @@ import fields
 import extra/data_table
 import ../rules/budget { Visit }
 import ../rules/money { euros }
-import ../rules/trail { Section }
+import ../rules/section { Section }
 import ../state
 
 data Movement { day: Int, place: Text, withdrawn: Text, paid: Text, left: Text }

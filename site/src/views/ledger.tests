@@ -1,8 +1,8 @@
 import test_tabs { css }
 import ../helpers { open_adas_cash, open_trip }
 import ../rules/sample { sample_trip }
+import ../rules/section { arrival }
 import ../rules/test_trips { adas_trip, longest_walk }
-import ../rules/trail { arrival }
 
 with test_tabs
 

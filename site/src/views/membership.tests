@@ -1,7 +1,7 @@
 import test_tabs { css, open_tab }
 import ../helpers { is_picked, open_trip, slips, texts_on, totals }
+import ../rules/section { Section, arrival }
 import ../rules/test_trips { adas_trip }
-import ../rules/trail { Section, arrival }
 import ../rules/trip { Trip }
 
 with test_tabs

@@ -4,7 +4,7 @@ import widgets/toasts
 import ../rules/meals { covers }
 import ../rules/money { euros }
 import ../rules/prices { Item, Slot, discount_percent, price, sells }
-import ../rules/trail { Halt }
+import ../rules/section { Halt }
 import ../rules/walker { Walker }
 import ../state
 import ./dinner_notes { DinnerNote }

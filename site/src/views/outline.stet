@@ -1,6 +1,7 @@
 // The shapes in the picture of the walk: the ground, and under it the cash in hand.
 import ../rules/budget { Budget }
-import ../rules/trail { Halt, Place, Section }
+import ../rules/section { Halt, Section }
+import ../rules/trail { Place }
 
 pub const width = 1200
 pub const ground_bottom = 215

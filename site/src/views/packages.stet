@@ -3,7 +3,8 @@ import fields
 import extra/data_table
 import ../rules/meals { Deal }
 import ../rules/money { euros }
-import ../rules/trail { Halt, Place }
+import ../rules/section { Halt }
+import ../rules/trail { Place }
 import ../rules/walker { Walker }
 import ../state
 

@@ -3,7 +3,8 @@ import ../navigation
 import ../rules/budget { Budget }
 import ../rules/legs { legs_of }
 import ../rules/money { short_euros }
-import ../rules/trail { Place, Section, arrival }
+import ../rules/section { Section, arrival }
+import ../rules/trail { Place }
 import ../state
 import ./outline { Summit, cash_bottom, cash_y, ground_bottom, svg_points, x_at, x_at_end, y_at }
 

@@ -3,9 +3,10 @@ import ../helpers { open_trip, totals }
 import ../rules/money { Amount, euros }
 import ../rules/prices { Age, Item }
 import ../rules/sample { sample_trip }
+import ../rules/section { Halt, Section, arrival }
 import ../rules/test_trips { adas_trip, longest_walk }
 import ../rules/tips { Tip }
-import ../rules/trail { Halt, Place, Section, arrival }
+import ../rules/trail { Place }
 import ../rules/trip { Trip, Wallet }
 import ../rules/walker { Membership }
 

@@ -3,8 +3,8 @@ import ../helpers {
   add_extra, choose_tip, enter_amount, hire_a_guide, open_adas_cash, open_trip, show_day, slips,
   totals,
 }
+import ../rules/section { arrival }
 import ../rules/test_trips { adas_trip }
-import ../rules/trail { arrival }
 
 with test_tabs
 

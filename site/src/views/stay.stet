@@ -1,6 +1,6 @@
 // How many nights the family stays at a hut or an inn.
 import ../navigation
-import ../rules/trail { Halt, Nights, max_nights }
+import ../rules/section { Halt, Nights, max_nights }
 import ../state
 
 fn nights_label(nights: Nights) -> Text {

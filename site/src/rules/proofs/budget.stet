@@ -45,7 +45,7 @@ proof fn withdrawals_keep_apart(section: Section, visits: [Visit], limit: Cents,
     withdrawals_keep_apart(section, visits[1..], limit, day)
     if withdrawn_on(section, visits[0], day) > 0 {
       prove every visit in visits[1..] { withdrawn_on(section, visit, day) == 0 } by {
-        trail.days_keep_apart(section, visits[0].bill.halt, visit.bill.halt)
+        days_keep_apart(section, visits[0].bill.halt, visit.bill.halt)
       }
     }
   }
