@@ -19,7 +19,9 @@ pub spec fn extras_at(extras: [Extra], halt: Halt) -> Int {
   extras.sum(extra => if extra.halt() == halt { extra.amount } else { 0 })
 }
 
-pub fn bill_at(trip: Trip, halt: Halt) -> Bill {
+// What the picks and the family's own expenses at a halt would cost, whether or not the walk
+// includes it. bill_paid_at decides how much of that is paid.
+pub fn quote_at(trip: Trip, halt: Halt) -> Bill {
   claim result.halt == halt and result.shares.size == trip.walkers.size
 
   // Each person is charged by their own age and membership, whoever they're walking with.
@@ -48,8 +50,8 @@ pub fn bill_at(trip: Trip, halt: Halt) -> Bill {
 pub proof fn only_diners_pay_more(trip: Trip, halt: Halt, who: Int) {
   require 0 <= who < trip.walkers.size
 
-  spec share = bill_at(trip, halt).shares[who]
-  spec untipped = bill_at(Trip { ..trip, tip: :nothing }, halt).shares[who]
+  spec share = quote_at(trip, halt).shares[who]
+  spec untipped = quote_at(Trip { ..trip, tip: :nothing }, halt).shares[who]
   claim identical(untipped, Share { ..share, tip: 0 })
   claim (share.tip > 0)
     == (trip.tip != :nothing and any charge in share.charges { is_food_or_drink(charge.item) })
@@ -66,24 +68,27 @@ proof fn food_is_never_free(charges: [Charge], walker: Walker, place: Place) {
   if charges.size > 0 { food_is_never_free(charges[1..], walker, place) }
 }
 
-// Nobody sleeps or eats in the first village, or at a last inn with no night, so only the family's
-// own expenses are paid there. Nothing is paid on the morning after a stay.
-pub fn bill_on_walk(trip: Trip, halt: Halt) -> Bill {
+// The bill that the family pays on this walk. Nobody sleeps or eats in the first village, or at a
+// last inn with no night, so only their own expenses are paid there. Nothing is paid on the morning
+// after a stay.
+pub fn bill_paid_at(trip: Trip, halt: Halt) -> Bill {
   claim result.halt == halt
-  claim if trip.section.is_priced(halt) {
-    result == bill_at(trip, halt)
+  claim if trip.section.counts_picks_at(halt) {
+    result == quote_at(trip, halt)
   } else {
     result.shares.is_empty()
   }
 
   claim result.extras
-    == trip.extras.filter(extra => extra.halt() == halt and trip.section.is_billed(halt))
+    == trip.extras.filter(extra => extra.halt() == halt and trip.section.counts_extras_at(halt))
 
-  if trip.section.is_priced(halt) { return bill_at(trip, halt) }
+  if trip.section.counts_picks_at(halt) { return quote_at(trip, halt) }
   Bill {
     halt,
     is_cash_only: trip.is_cash_only(halt.place),
-    extras: trip.extras.filter(extra => extra.halt() == halt and trip.section.is_billed(halt)),
+    extras: trip.extras.filter(
+      extra => extra.halt() == halt and trip.section.counts_extras_at(halt)
+    ),
   }
 }
 

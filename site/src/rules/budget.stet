@@ -1,5 +1,5 @@
 // The whole walk's bills, each with the withdrawal that comes before it.
-import ./bill { Bill, bill_at, bill_on_walk, charged_at, extras_at, sum_of }
+import ./bill { Bill, quote_at, bill_paid_at, charged_at, extras_at, sum_of }
 import ./cash { Stop }
 import ./money { Cents }
 import ./section { Halt, Section, days_keep_apart }
@@ -77,7 +77,7 @@ pub fn budget_for(trip: Trip) -> Budget {
 
   // No bill is left out.
   claim visits.size == halts.size
-  claim every i, halt in halts { visits[i].bill == bill_on_walk(trip, halt) }
+  claim every i, halt in halts { visits[i].bill == bill_paid_at(trip, halt) }
 
   claim is_in_order(visits)
 
@@ -187,7 +187,7 @@ pub proof fn visits_follow_the_walk(trip: Trip, halt: Halt) {
   claim every visit in visits {
     if visit.bill.halt == halt {
       (is_spent(trip.section, halt) or visit.bill.extras.is_empty())
-        and (halt.place.kind is not :dairy | :lift or visit.bill == bill_at(trip, halt))
+        and (halt.place.kind is not :dairy | :lift or visit.bill == quote_at(trip, halt))
     }
   }
 
@@ -204,7 +204,7 @@ pub proof fn each_night_is_billed_once(trip: Trip, night: Halt) {
   claim every visit in visits {
     if visit.bill.halt == night {
       if is_stayed(trip.section, night) {
-        visit.bill == bill_at(trip, night)
+        visit.bill == quote_at(trip, night)
       } else {
         visit.bill.shares.is_empty()
       }
@@ -248,10 +248,10 @@ pub proof fn every_expense_is_paid(trip: Trip, halt: Halt) {
 
 fn bills_for(trip: Trip) -> List<Bill> {
   claim result.size == trip.section.halts().size
-  claim every i, halt in trip.section.halts() { result[i] == bill_on_walk(trip, halt) }
+  claim every i, halt in trip.section.halts() { result[i] == bill_paid_at(trip, halt) }
   claim every bill in result { bill.is_cash_only == trip.is_cash_only(bill.halt.place) }
 
-  trip.section.halts().map(halt => bill_on_walk(trip, halt))
+  trip.section.halts().map(halt => bill_paid_at(trip, halt))
 }
 
 fn stop_for(trip: Trip, bill: Bill) -> Stop {
@@ -271,18 +271,18 @@ pub fn Budget.most_carried(self) -> Int {
 }
 
 pub spec fn extras_along(extras: [Extra], section: Section) -> Int {
-  extras.sum(extra => if section.is_billed(extra.halt()) { extra.amount } else { 0 })
+  extras.sum(extra => if section.counts_extras_at(extra.halt()) { extra.amount } else { 0 })
 }
 
 // Every bill, in cash or by card, and the fees of those who are joining.
 pub fn total_cost(trip: Trip) -> Int {
-  spec walked = trip.section.priced_halts()
+  spec walked = trip.section.halts_with_picks()
   claim result
     == trip.walkers.sum(walker => part_of_total(walker, walked, trip.tip))
       + extras_along(trip.extras, trip.section)
 
-  halts = trip.section.priced_halts()
-  extras = trip.extras.filter(extra => trip.section.is_billed(extra.halt()))
+  halts = trip.section.halts_with_picks()
+  extras = trip.extras.filter(extra => trip.section.counts_extras_at(extra.halt()))
   trip.walkers.sum(walker => walker.cost_with_fee(halts, trip.tip))
     + extras.sum(extra => extra.amount)
 }

@@ -66,7 +66,7 @@ pub spec fn is_advised(before: Walker, after: Walker, halts: [Halt], tip: Tip) -
 
 // Only memberships have changed, and each goes by the part of the trail that's walked.
 spec fn takes_advice(before: Trip, after: Trip) -> Bool {
-  halts = before.section.priced_halts()
+  halts = before.section.halts_with_picks()
   identical(after, Trip { ..before, walkers: after.walkers })
     and after.walkers.size == before.walkers.size
     and every i, walker in before.walkers {
@@ -77,7 +77,7 @@ spec fn takes_advice(before: Trip, after: Trip) -> Bool {
 pub fn follow_advice(edit trip: Trip) {
   claim takes_advice(old trip, trip)
 
-  halts = trip.section.priced_halts()
+  halts = trip.section.halts_with_picks()
   for edit walker in trip.walkers {
     walker.membership = advised_membership(walker, halts, trip.tip)
   }

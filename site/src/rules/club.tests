@@ -8,9 +8,9 @@ fn walker_with(age: Age, items: [Item]) -> Walker {
 
 test "four bunks don't repay an adult's fee, but with the stew they do" {
   // The bunks save 14.70, 16.10, 17.50 and 15.40, and the stews 3.20, 3.50, 3.80 and 3.30.
-  bunks = advise(walker_with(40, []), whole_trail.priced_halts(), :nothing)
+  bunks = advise(walker_with(40, []), whole_trail.halts_with_picks(), :nothing)
   expect (bunks.savings, bunks.fee, bunks.is_recommended) == (6370, 7500, false)
-  stews = advise(walker_with(40, [:stew]), whole_trail.priced_halts(), :nothing)
+  stews = advise(walker_with(40, [:stew]), whole_trail.halts_with_picks(), :nothing)
   expect (stews.savings, stews.is_recommended) == (7750, true)
 }
 

@@ -1,5 +1,5 @@
 // What happens to the family's whole budget when guests join the club.
-import ./bill { bill_at }
+import ./bill { quote_at }
 import ./budget { total_cost }
 import ./club { advise, as_advised, could_be, is_advised }
 import ./section { Halt }
@@ -21,14 +21,14 @@ spec fn one_joins(before: Trip, after: Trip, who: Int) -> Bool {
 pub proof fn nobody_else_is_affected(before: Trip, after: Trip, who: Int, halt: Halt) {
   require one_joins(before, after, who)
   claim every other in 0..before.walkers.size {
-    other == who or bill_at(after, halt).shares[other] == bill_at(before, halt).shares[other]
+    other == who or quote_at(after, halt).shares[other] == quote_at(before, halt).shares[other]
   }
 }
 
 pub proof fn advice_is_right(before: Trip, after: Trip, who: Int) {
   require one_joins(before, after, who)
 
-  spec advice = advise(before.walkers[who], before.section.priced_halts(), before.tip)
+  spec advice = advise(before.walkers[who], before.section.halts_with_picks(), before.tip)
   claim total_cost(before) - total_cost(after) == advice.savings - advice.fee
   claim advice.is_recommended == (total_cost(after) < total_cost(before))
 }
@@ -46,7 +46,7 @@ pub proof fn no_choice_beats_the_advice(trip: Trip, other: Trip) {
   claim total_cost(as_advised(trip)) <= total_cost(other)
 
   spec advised = as_advised(trip)
-  spec halts = trip.section.priced_halts()
+  spec halts = trip.section.halts_with_picks()
   prove every i, walker in advised.walkers {
     part_of_total(walker, halts, trip.tip) <= part_of_total(other.walkers[i], halts, trip.tip)
   } by {

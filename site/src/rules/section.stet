@@ -29,9 +29,18 @@ pub Section is Json
 
 pub const whole_trail = Section { start: :sankt_orth, finish: :bad_auen }
 
-// The places where something on the price list can be bought. The walk sets out in the morning, so
-// the first village isn't one of them.
+// Every place on the walk, from the first village to the last.
 pub fn Section.places(self) -> List<Place> {
+  claim every place: Place { result.has(place) == (@start.km <= place.km <= @finish.km) }
+  claim every later in 0..result.size {
+    every earlier in 0..later { result[earlier].km < result[later].km }
+  }
+
+  [@start] + @places_after_start()
+}
+
+// The walk sets out in the morning, so nothing on the price list is bought in the first village.
+pub fn Section.places_after_start(self) -> List<Place> {
   claim every place: Place { result.has(place) == (@start.km < place.km <= @finish.km) }
   claim every place: Place { result.count(other => other == place) <= 1 }
   claim every later in 0..result.size {
@@ -39,16 +48,6 @@ pub fn Section.places(self) -> List<Place> {
   }
 
   Place.all.filter(place => Int(@start) < Int(place) <= Int(@finish))
-}
-
-// The first village too, where the family may have expenses of their own.
-pub fn Section.places_from_start(self) -> List<Place> {
-  claim every place: Place { result.has(place) == (@start.km <= place.km <= @finish.km) }
-  claim every later in 0..result.size {
-    every earlier in 0..later { result[earlier].km < result[later].km }
-  }
-
-  [@start] + @places()
 }
 
 // It's one night until the family chooses otherwise, and can be none only where the walk ends.
@@ -60,24 +59,33 @@ pub fn Section.nights_at(self, place: Place) -> Nights {
 
 pub fn Section.rest_days_at(self, place: Place) -> DaysIn { max(0, @nights_at(place) - 1) }
 
-// The day that a place is reached, or a rest day there. The family's own expenses count on those.
-pub fn Section.is_billed(self, halt: Halt) -> Bool {
-  Int(@start) <= Int(halt.place) <= Int(@finish) and halt.days_in <= @rest_days_at(halt.place)
-}
-
 pub fn Section.is_night(self, halt: Halt) -> Bool { halt.days_in < @nights_at(halt.place) }
-
-// Whether the price list applies. A hut or an inn sells only to those who stay the night.
-pub fn Section.is_priced(self, halt: Halt) -> Bool {
-  if halt.place.has_beds() { @is_night(halt) } else { halt.place != @start and @is_billed(halt) }
-}
 
 // The morning that the family walks on from an inn. They owe nothing more, but can use its machine.
 pub fn Section.is_morning_after(self, halt: Halt) -> Bool {
   halt.place.is_village() and halt.place != @finish and 0 < halt.days_in == @nights_at(halt.place)
 }
 
-pub fn Section.is_there(self, halt: Halt) -> Bool { @is_billed(halt) or @is_morning_after(halt) }
+// Whether the walkers pay for their picks, from the price list. They do on each night, and at each
+// dairy and cable car on the way. A hut or an inn sells only to those who stay the night.
+pub fn Section.counts_picks_at(self, halt: Halt) -> Bool {
+  if halt.place.has_beds() {
+    @is_night(halt)
+  } else {
+    halt.place != @start and @counts_extras_at(halt)
+  }
+}
+
+// Whether the family's own expenses are paid. They are on the day that a place is reached and on a
+// rest day there, so wherever picks count, and also in the first village and at the finish.
+pub fn Section.counts_extras_at(self, halt: Halt) -> Bool {
+  Int(@start) <= Int(halt.place) <= Int(@finish) and halt.days_in <= @rest_days_at(halt.place)
+}
+
+// Whether the family is at that place on that day at all, even if they pay nothing there.
+pub fn Section.includes(self, halt: Halt) -> Bool {
+  @counts_extras_at(halt) or @is_morning_after(halt)
+}
 
 spec fn are_in_order(halts: [Halt]) -> Bool {
   every later in 0..halts.size {
@@ -87,28 +95,30 @@ spec fn are_in_order(halts: [Halt]) -> Bool {
 
 // Each day at each place, in the order that they come.
 pub fn Section.halts(self) -> List<Halt> {
-  claim every halt: Halt { result.has(halt) == @is_there(halt) }
+  claim every halt: Halt { result.has(halt) == @includes(halt) }
   claim are_in_order(result)
 
-  places = @places_from_start()
+  places = @places()
   var halts = List<Halt>()
   for at, place in places {
     for days_in in 0..=max_nights {
       invariant are_in_order(halts)
       invariant every halt: Halt {
         is_done = places[..at].has(halt.place) or (halt.place == place and halt.days_in < days_in)
-        halts.has(halt) == (@is_there(halt) and is_done)
+        halts.has(halt) == (@includes(halt) and is_done)
       }
 
       next = Halt { place, days_in }
-      if @is_there(next) { halts.push(next) }
+      if @includes(next) { halts.push(next) }
     }
   }
 
   halts
 }
 
-pub fn Section.priced_halts(self) -> List<Halt> { @halts().filter(halt => @is_priced(halt)) }
+pub fn Section.halts_with_picks(self) -> List<Halt> {
+  @halts().filter(halt => @counts_picks_at(halt))
+}
 
 pub fn Section.nights(self) -> List<Halt> {
   claim every halt: Halt { result.has(halt) == @is_night(halt) }
@@ -127,7 +137,7 @@ pub fn Section.day_of(self, halt: Halt) -> Int {
   claim never panics
 
   // A new day begins after each night, and at no other time.
-  claim if @is_there(halt) { result == 1 + nights_before(self, halt) }
+  claim if @includes(halt) { result == 1 + nights_before(self, halt) }
 
   rested =
     Place.all.sum(place => if Int(place) < Int(halt.place) { @rest_days_at(place) } else { 0 })
@@ -148,13 +158,13 @@ pub fn Section.end_of(self, day: Int) -> Halt { @halts_on(day).last() else arriv
 pub fn Section.is_rest_day(self, day: Int) -> Bool { @end_of(day).days_in > 0 }
 
 pub proof fn day_is_on_the_walk(section: Section, halt: Halt) {
-  require section.is_there(halt)
+  require section.includes(halt)
   claim 1 <= section.day_of(halt) <= section.day_count()
 }
 
 // No two nights share a day, and nor do two turns at a cash machine.
 pub proof fn days_keep_apart(section: Section, earlier: Halt, later: Halt) {
-  require section.is_there(earlier) and section.is_there(later) and earlier.is_before(later)
+  require section.includes(earlier) and section.includes(later) and earlier.is_before(later)
   claim if section.is_night(earlier) or (earlier.place.is_village() and later.place.is_village()) {
     section.day_of(earlier) < section.day_of(later)
   }

@@ -12,7 +12,7 @@ test "a section counts its days from its own start" {
     == [:obertann, :tannbahn, :hochalm, :adlerhorst]
   expect section.end_of(0) == arrival(:obertann)
   expect section.end_of(3) == arrival(:mariabrunn)
-  expect not section.places().has(:obertann)
+  expect not section.places_after_start().has(:obertann)
 }
 
 fn days_of(section: Section) -> List<Text> {

@@ -45,7 +45,7 @@ pub fn Walker.order(self, halt: Halt, is_member: Bool) -> Order {
 
 // Under a deal, a walker pays for its package, and for each of their picks that it leaves out.
 // This and the next three go by the picks, and not by the Order, which they check.
-spec fn is_billed(picks: Picks, halt: Halt, deal: Deal, item: Item) -> Bool {
+spec fn is_charged_under(picks: Picks, halt: Halt, deal: Deal, item: Item) -> Bool {
   item == deal.package or (picks.wants(halt, item) and not covers(deal, item.slot))
 }
 
@@ -138,7 +138,7 @@ pub spec fn is_cheapest_bill(charges: [Charge], walker: Walker, halt: Halt) -> B
   any deal: Deal {
     is_cheapest(walker.picks, halt, rate, deal) and every item: Item {
       times_charged(charges, item)
-        == (if is_billed(walker.picks, halt, deal, item) { 1 } else { 0 })
+        == (if is_charged_under(walker.picks, halt, deal, item) { 1 } else { 0 })
     }
   }
 }
@@ -174,7 +174,7 @@ pub fn Walker.share(self, halt: Halt, tip: Tip) -> Share {
   charges = charges_for(order.billed(deal), halt.place, order.rate)
   proof best_deal_is_cheapest(@picks, halt, order)
   prove every item: Item {
-    times_charged(charges, item) == (if is_billed(@picks, halt, deal, item) { 1 } else { 0 })
+    times_charged(charges, item) == (if is_charged_under(@picks, halt, deal, item) { 1 } else { 0 })
   } by {
     order_bills_its_picks(@picks, halt, order, deal, item)
   }

@@ -11,7 +11,7 @@ import ./receipt { Receipt }
 pub view Days() {
   live section = state.trip.section
   live day = navigation.day
-  live passed = @section.halts_on(@day).filter(halt => @section.is_billed(halt))
+  live passed = @section.halts_on(@day).filter(halt => not @section.is_morning_after(halt))
 
   <tabs.Tabs
     id="days"

@@ -44,7 +44,7 @@ pub view Family() {
 
 view WalkerRow(walker: Walker) {
   var is_editing = false
-  live total = walker.cost_with_fee(state.trip.section.priced_halts(), state.trip.tip)
+  live total = walker.cost_with_fee(state.trip.section.halts_with_picks(), state.trip.tip)
 
   fn remove() {
     state.change(trip => trip.walkers.retain(other => other.id != walker.id))

@@ -20,7 +20,7 @@ test "the ledger follows the cash from stop to stop" {
 
 test "the ledger has room for every place on the trail" {
   var trip = adas_trip()
-  for place in trip.section.places() {
+  for place in trip.section.places_after_start() {
     trip.broken_readers.add(place)
     trip.add_extra(arrival(place), "Postcard", 1_00)
   }

@@ -48,7 +48,7 @@ pub view Club() {
 }
 
 view WalkerCard(walker: Walker) {
-  live halts = state.trip.section.priced_halts()
+  live halts = state.trip.section.halts_with_picks()
   live advice = advise(walker, @halts, state.trip.tip)
 
   fn choose(membership: Membership) {
@@ -61,7 +61,7 @@ view WalkerCard(walker: Walker) {
     <Bar label="Savings" amount={@advice.savings} advice={@advice}/>
     <Bar label="{walker.band().label} fee" amount={@advice.fee} advice={@advice} is_fee={true}/>
     <ul class="savings">
-      for place in state.trip.section.places() {
+      for place in state.trip.section.places_after_start() {
         here = @halts.filter(halt => halt.place == place)
         saving = here.sum(halt => saving_at(walker, halt, state.trip.tip))
         if saving > 0 { <li>"{place.title} " <span>{euros(saving)}</span></li> }

@@ -55,7 +55,7 @@ pub view Menu(halt: Halt) {
       </div>
     </header>
     if halt.place.has_beds() { <Stay halt={halt}/> }
-    for heading in Heading.all if state.trip.section.is_priced(halt) {
+    for heading in Heading.all if state.trip.section.counts_picks_at(halt) {
       items = Item.all.filter(item => sells(halt.place, item) and heading_for(item.slot) == heading)
       if items.is_empty() { continue }
       <h3>{heading.text}</h3>

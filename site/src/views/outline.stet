@@ -49,7 +49,7 @@ pub fn y_at(meters: Int) -> Int { ground_bottom - (meters - 480) / 14 }
 
 pub fn ground(section: Section) -> List<Point> {
   places = section.halts()
-    .filter(it => section.is_billed(it))
+    .filter(it => not section.is_morning_after(it))
     .map(it => (x_of(section, it), it.place.meters))
   summits = Summit.all.filter(it => section.start.km < it.km < section.finish.km)
   heights = places + summits.map(it => (x_at(section, it.km), it.meters))

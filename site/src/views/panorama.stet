@@ -22,7 +22,7 @@ pub view Panorama() {
       >
         <Landscape section={@section}/>
         for day in 1..=@section.day_count() { <DayLabel section={@section} day={day}/> }
-        for place in @section.places_from_start() { <Marker place={place}/> }
+        for place in @section.places() { <Marker place={place}/> }
         <CashChart section={@section} budget={state.budget} reserve={state.trip.wallet.reserve}/>
       </svg>
     </div>

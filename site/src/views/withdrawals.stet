@@ -53,7 +53,7 @@ fn set_broken(edit broken: Set<Place>, place: Place, is_broken: Bool) {
 }
 
 view Mishaps() {
-  live places = state.trip.section.places_from_start()
+  live places = state.trip.section.places()
 
   <section class="card stack">
     <h2>"What if…"</h2>

@@ -36,7 +36,7 @@ proof fn withdrawals_keep_apart(section: Section, visits: [Visit], limit: Cents,
   require is_in_order(visits)
   require every visit in visits {
     halt = visit.bill.halt
-    section.is_there(halt) and visit.withdrawal <= (if halt.place.is_village() { limit } else { 0 })
+    section.includes(halt) and visit.withdrawal <= (if halt.place.is_village() { limit } else { 0 })
   }
 
   claim visits.sum(visit => withdrawn_on(section, visit, day)) <= limit
@@ -66,7 +66,7 @@ proof fn walkers_add_up_by_halt(walkers: [Walker], halts: [Halt], tip: Tip) {
 
 proof fn extras_add_up_by_halt(extras: [Extra], section: Section, halts: [Halt]) {
   require every halt: Halt { halts.count(other => other == halt) <= 1 }
-  require every halt: Halt { halts.has(halt) == section.is_billed(halt) }
+  require every halt: Halt { halts.has(halt) == section.counts_extras_at(halt) }
   claim extras_along(extras, section) == halts.sum(halt => extras_at(extras, halt))
 
   sum_by_rows_or_columns(
@@ -79,29 +79,34 @@ proof fn extras_add_up_by_halt(extras: [Extra], section: Section, halts: [Halt])
 }
 
 proof fn bills_add_up(trip: Trip, visits: [Visit], halts: [Halt]) {
-  spec priced = halts.filter(halt => trip.section.is_priced(halt))
-  spec billed = halts.filter(halt => trip.section.is_billed(halt))
+  spec with_picks = halts.filter(halt => trip.section.counts_picks_at(halt))
+  spec with_extras = halts.filter(halt => trip.section.counts_extras_at(halt))
 
   require every halt: Halt { halts.count(other => other == halt) <= 1 }
   require every halt: Halt {
-    if trip.section.is_billed(halt) { halts.has(halt) }
+    if trip.section.counts_extras_at(halt) { halts.has(halt) }
   }
 
   require visits.size == halts.size
   require every i, halt in halts { sum_of(visits[i].bill) == owed_at(trip, halt) }
 
   claim visits.sum(visit => sum_of(visit.bill)) + trip.walkers.sum(walker => walker.fee_due())
-    == trip.walkers.sum(walker => part_of_total(walker, priced, trip.tip))
+    == trip.walkers.sum(walker => part_of_total(walker, with_picks, trip.tip))
       + extras_along(trip.extras, trip.section)
 
   sums_are_equal(halts, halt => owed_at(trip, halt), visits, visit => sum_of(visit.bill))
-  walkers_add_up_by_halt(trip.walkers, priced, trip.tip)
-  extras_add_up_by_halt(trip.extras, trip.section, billed)
+  walkers_add_up_by_halt(trip.walkers, with_picks, trip.tip)
+  extras_add_up_by_halt(trip.extras, trip.section, with_extras)
 }
 
 spec fn owed_at(trip: Trip, halt: Halt) -> Int {
-  charged = if trip.section.is_priced(halt) { charged_at(trip.walkers, halt, trip.tip) } else { 0 }
-  charged + (if trip.section.is_billed(halt) { extras_at(trip.extras, halt) } else { 0 })
+  charged = if trip.section.counts_picks_at(halt) {
+    charged_at(trip.walkers, halt, trip.tip)
+  } else {
+    0
+  }
+
+  charged + (if trip.section.counts_extras_at(halt) { extras_at(trip.extras, halt) } else { 0 })
 }
 
 proof fn sums_are_equal<A: Exact, B: Exact>(

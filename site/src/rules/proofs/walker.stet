@@ -57,7 +57,7 @@ proof fn best_deal_is_cheapest(picks: Picks, halt: Halt, order: Order) {
 proof fn order_bills_its_picks(picks: Picks, halt: Halt, order: Order, deal: Deal, item: Item) {
   require order.place == halt.place and order.wanted == picks.at(halt)
   claim order.billed(deal).count(billed => billed == item)
-    == (if is_billed(picks, halt, deal, item) { 1 } else { 0 })
+    == (if is_charged_under(picks, halt, deal, item) { 1 } else { 0 })
 }
 
 proof fn cheapest_bill_has_one_bed(charges: [Charge], walker: Walker, halt: Halt) {
