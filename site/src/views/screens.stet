@@ -5,12 +5,12 @@ import ../navigation { Screen }
 import ../rules/budget { total_cost }
 import ../rules/money { euros }
 import ../state
+import ./bills { Bills }
+import ./cash { Cash }
 import ./days { Days }
 import ./family { Family }
 import ./membership { Club }
 import ./price_list { PriceList }
-import ./printout { Printout }
-import ./withdrawals { Withdrawals }
 
 pub view Screens() {
   <div>
@@ -24,8 +24,8 @@ pub view Screens() {
           :family => <Family/>
           :days => <Days/>
           :club => <Club/>
-          :cash => <Withdrawals/>
-          :bills => <Printout/>
+          :cash => <Cash/>
+          :bills => <Bills/>
           :prices => <PriceList/>
         }
       }

@@ -1,4 +1,4 @@
-// The pages to take on the walk: the withdrawals, and then every day's bill.
+// The Bills screen, to print for the walk: the withdrawals, and then every day's bill.
 import icons { Icon }
 import locale
 import ../rules/money { euros }
@@ -7,7 +7,7 @@ import ./extras { NotAddedNote }
 import ./receipt { Receipt }
 import ./slips { Slips }
 
-pub view Printout() {
+pub view Bills() {
   <div class="stack printout">
     <header class="row">
       <h2>"What to withdraw"</h2>

@@ -1,4 +1,4 @@
-// The withdrawal plan, and what it's based on.
+// The Cash screen: the withdrawal plan, and what it's based on.
 import ../rules/trail { Place }
 import ../state
 import ./amounts { AmountField }
@@ -8,7 +8,7 @@ import ./ledger { Ledger }
 import ./slips { Slips }
 import ./tipping { TipChoice }
 
-pub view Withdrawals() {
+pub view Cash() {
   <div class="with-aside">
     <div class="stack">
       <NotAddedNote/>
