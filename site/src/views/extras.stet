@@ -10,13 +10,110 @@ import ../rules/trip { looks_blank }
 import ../state
 import ./amounts { Refusal }
 
+// What's in a day's form, and hasn't been added yet.
 data Draft { title: Text = "", amount: TypedEuros? = none, place: Place }
 
-// There's one for each halt that a day could end at. They're kept here so that they outlast the
-// view, and stay with their day when its number changes.
-var drafts = Place.all.flat_map(place => List.filled(max_nights, Draft { place }))
+// A day's draft is kept under the halt where that day ends, so that it stays with its day when the
+// day's number changes. The drafts are outside the form so that they outlast it.
+var drafts = empty_drafts()
 
-fn draft_index(end: Halt) -> Int { Int(end.place) * max_nights + end.days_in }
+// A field can be tied only to a draft that exists, so every halt that could end a day has one.
+fn empty_drafts() -> Map<Halt, Draft> {
+  ends = Place.all.flat_map(place => List.filled_by(max_nights, days_in => Halt { place, days_in }))
+  Map.of(ends, end => (end, Draft { place: end.place }))
+}
+
+pub view Extras(halts: List<Halt>) {
+  live end = halts.last() else panic("every day ends somewhere")
+
+  <section class="card stack extras" tabindex="-1">
+    <hgroup>
+      <h2>"Anything else today?"</h2>
+      <p>"A wheel of cheese or a map goes on that place's bill, and is paid in the same way."</p>
+    </hgroup>
+    <ExtraList halts={halts}/>
+    <ExtraForm draft={edit @drafts[@end]} halts={halts} end={@end}/>
+  </section>
+}
+
+view ExtraList(halts: List<Halt>) {
+  fn remove(id: Int) {
+    state.change(trip => trip.extras.retain(extra => extra.id != id))
+  }
+
+  <ul class="list">
+    for extra in state.trip.extras if halts.has(extra.halt()) {
+      <li>
+        <div>{extra.title} <small>{extra.place.title}</small></div>
+        <span class="number">{euros(extra.amount)}</span>
+        <button class="ghost icon" aria-label="Remove {extra.title}" on.click={remove(extra.id)}>
+          <Icon name={icons.x}/>
+        </button>
+      </li>
+    }
+  </ul>
+}
+
+view ExtraForm(edit draft: Draft, halts: List<Halt>, end: Halt) {
+  live title: Text = unicode.trim(@draft.title)
+
+  // A draft may name the village that the walk used to start from, which this day no longer offers.
+  live halt = halts.first_where(it => it.place == @draft.place) else end
+
+  // A new key gives a fresh field, which the browser doesn't yet mark as wrongly left empty.
+  var added_count = 0
+  var is_refused = false
+
+  fn add() {
+    typed = @draft.amount else return
+    (chosen_halt, typed_title) = (@halt, @title)
+    if not state.change(trip => trip.add_extra(chosen_halt, typed_title, typed.units)) { return }
+    @draft = Draft { place: chosen_halt.place }
+    @added_count += 1
+    Window.focus("extra-title")
+  }
+
+  <form on.submit={add()}>
+    <label>"What" <input id="extra-title" value={edit @draft.title} maxlength="40"/></label>
+    <label>
+      "Where"
+      <select value={@halt.place} on.change={@draft.place = value}>
+        for choice in halts.map(it => it.place) {
+          <option value={choice.name}>{choice.title}</option>
+        }
+      </select>
+    </label>
+    <label>
+      "Euros"
+      <AmountInput key={@added_count} amount={edit @draft.amount} is_refused={edit @is_refused}/>
+    </label>
+    <button disabled={looks_blank(@title)}>"Add"</button>
+  </form>
+  if @is_refused { <Refusal id="extra" reason="That amount can't be added."/> }
+}
+
+// Text that isn't an amount is refused once it's entered or sent, until the next key.
+view AmountInput(edit amount: TypedEuros?, edit is_refused: Bool) {
+  fn check() {
+    is_unread = @amount is none
+    await pointer.released()
+    @is_refused = is_unread
+  }
+
+  <input
+    id="extra-amount"
+    inputmode="decimal"
+    required
+    aria-describedby="refusal-extra"
+    value={edit @amount}
+    on.input={@is_refused = false}
+    on.change={await check()}
+    on.invalid.prevent={
+      @is_refused = true
+      Window.focus("extra-amount")
+    }
+  />
+}
 
 // Names what's waiting in a day's form, if anything is.
 fn describe(draft: Draft, day: Int) -> Text? {
@@ -27,7 +124,7 @@ fn describe(draft: Draft, day: Int) -> Text? {
 pub view NotAddedNote() {
   live section = state.trip.section
   live days = List.filled_by(@section.day_count(), i => i + 1)
-  live waiting = @days.filter_map(day => describe(@drafts[draft_index(@section.end_of(day))], day))
+  live waiting = @days.filter_map(day => describe(@drafts[@section.end_of(day)], day))
 
   if @waiting.is_empty() { return }
   <p class="alert warning not-added screen-only" role="note">
@@ -38,86 +135,4 @@ pub view NotAddedNote() {
     }
     "{locale.list(@waiting)}."
   </p>
-}
-
-pub view Extras(halts: List<Halt>) {
-  live end = halts.last() else panic("every day ends somewhere")
-  live day = draft_index(@end)
-  live title: Text = unicode.trim(@drafts[@day].title)
-
-  // A draft may name the village that the walk used to start from, which this day no longer offers.
-  live halt = halts.first_where(it => it.place == @drafts[@day].place) else @end
-
-  // A new key gives a fresh field, which the browser doesn't yet mark as wrongly left empty.
-  var added_count = 0
-  var is_refused = false
-
-  fn check_amount() {
-    is_unread = @drafts[@day].amount is none
-    await pointer.released()
-    @is_refused = is_unread
-  }
-
-  fn add() {
-    typed = @drafts[@day].amount else return
-    is_saved = state.change(trip => trip.add_extra(@halt, @title, typed.units))
-    if not is_saved { return }
-    @drafts[@day] = Draft { place: @halt.place }
-    @added_count += 1
-    Window.focus("extra-title")
-  }
-
-  fn remove(id: Int) {
-    state.change(trip => trip.extras.retain(extra => extra.id != id))
-  }
-
-  <section class="card stack extras" tabindex="-1">
-    <hgroup>
-      <h2>"Anything else today?"</h2>
-      <p>"A wheel of cheese or a map goes on that place's bill, and is paid in the same way."</p>
-    </hgroup>
-    <ul class="list">
-      for extra in state.trip.extras if halts.has(extra.halt()) {
-        <li>
-          <div>{extra.title} <small>{extra.place.title}</small></div>
-          <span class="number">{euros(extra.amount)}</span>
-          <button class="ghost icon" aria-label="Remove {extra.title}" on.click={remove(extra.id)}>
-            <Icon name={icons.x}/>
-          </button>
-        </li>
-      }
-    </ul>
-    <form on.submit={add()}>
-      <label>
-        "What" <input id="extra-title" value={edit @drafts[@day].title} maxlength="40"/>
-      </label>
-      <label>
-        "Where"
-        <select value={@halt.place} on.change={@drafts[@day].place = value}>
-          for choice in halts.map(it => it.place) {
-            <option value={choice.name}>{choice.title}</option>
-          }
-        </select>
-      </label>
-      <label>
-        "Euros"
-        <input
-          key={@added_count}
-          id="extra-amount"
-          inputmode="decimal"
-          required
-          aria-describedby="refusal-extra"
-          value={edit @drafts[@day].amount}
-          on.input={@is_refused = false}
-          on.change={await check_amount()}
-          on.invalid.prevent={
-            @is_refused = true
-            Window.focus("extra-amount")
-          }
-        />
-      </label>
-      <button disabled={looks_blank(@title)}>"Add"</button>
-    </form>
-    if @is_refused { <Refusal id="extra" reason="That amount can't be added."/> }
-  </section>
 }
