@@ -2,8 +2,10 @@ import ./prices { Item }
 import ./sample { sample_trip }
 import ./section { DaysIn, Halt, Section }
 import ./test_trips { adas_trip }
+import ./tips { Tip }
+import ./total { total_cost }
 import ./trail { Place }
-import ./trip { Wallet }
+import ./trip
 import ./walker { Walker }
 
 fn withdrawals(trip: Trip) -> List<(Place, Int)> {
@@ -33,10 +35,6 @@ test "a walk that starts at an inn doesn't pay for a night there" {
 
 test "with nobody walking, only the reserve is withdrawn" {
   expect withdrawals(Trip {}) == [(:sankt_orth, 150_00)]
-}
-
-test "the total is the sum of the bills and the fees" (trip: Trip) {
-  expect total_cost(trip) == budget_for(trip).visits.sum(visit => visit.bill.total()) + trip.fees()
 }
 
 test "each night is billed once, and a dropped rest day's expenses aren't" {

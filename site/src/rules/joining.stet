@@ -1,9 +1,9 @@
 // What happens to the family's whole budget when guests join the club.
 import ./bill { quote_at }
-import ./budget { total_cost }
 import ./club { advise, as_advised, could_be, is_advised }
 import ./section { Halt }
 import ./tips { Tip }
+import ./total { total_cost }
 import ./trip { Trip }
 import ./walker { Walker, part_of_total }
 

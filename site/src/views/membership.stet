@@ -1,10 +1,10 @@
 // Whose membership of the club would pay for itself.
 import avatar { Avatar }
 import locale
-import ../rules/budget { total_cost }
 import ../rules/club { Advice, advise, as_advised, follow_advice, saving_at, verdict }
 import ../rules/money { euros }
 import ../rules/prices { Item }
+import ../rules/total { total_cost }
 import ../rules/walker { Membership, Walker }
 import ../state
 

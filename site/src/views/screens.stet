@@ -2,8 +2,8 @@
 import icons { Icon }
 import widgets/tabs
 import ../navigation { Screen }
-import ../rules/budget { total_cost }
 import ../rules/money { euros }
+import ../rules/total { total_cost }
 import ../state
 import ./bills { Bills }
 import ./cash { Cash }

@@ -1,6 +1,6 @@
-import ../rules/budget { total_cost }
 import ../rules/legs { legs_of }
 import ../rules/money { euros, short_euros }
+import ../rules/total { total_cost }
 import ../state
 
 // The figures that a family would ask for first.
