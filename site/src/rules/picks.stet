@@ -135,41 +135,37 @@ spec fn keeps_the_rest(before: Picks, after: Picks, model: Halt, section: Sectio
   }
 }
 
-// Repeats one night's picks at every other night of the walk. It goes only by the items that both
-// places sell, so a hut with no showers, rooms or stew doesn't cancel the rest, and where a dish is
-// off the menu, whatever was picked there stays.
+// Repeats one night's picks at every other night of the walk, as far as the menus allow.
 pub fn Picks.repeat_nightly(edit self, model: Halt, section: Section) {
   claim keeps_the_rest(old self, self, model, section)
 
   before = copy self
-  for halt in section.nights() {
-    unavailable =
-      before.at(model).filter(item => not sells(halt.place, item)).map(item => item.slot)
-    for item in Item.all.filter(it => is_choice(model.place, it) and not unavailable.has(it.slot)) {
-      @follow(before, model, halt, item)
+  for night in section.nights() {
+    invariant keeps_the_rest(before, self, model, section)
+
+    for item in Item.all {
+      invariant keeps_the_rest(before, self, model, section)
+
+      if before.is_repeated(item, model, night) { @set(night, item, before.wants(model, item)) }
     }
   }
 }
 
-fn Picks.follow(edit self, before: Picks, model: Halt, halt: Halt, item: Item) {
-  require is_choice(model.place, item)
-  claim every anywhere: Halt {
-    every other: Item {
-      is_wanted = @wants(anywhere, other)
-      is_wanted == (old self).wants(anywhere, other)
-        or (anywhere == halt
-          and if is_wanted {
-            before.wants(model, other)
-          } else {
-            is_passed_over(before, model, other)
-          })
-    }
-  }
+// Whether an item is to be picked or turned down on a night, as it is at the model. It is only if
+// the walker could have made the same choice at both places.
+fn Picks.is_repeated(self, item: Item, model: Halt, night: Halt) -> Bool {
+  // Steinkar Hut has no showers, so it cancels none elsewhere, and gets none.
+  if not sells(model.place, item) or not sells(night.place, item) { return false }
 
-  // A pick that wasn't on the model's menu can't have been turned down there.
-  if @at(halt).any(picked => picked.slot == item.slot and not sells(model.place, picked)) { return }
-  @set(halt, item, before.wants(model, item))
+  // A bunk is what's left when a room is turned down, so a hut with only bunks cancels no room.
+  if item == :bunk { return false }
+
+  // Adlerhorst has no stew. So a dish that's picked there doesn't replace the stew elsewhere, and
+  // the stew doesn't replace that dish.
+  @could_pick_at(model.place, night, item.slot) and @could_pick_at(night.place, model, item.slot)
 }
 
-// A bunk is what's left when a room is turned down, so it's never repeated by itself.
-fn is_choice(place: Place, item: Item) -> Bool { sells(place, item) and item != :bunk }
+// Whether a place sells what the walker has in this slot at a halt, if they have anything.
+fn Picks.could_pick_at(self, place: Place, halt: Halt, slot: Slot) -> Bool {
+  Item.all.all(item => item.slot != slot or not @wants(halt, item) or sells(place, item))
+}
