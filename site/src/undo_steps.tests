@@ -162,3 +162,19 @@ test "Undo never takes back another tab's change that came while a date was bein
   tab.click("Undo")
   expect saved_plan(tab) == json.encode(newer) and tab.is_disabled("Undo")
 }
+
+test "typing that ends where it began costs neither the oldest step nor one to redo" {
+  var steps = Steps(), trip = Trip {}
+  for reserve in 1..=100 {
+    steps.history(trip).change(edit trip, it => it.wallet.reserve = reserve)
+  }
+
+  is_undone = each(false, true)
+  if is_undone { steps.history(trip).undo(edit trip) }
+  steps.add_to_open_step(edit trip, it => it.first_day = time.Date.parse("2027-11-14"))
+  expect not steps.can_redo(trip)
+  steps.add_to_open_step(edit trip, it => it.first_day = none)
+  expect steps.can_redo(trip) == is_undone
+  while steps.can_undo(trip) { steps.history(trip).undo(edit trip) }
+  expect trip == Trip {}
+}

@@ -155,7 +155,7 @@ view Route(section: Section) {
       <input
         type="date"
         value={state.trip.first_day}
-        on.focus={state.end_typing()}
+        on.focus={state.begin_typing()}
         on.change={state.change_by_typing(trip => trip.first_day = value)}
       />
     </label>
