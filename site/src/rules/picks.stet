@@ -144,8 +144,6 @@ pub fn Picks.repeat_nightly(edit self, model: Halt, section: Section) {
     invariant keeps_the_rest(before, self, model, section)
 
     for item in Item.all {
-      invariant keeps_the_rest(before, self, model, section)
-
       if before.is_repeated(item, model, night) { @set(night, item, before.wants(model, item)) }
     }
   }

@@ -59,8 +59,6 @@ proof fn plan_carries_over(trip: Trip, stops: [Stop], plan: cash.Plan, visits: [
     }
   }
 
-  cash_adds_up(visits, stops, plan.withdrawals, at_start, visits.size)
-  stops_stand_for_visits(trip, stops, visits, plan.from_home - 10_00, none)
   prove every i, visit in visits {
     if cash.is_needed(visit.cash_left, stops[i].place, stops[i + 1..], trip.wallet.reserve) {
       is_all_needed(trip, visit, visits[i + 1..])
@@ -73,23 +71,6 @@ proof fn plan_carries_over(trip: Trip, stops: [Stop], plan: cash.Plan, visits: [
       visit.cash_left - 10_00 - trip.wallet.in_pocket,
       visit.bill.halt.place,
     )
-  }
-}
-
-proof fn cash_adds_up(
-  visits: [Visit],
-  stops: [Stop],
-  withdrawals: [Cents],
-  at_start: Int,
-  count: Int,
-) {
-  require pays_each_stop(visits, stops, withdrawals, at_start) and 0 <= count <= visits.size
-  claim every i in 0..count {
-    visits[i].cash_left == cash.cash_after(at_start, withdrawals, stops, i + 1)
-  }
-
-  if count > 0 {
-    cash_adds_up(visits, stops, withdrawals, at_start, count - 1)
   }
 }
 
