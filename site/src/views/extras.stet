@@ -10,17 +10,19 @@ import ../rules/trip { looks_blank }
 import ../state
 import ./amounts { Refusal }
 
-// What's in a day's form, and hasn't been added yet.
-data Draft { title: Text = "", amount: TypedEuros? = none, place: Place }
+// What's in a day's form, and hasn't been added yet. The day is known by the halt where it ends, so
+// that a draft stays with its day when the day's number changes.
+data Draft { key end: Halt, title: Text = "", amount: TypedEuros? = none, place: Place }
 
-// A day's draft is kept under the halt where that day ends, so that it stays with its day when the
-// day's number changes. The drafts are outside the form so that they outlast it.
+// These are outside the form so that they outlast it. They're a list because, in Chromium, typing
+// into a Map of them made later changes to a large plan slower.
 var drafts = empty_drafts()
 
 // A field can be tied only to a draft that exists, so every halt that could end a day has one.
-fn empty_drafts() -> Map<Halt, Draft> {
-  ends = Place.all.flat_map(place => List.filled_by(max_nights, days_in => Halt { place, days_in }))
-  Map.of(ends, end => (end, Draft { place: end.place }))
+fn empty_drafts() -> List<Draft> {
+  places = Place.all.filter(place => place.has_beds() or place.is_village())
+  ends = places.flat_map(place => List.filled_by(max_nights, days_in => Halt { place, days_in }))
+  ends.map(end => Draft { end, place: end.place })
 }
 
 pub view Extras(halts: List<Halt>) {
@@ -32,7 +34,9 @@ pub view Extras(halts: List<Halt>) {
       <p>"A wheel of cheese or a map goes on that place's bill, and is paid in the same way."</p>
     </hgroup>
     <ExtraList halts={halts}/>
-    <ExtraForm draft={edit @drafts[@end]} halts={halts} end={@end}/>
+    for i, draft in @drafts if draft.end == @end {
+      <ExtraForm draft={edit @drafts[i]} halts={halts}/>
+    }
   </section>
 }
 
@@ -54,11 +58,11 @@ view ExtraList(halts: List<Halt>) {
   </ul>
 }
 
-view ExtraForm(edit draft: Draft, halts: List<Halt>, end: Halt) {
+view ExtraForm(edit draft: Draft, halts: List<Halt>) {
   live title: Text = unicode.trim(@draft.title)
 
   // A draft may name the village that the walk used to start from, which this day no longer offers.
-  live halt = halts.first_where(it => it.place == @draft.place) else end
+  live halt = halts.first_where(it => it.place == @draft.place) else @draft.end
 
   // A new key gives a fresh field, which the browser doesn't yet mark as wrongly left empty.
   var added_count = 0
@@ -68,7 +72,7 @@ view ExtraForm(edit draft: Draft, halts: List<Halt>, end: Halt) {
     typed = @draft.amount else return
     (chosen_halt, typed_title) = (@halt, @title)
     if not state.change(trip => trip.add_extra(chosen_halt, typed_title, typed.units)) { return }
-    @draft = Draft { place: chosen_halt.place }
+    @draft = Draft { end: @draft.end, place: chosen_halt.place }
     @added_count += 1
     Window.focus("extra-title")
   }
@@ -115,6 +119,10 @@ view AmountInput(edit amount: TypedEuros?, edit is_refused: Bool) {
   />
 }
 
+fn draft_for(end: Halt) -> Draft {
+  @drafts.first_where(draft => draft.end == end) else panic("every day has a draft")
+}
+
 // Names what's waiting in a day's form, if anything is.
 fn describe(draft: Draft, day: Int) -> Text? {
   if not looks_blank(draft.title) { return "“{unicode.trim(draft.title)}” on day {day}" }
@@ -124,7 +132,7 @@ fn describe(draft: Draft, day: Int) -> Text? {
 pub view NotAddedNote() {
   live section = state.trip.section
   live days = List.filled_by(@section.day_count(), i => i + 1)
-  live waiting = @days.filter_map(day => describe(@drafts[@section.end_of(day)], day))
+  live waiting = @days.filter_map(day => describe(draft_for(@section.end_of(day)), day))
 
   if @waiting.is_empty() { return }
   <p class="alert warning not-added screen-only" role="note">
