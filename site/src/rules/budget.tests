@@ -8,13 +8,13 @@ import ./trail { Place }
 import ./trip
 import ./walker { Walker }
 
-fn withdrawals(trip: Trip) -> List<(Place, Int)> {
+fn planned_withdrawals(trip: Trip) -> List<(Place, Int)> {
   made = budget_for(trip).visits.filter(visit => visit.withdrawal > 0)
   made.map(visit => (visit.bill.halt.place, Int(visit.withdrawal)))
 }
 
 test "each village's withdrawal lasts until the next village" {
-  expect withdrawals(adas_trip())
+  expect planned_withdrawals(adas_trip())
     == [(:sankt_orth, 80_00), (:obertann, 70_00), (:mariabrunn, 60_00)]
   budget = budget_for(adas_trip())
   expect (budget.cash_spent(), budget.withdrawn(), budget.most_carried())
@@ -24,17 +24,17 @@ test "each village's withdrawal lasts until the next village" {
 test "a broken machine's share is withdrawn at the village before" {
   var trip = adas_trip()
   trip.broken_machines.add(:mariabrunn)
-  expect withdrawals(trip) == [(:sankt_orth, 80_00), (:obertann, 130_00)]
+  expect planned_withdrawals(trip) == [(:sankt_orth, 80_00), (:obertann, 130_00)]
 }
 
 test "a walk that starts at an inn doesn't pay for a night there" {
   trip = Trip { ..adas_trip(), section: Section { start: :mariabrunn, finish: :bad_auen } }
-  expect withdrawals(trip) == [(:mariabrunn, 80_00)]
+  expect planned_withdrawals(trip) == [(:mariabrunn, 80_00)]
   expect total_cost(trip) == 33_30
 }
 
 test "with nobody walking, only the reserve is withdrawn" {
-  expect withdrawals(Trip {}) == [(:sankt_orth, 150_00)]
+  expect planned_withdrawals(Trip {}) == [(:sankt_orth, 150_00)]
 }
 
 test "each night is billed once, and a dropped rest day's expenses aren't" {
